@@ -1,0 +1,134 @@
+// Reads the transaction log from CSV, and checks each row by itself.
+import csv
+import time { Date }
+import ./money { Money }
+import ./transactions {
+  AccidentDate, Action, BadLog, Direction, Link, Remark, Stamp, Transaction, Transfer,
+}
+
+// While the amounts add up to no more than this, ignoring signs, no total or difference overflows.
+const max_turnover: Money = 1_000_000_000_000_000
+
+const required_columns: List<Text> = [
+  "date", "claim", "coverage", "type", "amount", "reference", "accident_date", "linked_claim",
+]
+
+pub data LogFile {
+  transactions: List<Transaction> = [],
+  links: List<Link> = [],
+  accident_dates: List<AccidentDate> = [],
+}
+
+type BadRow { message: Text }
+
+// Fails with every bad row, so that they can all be mended at once.
+pub fn parse(text: Str) -> LogFile {
+  var log = LogFile {}, problems = List<Remark>()
+  {
+    var rows = open_rows(text), turnover: Money = 0
+    while rows.next() {
+      log.add_row(rows, edit turnover) catch BadRow(bad) {
+        problems.push(Remark { line: rows.line, message: bad.message })
+      }
+    }
+  } catch csv.ParseError(e) {
+    problems.push(Remark { line: e.line, message: "{e.kind.message()}" })
+  }
+
+  if not problems.is_empty() { fail BadLog { problems } }
+  log
+}
+
+fn open_rows(text: Str) -> csv.Reader {
+  var rows = csv.named_reader(text, ',')
+  rows.rename_columns(name => name.trim().lower_ascii())
+  missing = required_columns.filter(name => not rows.names.has(name))
+  if not missing.is_empty() {
+    fail BadLog { problems: [Remark { line: 1, message: "the header lacks {missing.join(", ")}" }] }
+  }
+
+  rows
+}
+
+fn LogFile.add_row(edit self, row: csv.Reader, edit turnover: Money) {
+  line = row.line
+  date = date_in(row, "date")
+  number = required(row, "claim").upper_ascii()
+  kind = required(row, "type").lower_ascii()
+
+  if kind == "link" {
+    refuse_amount(row, kind)
+    _ = required(row, "linked_claim")
+  } else {
+    action = action_in(row, kind, edit turnover)
+    coverage = required(row, "coverage").lower_ascii()
+    @transactions.push(Transaction { stamp: Stamp { date, line }, number, coverage, action })
+  }
+
+  if optional(row, "linked_claim") is some(other) {
+    @links.push(Link { line, number, other: other.upper_ascii() })
+  }
+
+  if optional(row, "accident_date") is not none {
+    @accident_dates.push(AccidentDate { line, number, date: date_in(row, "accident_date") })
+  }
+}
+
+fn action_in(row: csv.Reader, kind: Str, edit turnover: Money) -> Action {
+  if Direction.from_name(kind) is some(direction) {
+    amount = amount_in(row, edit turnover)
+    reference = required(row, "reference").upper_ascii()
+    return :transfer(Transfer { direction, reference, amount })
+  }
+
+  if kind == "estimate" {
+    amount = amount_in(row, edit turnover)
+    if amount < 0 { fail BadRow { message: "an estimate can't be negative" } }
+    return :estimate(amount)
+  }
+
+  action: Action = match kind {
+    "open" => :open
+    "reopen" => :reopen
+    "close" => :close
+    else => fail BadRow {
+      message: "type must be open, estimate, payment, recovery, close, reopen or link",
+    }
+  }
+
+  refuse_amount(row, kind)
+  action
+}
+
+// Money on a row that moves none would silently go missing. Some exports fill such cells with 0.
+fn refuse_amount(row: csv.Reader, kind: Str) {
+  if optional(row, "amount") is some(cell) and Money.read(cell) != some(0) {
+    fail BadRow { message: "a row of type {kind} can't have an amount" }
+  }
+}
+
+fn amount_in(row: csv.Reader, edit turnover: Money) -> Money {
+  amount = Money.read(required(row, "amount"))
+    else fail BadRow { message: "amount must be a number in whole cents, such as 1250.75" }
+  room = max_turnover - turnover
+  if amount > room or amount < -room {
+    fail BadRow { message: "the log's amounts add up to more than {money.format(max_turnover)}" }
+  }
+
+  turnover += amount.abs()
+  amount
+}
+
+fn date_in(row: csv.Reader, column: Str) -> Date {
+  Date.parse(required(row, column))
+    else fail BadRow { message: "{column} must be a date such as 2024-03-31" }
+}
+
+fn required(row: csv.Reader, column: Str) -> Str {
+  optional(row, column) else fail BadRow { message: "{column} is missing" }
+}
+
+fn optional(row: csv.Reader, column: Str) -> Str? {
+  cell = (row.get(column) else panic("the header has every column")).trim()
+  if cell.is_empty() { none } else { cell }
+}

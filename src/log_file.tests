@@ -1,0 +1,69 @@
+import ./helpers { day, header, log_text, problems_in }
+
+fn problems(text: Str) -> List<Text> {
+  problems_in(() => { _ = parse(text) })
+}
+
+test "a row gives a transaction, and may also give an accident date and a link" {
+  log = parse(log_text(["2021-03-02, a1 ,Collision,PAYMENT,10.5,chk-1,2021-03-01,b2"]))
+  expect log.transactions == [
+    Transaction {
+      stamp: Stamp { date: day("2021-03-02"), line: 2 },
+      number: "A1",
+      coverage: "collision",
+      action: :transfer(Transfer { direction: :payment, reference: "CHK-1", amount: 10.50 }),
+    },
+  ]
+  expect log.links == [Link { line: 2, number: "A1", other: "B2" }]
+  expect log.accident_dates == [AccidentDate { line: 2, number: "A1", date: day("2021-03-01") }]
+}
+
+test "columns are found by name, and others are ignored" {
+  text = "\u{feff}Type,note,Claim,date,coverage,amount,reference,linked_claim,accident_date\r\n"
+    + "close,\"done, at last\",A,2021-01-01,glass,0.00,,,\r\n"
+  expect parse(text).transactions.map(row => row.action) == [:close]
+}
+
+test "every bad row is reported with its line" {
+  expect problems(log_text([
+    "2021-02-30,A,glass,open",
+    "2021-01-01,,glass,open",
+    "2021-01-01,A,,open",
+    "2021-01-01,A,glass,pay,5",
+    "2021-01-01,A,glass,payment,5",
+    "2021-01-01,A,glass,payment,5.001,P1",
+    "2021-01-01,A,glass,estimate,-5",
+    "2021-01-01,A,glass,close,5",
+    "2021-01-01,A,,link",
+    "2021-01-01,A,glass,open,,,last week",
+  ]))
+    == [
+      "2: date must be a date such as 2024-03-31",
+      "3: claim is missing",
+      "4: coverage is missing",
+      "5: type must be open, estimate, payment, recovery, close, reopen or link",
+      "6: reference is missing",
+      "7: amount must be a number in whole cents, such as 1250.75",
+      "8: an estimate can't be negative",
+      "9: a row of type close can't have an amount",
+      "10: linked_claim is missing",
+      "11: accident_date must be a date such as 2024-03-31",
+    ]
+}
+
+test "a misspelled column is refused, since its links would be lost" {
+  expect problems(header.replace("linked_claim", "linked")) == ["1: the header lacks linked_claim"]
+}
+
+test "broken CSV is refused" {
+  expect problems("{header}\n\"2021") == ["2: a quote isn't closed"]
+  expect problems("") == ["1: the header lacks {header.replace(",", ", ")}"]
+}
+
+test "amounts that could overflow a total are refused" {
+  amount = each("0.01", "-0.01", "92233720368547758.07", "-92233720368547758.07")
+  expect problems(log_text([
+    "2021-01-01,A,glass,estimate,1000000000000000",
+    "2021-01-01,A,glass,payment,{amount},P1",
+  ])) == ["3: the log's amounts add up to more than 1,000,000,000,000,000.00"]
+}
