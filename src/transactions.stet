@@ -28,3 +28,7 @@ pub data Remark { line: Int, message: Text }
 
 // The failure for a log that can't be trusted to give the right figures.
 pub data BadLog { problems: List<Remark> }
+
+pub fn Transaction.remark(self, take message: Text) -> Remark {
+  Remark { line: @stamp.line, message }
+}

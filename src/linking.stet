@@ -1,0 +1,90 @@
+// Joins the claim numbers that belong to one accident.
+import graph
+import time { Date }
+import ./log_file { LogFile }
+import ./transactions { AccidentDate, BadLog, ClaimNumber, Remark, Transaction }
+
+// All that the log says about one accident.
+pub data LinkedClaims {
+  numbers: List<ClaimNumber>,  // in the order of their first transactions
+  accident_date: Date,
+  transactions: List<Transaction>,  // oldest first
+}
+
+// Returns the accidents in the order of their first transactions.
+pub fn join(log: LogFile, edit warnings: List<Remark>) -> List<LinkedClaims> {
+  ids = accident_ids(log)
+  dates = log.accident_dates.group_by(given => ids[given.number])
+  history = log.transactions.sorted_by(row => row.stamp)
+  warnings.append(dangling_links(log))
+
+  var accidents = List<LinkedClaims>(), problems = List<Remark>()
+  for id, rows in history.group_by(row => ids[row.number]) {
+    first = rows[0]
+    given = dates.get(id) else {
+      problems.push(
+        first.remark("{first.number} has no accident date, and no link to a claim with one")
+      )
+      continue
+    }
+
+    accident_date = earliest_date(given, edit warnings)
+    if first.stamp.date < accident_date {
+      problems.push(first.remark("this row is dated before its accident on {accident_date}"))
+    }
+
+    numbers = Set.of(rows.map(row => row.number)).keys()
+    accidents.push(LinkedClaims { numbers, accident_date, transactions: rows })
+  }
+
+  if not problems.is_empty() { fail BadLog { problems } }
+  accidents
+}
+
+// Two claim numbers get the same id if a chain of links leads from one to the other.
+fn accident_ids(log: LogFile) -> Map<ClaimNumber, Size> {
+  var ids = Map<ClaimNumber, Size>(), sets = graph.UnionFind.new()
+  for row in log.transactions { _ = intern(edit ids, row.number) }
+  for link in log.links {
+    _ = sets.union(intern(edit ids, link.number), intern(edit ids, link.other))
+  }
+
+  for _, edit id in ids { id = sets.find(id) }
+  ids
+}
+
+fn intern(edit ids: Map<ClaimNumber, Size>, number: Str) -> Size {
+  next = ids.size
+  ids.get_or_insert(number, next)
+}
+
+fn earliest_date(given: [AccidentDate], edit warnings: List<Remark>) -> Date {
+  earliest = given.min_by(each => each.date) else panic("a group is never empty")
+  var seen = Set.of([earliest.date])
+  for other in given {
+    if seen.has(other.date) { continue }
+    seen.add(other.date)
+    message = "the accident date {other.date} differs from {earliest.date} on line {earliest.line}, which is used"
+    warnings.push(Remark { line: other.line, message })
+  }
+
+  earliest.date
+}
+
+// A mistyped link leaves a duplicate unmerged, so the user has to hear of it.
+fn dangling_links(log: LogFile) -> List<Remark> {
+  var known = Set<ClaimNumber>(), warnings = List<Remark>()
+  for row in log.transactions { known.add(row.number) }
+  for link in log.links {
+    for number in [link.number, link.other] {
+      if known.has(number) { continue }
+      known.add(number)
+      warnings.push(Remark {
+        line: link.line,
+        message: "the linked claim {number} has no transactions",
+      })
+    }
+  }
+
+  warnings
+}
