@@ -1,0 +1,153 @@
+// Decides which of an accident's payments and recoveries count.
+//
+// A transfer counts once while any claim number has it on its books. So reversing a duplicate's
+// copy leaves the original standing, and reversing the last copy voids it.
+import ./money { Money }
+import ./transactions { ClaimNumber, Direction, Remark, Stamp, Transaction, Transfer }
+
+pub type Standing =
+  | counted
+  | copy_of(Stamp)  // a claim number first books a transfer that another has booked
+  | redundant       // a repeated row, or a reversal of one copy among several
+
+pub data Entry { row: Transaction, standing: Standing }
+
+type TransferId = (Direction, Text)
+
+// What's known of one transfer.
+type Booking {
+  counted_at: Stamp,  // the latest row that counted
+  coverage: Text,
+  amount: Money,
+  is_held_by: Map<ClaimNumber, Bool>,  // false once that claim number has reversed it
+}
+
+// Takes one accident's rows, oldest first. Fails if a reference is used for different things.
+pub fn mark(rows: [Transaction]) -> List<Entry> {
+  claim if succeeds { result.map(entry => entry.row) == rows }
+
+  // However often a transfer is booked, it never counts for more than its amount.
+  claim if succeeds {
+    every row in rows {
+      if row.action is :transfer(transfer) {
+        cents_counted(result, id_of(transfer)).abs() <= transfer.amount.units.abs()
+      }
+    }
+  }
+
+  // Unless a row reverses it, it counts for exactly its amount.
+  claim if succeeds {
+    every row in rows {
+      if row.action is :transfer(transfer) and not is_reversed(rows, transfer) {
+        cents_counted(result, id_of(transfer)) == transfer.amount.units
+      }
+    }
+  }
+
+  var bookings = Map<TransferId, Booking>(), entries = List<Entry>()
+  for at, row in rows {
+    invariant entries.map(entry => entry.row) == rows[..at]
+    invariant every id: TransferId { cents_counted(entries, id) == cents_standing(bookings, id) }
+    invariant every earlier in rows[..at] {
+      if earlier.action is :transfer(transfer) { is_booked(bookings, transfer) }
+    }
+
+    invariant every transfer: Transfer {
+      if not is_reversed(rows, transfer) { is_intact(bookings, transfer) }
+    }
+
+    standing: Standing = if row.action is :transfer(transfer) {
+      book(edit bookings, row, transfer)
+    } else {
+      :counted
+    }
+
+    entries.push(Entry { row, standing })
+  }
+
+  entries
+}
+
+fn book(edit bookings: Map<TransferId, Booking>, row: Transaction, transfer: Transfer) -> Standing {
+  edit booking = bookings.get_or_insert(id_of(transfer), Booking {
+    counted_at: row.stamp,
+    coverage: row.coverage,
+    amount: transfer.amount,
+    is_held_by: Map(),
+  })
+
+  is_reversal = transfer.amount != booking.amount
+  if row.coverage != booking.coverage or (is_reversal and transfer.amount != -booking.amount) {
+    fail row.remark(
+      "{transfer.direction.name} {transfer.reference} has another amount or coverage on line {booking.counted_at.line}"
+    )
+  }
+
+  standing = booking.record(row.number, is_reversal)
+  if standing is :counted { booking.counted_at = row.stamp }
+  standing
+}
+
+fn Booking.record(edit self, number: Str, is_reversal: Bool) -> Standing {
+  claim @amount == old @amount
+  claim (result is :counted) == (@stands() != (old self).stands())
+  claim if is_reversal { (old self).stands() or not @stands() } else { @stands() }
+
+  stood = @stands()
+  is_new_holder = not is_reversal and not @is_held_by.has(number)
+  if is_reversal and not @is_held_by.has(number) {
+    // This number has no copy to take back, so it's voiding the transfer itself.
+    @is_held_by.clear()
+  } else {
+    @is_held_by[number] = not is_reversal
+  }
+
+  if @stands() != stood {
+    :counted
+  } else if is_new_holder {
+    :copy_of(@counted_at)
+  } else {
+    :redundant
+  }
+}
+
+fn Booking.stands(self) -> Bool { @is_held_by.any((_, is_held) => is_held) }
+
+fn id_of(transfer: Transfer) -> TransferId { (transfer.direction, transfer.reference) }
+
+spec fn cents_counted(entries: [Entry], id: TransferId) -> Int {
+  entries.sum(
+    entry => if entry.standing is :counted
+        and entry.row.action is :transfer(transfer)
+        and id_of(transfer) == id {
+      transfer.amount.units
+    } else {
+      0
+    }
+  )
+}
+
+spec fn is_reversed(rows: [Transaction], transfer: Transfer) -> Bool {
+  any row in rows {
+    row.action is :transfer(other)
+      and id_of(other) == id_of(transfer)
+      and other.amount != transfer.amount
+  }
+}
+
+spec fn cents_standing(bookings: Map<TransferId, Booking>, id: TransferId) -> Int {
+  if bookings.get(id) is some(booking) and booking.stands() { booking.amount.units } else { 0 }
+}
+
+spec fn is_booked(bookings: Map<TransferId, Booking>, transfer: Transfer) -> Bool {
+  bookings.get(id_of(transfer)) is some(booking)
+    and booking.amount.units.abs() == transfer.amount.units.abs()
+}
+
+spec fn is_intact(bookings: Map<TransferId, Booking>, transfer: Transfer) -> Bool {
+  if bookings.get(id_of(transfer)) is some(booking) {
+    booking.stands() and booking.amount == transfer.amount
+  } else {
+    true
+  }
+}

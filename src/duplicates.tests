@@ -1,0 +1,49 @@
+import ./helpers { log_text }
+import ./log_file
+
+// Takes rows such as "A,glass,payment,100,P1", and dates them all alike.
+fn standings(rows: [Str]) -> Text {
+  dated = rows.map(row => "2021-01-01,{row}")
+  log = log_file.parse(log_text(dated.map(row => row[..])))
+  entries = mark(log.transactions) catch problem { return "{problem.line}: {problem.message}" }
+  entries
+    .map(entry => match entry.standing {
+      :counted => "counted"
+      :copy_of(original) => "copy of {original.line}"
+      :redundant => "redundant"
+    })
+    .join(", ")
+}
+
+const a_pays = "A,glass,payment,100,P1"
+const b_pays = "B,glass,payment,100,p1"
+const a_reverses = "A,glass,payment,-100,P1"
+const b_reverses = "B,glass,payment,-100,P1"
+
+test "a payment counts once, under however many numbers" {
+  expect standings([a_pays, b_pays, a_pays, b_pays]) == "counted, copy of 2, redundant, redundant"
+}
+
+test "equal installments both count, and so does a recovery that quotes a payment's reference" {
+  expect standings([a_pays, "B,glass,payment,100,P2", "A,glass,recovery,100,P1"])
+    == "counted, counted, counted"
+}
+
+test "moving a payment to the surviving claim doesn't lose it, in either order" {
+  expect standings([a_pays, b_pays, a_reverses]) == "counted, copy of 2, redundant"
+  expect standings([a_pays, a_reverses, b_pays]) == "counted, counted, counted"
+}
+
+test "a payment is void once every copy is reversed, and only once" {
+  expect standings([a_pays, b_pays, b_reverses, b_reverses, a_reverses, a_reverses])
+    == "counted, copy of 2, redundant, redundant, counted, redundant"
+}
+
+test "a linked claim can void a payment that it never booked" {
+  expect standings([a_pays, b_reverses, a_reverses]) == "counted, counted, redundant"
+}
+
+test "a reference can't stand for two things" {
+  expect standings([a_pays, each("B,glass,payment,100.01,P1", "B,rental,payment,100,P1")])
+    == "3: payment P1 has another amount or coverage on line 2"
+}
