@@ -12,6 +12,14 @@ pub type Standing =
 
 pub data Entry { row: Transaction, standing: Standing }
 
+// What this row adds to the accident's payments, or to its recoveries.
+pub fn Entry.amount_counted(self, direction: Direction) -> Money {
+  match (@standing, @row.action) {
+    (:counted, :transfer(transfer)) if transfer.direction == direction => transfer.amount
+    else => 0
+  }
+}
+
 type TransferId = (Direction, Text)
 
 // What's known of one transfer.

@@ -1,0 +1,128 @@
+// Rebuilds one coverage of one accident, a transaction at a time.
+import ./duplicates { Entry }
+import ./money { Balance, Money }
+import ./transactions { ClaimNumber, Direction, Stamp, Transaction }
+
+// A row of the log, with what it did to the coverage.
+pub data Posting { entry: Entry, change: Balance, after: Balance }
+
+// `total` is what the coverage will have paid if the estimate comes true. Keeping that, and not
+// what's left, lets a reversal restore exactly the reserve that its payment used up.
+type Estimate { number: ClaimNumber, made: Stamp, total: Money }
+
+// What each of the accident's claim numbers says about the coverage.
+type ClaimFiles {
+  ever_opened: Set<ClaimNumber> = Set(),
+  open: Set<ClaimNumber> = Set(),
+  estimates: List<Estimate> = [],  // each open number's latest, oldest first
+}
+  claim every estimate in @estimates { @open.has(estimate.number) }
+
+pub type Coverage {
+  pub readonly name: Text,
+  pub readonly balance: Balance = Balance {},
+  pub readonly ledger: List<Posting> = [],
+  files: ClaimFiles = ClaimFiles {},
+}
+  // Payments and recoveries are those of the rows that count, to the cent.
+  claim @balance.paid.units == @ledger.sum(posting => cents_moved(posting.entry, :payment))
+  claim @balance.recovered.units == @ledger.sum(posting => cents_moved(posting.entry, :recovery))
+  claim every posting in @ledger {
+    posting.change.paid.units == cents_moved(posting.entry, :payment)
+      and posting.change.recovered.units == cents_moved(posting.entry, :recovery)
+  }
+  // The ledger has every change of the reserve.
+  claim @balance.reserve.units == @ledger.sum(posting => posting.change.reserve.units)
+  // A reserve is never negative, and a closed coverage has none.
+  claim @balance.reserve >= 0
+  claim if @files.open.is_empty() { @balance.reserve == 0 }
+
+spec fn cents_moved(entry: Entry, direction: Direction) -> Int {
+  :transfer(transfer) = entry.row.action else return 0
+  if entry.standing is :counted and transfer.direction == direction {
+    transfer.amount.units
+  } else {
+    0
+  }
+}
+
+// Takes the coverage's rows, oldest first, and fails at the first that can't follow the others.
+pub fn rebuild(name: Str, entries: [Entry]) -> Coverage {
+  claim if succeeds { result.ledger.map(posting => posting.entry) == entries }
+
+  var coverage = Coverage { name }
+  for entry in entries { coverage.post(entry) }
+  coverage
+}
+
+// A coverage is open while any of its claim numbers has it open.
+pub fn Coverage.is_open(self) -> Bool { not @files.open.is_empty() }
+
+fn Coverage.post(edit self, entry: Entry) {
+  claim if succeeds {
+    @ledger.map(posting => posting.entry) == (old @ledger).map(posting => posting.entry) + [entry]
+  }
+
+  if @files.refusal(entry.row) is some(reason) { fail entry.row.remark(reason) }
+  @files.apply(entry, @balance.paid)
+
+  paid = @balance.paid + entry.amount_counted(:payment)
+  recovered = @balance.recovered + entry.amount_counted(:recovery)
+  after = Balance { paid, recovered, reserve: @files.reserve(paid) }
+  @ledger.push(Posting { entry, change: after.minus(@balance), after })
+  @balance = after
+}
+
+// Each of these means that the log has lost a row, or misspells a coverage.
+fn ClaimFiles.refusal(self, row: Transaction) -> Text? {
+  match row.action {
+    :open => none
+    :close | :estimate(_) if not @ever_opened.has(row.number) =>
+      "{row.number} hasn't opened {row.coverage} yet"
+    :estimate(amount) if amount > 0 and not @open.has(row.number) =>
+      "{row.number} has to reopen {row.coverage} before this estimate"
+    :reopen | :transfer(_) if @ever_opened.is_empty() =>
+      "{row.number} hasn't opened {row.coverage} yet"
+    else => none
+  }
+}
+
+// `paid` is what the coverage had paid before this entry.
+fn ClaimFiles.apply(edit self, entry: Entry, paid: Money) {
+  number = entry.row.number
+  match entry.row.action {
+    :open | :reopen => {
+      @ever_opened.add(number)
+      @open.add(number)
+    }
+    :close => {
+      @drop_estimate(number)
+      _ = @open.swap_remove(number)
+    }
+    :estimate(amount) => if @open.has(number) {
+      @drop_estimate(number)
+      @estimates.push(Estimate { number, made: entry.row.stamp, total: paid + amount })
+    }
+    :transfer(transfer) => if transfer.direction is :payment
+        and entry.standing is :copy_of(original) {
+      @deduct_copy(number, original, transfer.amount)
+    }
+  }
+}
+
+fn ClaimFiles.drop_estimate(edit self, number: Str) {
+  @estimates.retain(estimate => estimate.number != number)
+}
+
+// A duplicate that made its estimate after a payment, and books its copy only now, still expected
+// that money to be paid. Left alone, it would be in the cost twice: as paid, and as reserved.
+fn ClaimFiles.deduct_copy(edit self, number: Str, original: Stamp, amount: Money) {
+  edit estimate = @estimates.last_where(each => each.number == number) else return
+  if estimate.made > original { estimate.total -= amount }
+}
+
+// Linked claims estimate the same loss, so only the latest estimate counts.
+fn ClaimFiles.reserve(self, paid: Money) -> Money {
+  latest = @estimates.last() else return 0
+  if latest.total > paid { latest.total - paid } else { 0 }
+}

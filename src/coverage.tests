@@ -1,0 +1,66 @@
+import ./helpers { log_text }
+import ./log_file
+
+// Takes steps such as "A open; A payment 40 P1", and gives each its own day.
+fn replay(steps: Str) -> Coverage {
+  var rows = List<Text>()
+  for at, step in steps.split_text("; ").list() {
+    (number, some(rest)) = step.cut(' ') else panic("a step has a number and a type")
+    rows.push("2021-01-{(at + 1).zero_pad(2)},{number},glass,{rest.replace(" ", ",")}")
+  }
+
+  log = log_file.parse(log_text(rows.map(row => row[..])))
+  rebuild("glass", duplicates.mark(log.transactions))
+}
+
+// The reserve after each step.
+fn reserves(steps: Str) -> List<Money> {
+  replay(steps).ledger.map(posting => posting.after.reserve)
+}
+
+fn problem(steps: Str) -> Text {
+  _ = replay(steps) catch transactions.Remark(remark) { return remark.message }
+  ""
+}
+
+test "payments use up the reserve, recoveries don't, and a closing releases it" {
+  steps = "A open; A estimate 100; A payment 30.01 P1; A recovery 5 R1; A estimate 20; A close"
+  expect reserves(steps) == [0, 100, 69.99, 69.99, 20, 0]
+  expect replay(steps).balance == Balance { paid: 30.01, recovered: 5 }
+}
+
+test "reversing an overpayment restores only the reserve that it used" {
+  expect reserves("A open; A estimate 100; A payment 900 P1; A payment -900 P1") == [0, 100, 0, 100]
+}
+
+test "money can move on a closed coverage without opening it" {
+  coverage = replay("A open; A close; A close; A estimate 0; A payment 9 P1; A recovery 4 R1")
+  expect coverage.balance == Balance { paid: 9, recovered: 4 }
+  expect not coverage.is_open()
+}
+
+test "a reopening doesn't bring back the old reserve" {
+  expect reserves("A open; A estimate 100; A close; A reopen") == [0, 100, 0, 0]
+}
+
+test "duplicates share one reserve, and closing one leaves the other's estimate" {
+  expect reserves(
+    "A open; A estimate 100; B open; B estimate 120; B payment 30 P1; B close; A close"
+  ) == [0, 100, 100, 120, 90, 70, 0]
+}
+
+test "a copied payment comes off the reserve once, whenever the duplicate estimated" {
+  expect reserves("A open; B open; B estimate 100; A payment 30 P1; B payment 30 P1")
+    == [0, 0, 100, 70, 70]
+  expect reserves(
+    "A open; A payment 30 P1; B open; B estimate 100; B payment 30 P1; B payment 30 P1"
+  ) == [0, 0, 0, 100, 70, 70]
+  expect reserves("A open; A payment 30 P1; A estimate 70; B payment 30 P1") == [0, 0, 70, 70]
+}
+
+test "a row that can't follow the others is refused" {
+  step = each("close", "reopen", "estimate 0", "payment 1 P1", "recovery 1 R1")
+  expect problem("A {step}") == "A hasn't opened glass yet"
+  expect problem("A open; B close") == "B hasn't opened glass yet"
+  expect problem("A open; A close; A estimate 1") == "A has to reopen glass before this estimate"
+}
