@@ -1,10 +1,13 @@
 // Rebuilds one coverage of one accident, a transaction at a time.
+import time { Date }
 import ./duplicates { Entry }
 import ./money { Balance, Money }
 import ./transactions { ClaimNumber, Direction, Stamp, Transaction }
 
 // A row of the log, with what it did to the coverage.
-pub data Posting { entry: Entry, change: Balance, after: Balance }
+pub data Posting { entry: Entry, change: Balance, after: Balance, leaves_open: Bool }
+
+pub fn Posting.date(self) -> Date { @entry.row.stamp.date }
 
 // `total` is what the coverage will have paid if the estimate comes true. Keeping that, and not
 // what's left, lets a reversal restore exactly the reserve that its payment used up.
@@ -36,6 +39,9 @@ pub type Coverage {
   // A reserve is never negative, and a closed coverage has none.
   claim @balance.reserve >= 0
   claim if @files.open.is_empty() { @balance.reserve == 0 }
+  claim every posting in @ledger {
+    if posting.leaves_open { posting.after.reserve >= 0 } else { posting.after.reserve == 0 }
+  }
 
 spec fn cents_moved(entry: Entry, direction: Direction) -> Int {
   :transfer(transfer) = entry.row.action else return 0
@@ -69,7 +75,8 @@ fn Coverage.post(edit self, entry: Entry) {
   paid = @balance.paid + entry.amount_counted(:payment)
   recovered = @balance.recovered + entry.amount_counted(:recovery)
   after = Balance { paid, recovered, reserve: @files.reserve(paid) }
-  @ledger.push(Posting { entry, change: after.minus(@balance), after })
+  leaves_open = not @files.open.is_empty()
+  @ledger.push(Posting { entry, change: after.minus(@balance), after, leaves_open })
   @balance = after
 }
 

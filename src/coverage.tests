@@ -1,17 +1,4 @@
-import ./helpers { log_text }
-import ./log_file
-
-// Takes steps such as "A open; A payment 40 P1", and gives each its own day.
-fn replay(steps: Str) -> Coverage {
-  var rows = List<Text>()
-  for at, step in steps.split_text("; ").list() {
-    (number, some(rest)) = step.cut(' ') else panic("a step has a number and a type")
-    rows.push("2021-01-{(at + 1).zero_pad(2)},{number},glass,{rest.replace(" ", ",")}")
-  }
-
-  log = log_file.parse(log_text(rows.map(row => row[..])))
-  rebuild("glass", duplicates.mark(log.transactions))
-}
+import ./helpers { replay }
 
 // The reserve after each step.
 fn reserves(steps: Str) -> List<Money> {

@@ -1,5 +1,8 @@
 // What the tests of several modules share.
 import time { Date }
+import ./coverage { Coverage }
+import ./duplicates
+import ./log_file
 import ./transactions { BadLog }
 
 pub const header = "date,claim,coverage,type,amount,reference,accident_date,linked_claim"
@@ -20,4 +23,19 @@ pub fn problems_in(attempt: fn() fails BadLog) -> List<Text> {
   }
 
   []
+}
+
+// Rebuilds a coverage from steps such as "A open, A estimate 90; A payment 40 P1", where a
+// semicolon begins a new day.
+pub fn replay(steps: Str) -> Coverage {
+  var rows = List<Text>()
+  for at, one_day in steps.split_text("; ").list() {
+    for step in one_day.split_text(", ") {
+      (number, some(rest)) = step.cut(' ') else panic("a step has a number and a type")
+      rows.push("2021-01-{(at + 1).zero_pad(2)},{number},glass,{rest.replace(" ", ",")}")
+    }
+  }
+
+  log = log_file.parse(log_text(rows.map(row => row[..])))
+  coverage.rebuild("glass", duplicates.mark(log.transactions))
 }

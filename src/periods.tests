@@ -1,0 +1,63 @@
+import ./helpers { day, replay }
+
+// The causes of the reopenings that follow an ordinary settled claim.
+fn causes(steps: Str) -> List<Cause> {
+  all = find(replay("A open; A estimate 90; A payment 80 P1; A close; {steps}").ledger)
+  all[1..].map(period => period.cause)
+}
+
+test "a new payment or a new reserve is renewed work" {
+  steps = each(
+    "A reopen; A payment 5 P2; A close",
+    "A reopen, A payment 5 P2, A close",
+    "A reopen; A estimate 5",
+    "A reopen; A estimate 5; A close",
+    "A reopen; A recovery 50 R1; A payment 5 P2; A close",
+    "B open; B payment 5 P2",
+    "B reopen; B estimate 5",
+    "A open; A estimate 5",
+  )
+  expect causes(steps) == [:renewed_work]
+}
+
+test "a recovery alone is not" {
+  steps = each(
+    "A reopen; A recovery 50 R1; A close",
+    "A reopen; A estimate 0; A recovery 50 R1",
+    "A reopen, A estimate 1, A recovery 50 R1, A close",
+    "A payment 5 P2; A reopen; A recovery 50 R1; A close; A payment 5 P3",
+    "A reopen; A recovery 50 R1; B payment 80 P1; A close",
+  )
+  expect causes(steps) == [:recovery_only]
+}
+
+test "nor is a reissued check, or nothing at all" {
+  steps =
+    each("A reopen; A payment -80 P1; A payment 80 P2; A close", "A reopen; A close", "A reopen")
+  expect causes(steps) == [:no_work]
+}
+
+test "nor is a duplicate that turns up late" {
+  expect causes("B open; B estimate 90; B payment 80 P1; B close") == [:duplicate]
+}
+
+test "work after an undone closing belongs to the period that it continues" {
+  expect causes("A reopen; A close, A reopen; A payment 5 P2") == [:renewed_work]
+}
+
+test "overlapping claims and undone closings make one period" {
+  found = find(
+    replay("A open; B open; A close; B close, B reopen; B payment 7 P1; B close; B close").ledger
+  )
+  expect found == [
+    Period {
+      number: "A",
+      opened: day("2021-01-01"),
+      closed: day("2021-01-06"),
+      cause: :first_report,
+      paid: 7,
+      recovered: 0,
+      undone_closings: [UndoneClosing { date: day("2021-01-04"), number: "B" }],
+    },
+  ]
+}
