@@ -64,6 +64,42 @@ pub fn rebuild(name: Str, entries: [Entry]) -> Coverage {
 // A coverage is open while any of its claim numbers has it open.
 pub fn Coverage.is_open(self) -> Bool { not @files.open.is_empty() }
 
+// Where the coverage stood at the end of a day.
+pub fn Coverage.balance_at(self, date: Date) -> Balance {
+  claim result.paid.units == @cents_moved_by(date, :payment)
+  claim result.recovered.units == @cents_moved_by(date, :recovery)
+  claim result.reserve.units == @cents_reserved_at(date) and result.reserve >= 0
+
+  latest = @ledger.last_where(posting => posting.date() <= date)
+  Balance {
+    paid: @ledger.sum(posting => if posting.date() <= date { posting.change.paid } else { 0 }),
+    recovered: @ledger.sum(posting => if posting.date() <= date {
+      posting.change.recovered
+    } else {
+      0
+    }),
+    reserve: latest?.after.reserve else 0,
+  }
+}
+
+spec fn Coverage.cents_moved_by(self, date: Date, direction: Direction) -> Int {
+  @ledger.sum(posting => if posting.entry.row.stamp.date <= date {
+    cents_moved(posting.entry, direction)
+  } else {
+    0
+  })
+}
+
+spec fn Coverage.cents_reserved_at(self, date: Date) -> Int {
+  latest = @ledger.last_where(posting => posting.entry.row.stamp.date <= date) else return 0
+  latest.after.reserve.units
+}
+
+// Cost, as SPEC.md defines it.
+pub spec fn Coverage.cents_of_cost_at(self, date: Date) -> Int {
+  @cents_moved_by(date, :payment) - @cents_moved_by(date, :recovery) + @cents_reserved_at(date)
+}
+
 fn Coverage.post(edit self, entry: Entry) {
   claim if succeeds {
     @ledger.map(posting => posting.entry) == (old @ledger).map(posting => posting.entry) + [entry]

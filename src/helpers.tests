@@ -1,5 +1,6 @@
 // What the tests of several modules share.
 import time { Date }
+import ./book { Book }
 import ./coverage { Coverage }
 import ./duplicates
 import ./log_file
@@ -38,4 +39,8 @@ pub fn replay(steps: Str) -> Coverage {
 
   log = log_file.parse(log_text(rows.map(row => row[..])))
   coverage.rebuild("glass", duplicates.mark(log.transactions))
+}
+
+pub fn book_of(rows: [Str], as_of: Str) -> Book {
+  book.rebuild(log_file.parse(log_text(rows)), day(as_of))
 }

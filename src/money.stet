@@ -20,6 +20,14 @@ pub fn Balance.minus(self, other: Balance) -> Balance {
   }
 }
 
+pub fn total(balances: [Balance]) -> Balance {
+  Balance {
+    paid: balances.sum(balance => balance.paid),
+    recovered: balances.sum(balance => balance.recovered),
+    reserve: balances.sum(balance => balance.reserve),
+  }
+}
+
 pub fn format(amount: Money) -> Text { amount.text().with_commas() }
 
 expect Balance { paid: 100.10, recovered: 30.05, reserve: 0.01 }.cost() == 70.06
