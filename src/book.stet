@@ -66,11 +66,15 @@ pub fn Accident.balance_at(self, date: Date) -> Balance {
 
 pub fn AccidentYear.balance_at(self, date: Date) -> Balance {
   // At every date, cost is payments minus recoveries plus remaining reserves, to the cent.
-  claim result.cost().units == @accidents.sum(accident => accident.cents_of_cost_at(date))
+  claim result.cost().units == @cents_of_cost_at(date)
 
   money.total(@accidents.map(accident => accident.balance_at(date)))
 }
 
-spec fn Accident.cents_of_cost_at(self, date: Date) -> Int {
+pub spec fn Accident.cents_of_cost_at(self, date: Date) -> Int {
   @coverages.sum(each => each.cents_of_cost_at(date))
+}
+
+pub spec fn AccidentYear.cents_of_cost_at(self, date: Date) -> Int {
+  @accidents.sum(accident => accident.cents_of_cost_at(date))
 }
