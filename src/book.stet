@@ -55,6 +55,14 @@ fn by_year(take accidents: List<Accident>) -> List<AccidentYear> {
   years
 }
 
+pub fn Book.find(self, number: Str) -> read Accident? {
+  for year in @years {
+    if year.accidents.first_where(each => each.numbers.has(number)) is some(found) { return found }
+  }
+
+  none
+}
+
 // Such as "A-1+A-7", for an accident with two claim numbers.
 pub fn Accident.name(self) -> Text { @numbers.join("+") }
 

@@ -3,6 +3,7 @@ import cli
 import io
 import time { Date }
 import ./book { Book }
+import ./claim_view
 import ./log_file
 import ./transactions { BadLog, Remark }
 import ./triangle { Measure }
@@ -16,6 +17,8 @@ data Options {
 
 type Command =
   | table(log: cli.FileOrDash, TableOptions)  // print just the table by accident year and age
+  | reopenings(log: cli.FileOrDash)           // list the reopenings, real and clerical
+  | show(log: cli.FileOrDash, number: Text)   // print the history of a claim and those linked to it
 
 data TableOptions {
   measure: Measure = :cost,  // what to show
@@ -24,6 +27,9 @@ data TableOptions {
 
 Options is cli.Cli { as_of as "--as-of DATE", command as "COMMAND" }
 TableOptions is cli.Cli { measure as "--measure" }
+
+type NotText {}
+type UnknownClaim { number: Text, as_of: Date }
 
 fn run(options: Options) -> Text {
   match options.command {
@@ -35,6 +41,13 @@ fn run(options: Options) -> Text {
         triangle_view.as_text(rebuilt, wanted.measure)
       }
     }
+    :reopenings(log) => claim_view.reopenings(load(log, options.as_of))
+    :show(log, number) => {
+      rebuilt = load(log, options.as_of)
+      accident = rebuilt.find(number.upper_ascii())
+        else fail UnknownClaim { number, as_of: rebuilt.as_of }
+      claim_view.history(accident)
+    }
   }
 }
 
@@ -45,8 +58,6 @@ fn load(file: cli.FileOrDash, as_of: Date?) -> Book {
   print_remarks("warning: ", rebuilt.warnings)
   rebuilt
 }
-
-type NotText {}
 
 // One mistyped or placeholder year, such as 9999, mustn't stretch the table by thousands of ages.
 fn last_date(log: log_file.LogFile) -> Date {
@@ -75,6 +86,7 @@ fn main() -> u8 {
         1
       }
       NotText(_) => io.report(1, "claims: the log isn't UTF-8 text")
+      UnknownClaim(e) => io.report(1, "claims: {e.number} has no transactions as of {e.as_of}")
       io.Error(e) => io.report(2, "claims: {e}")
     }
   }

@@ -27,6 +27,8 @@ pub data Period {
 // A closing that's undone on the same day doesn't end a period.
 pub data UndoneClosing { date: Date, number: ClaimNumber }
 
+pub data Reopening { date: Date, number: ClaimNumber, cause: Cause }
+
 // Where a period lies in the ledger.
 type Span { start: Size, end: Size, is_new_number: Bool, undone_closings: List<UndoneClosing> = [] }
 
@@ -51,6 +53,21 @@ pub fn find(ledger: [Posting]) -> List<Period> {
       undone_closings: span.undone_closings,
     }
   })
+}
+
+pub fn reopenings(ledger: [Posting]) -> List<Reopening> {
+  var found = List<Reopening>()
+  for period in find(ledger) {
+    if period.cause != :first_report {
+      found.push(Reopening { date: period.opened, number: period.number, cause: period.cause })
+    }
+
+    for undone in period.undone_closings {
+      found.push(Reopening { date: undone.date, number: undone.number, cause: :same_day })
+    }
+  }
+
+  found
 }
 
 fn spans(ledger: [Posting]) -> List<Span> {

@@ -1,7 +1,7 @@
 // Prints the development triangle.
 import csv
-import unicode { Align }
 import ./book { Book }
+import ./layout
 import ./money
 import ./triangle { Cell, Measure }
 
@@ -17,11 +17,9 @@ pub fn as_text(rebuilt: Book, measure: Measure) -> Text {
         + if triangle.is_year_end(cell.date) { " " } else { "*" }
     },
   )
-  alignments =
-    List.filled_by(rows[0].size, column => if column == 0 { Align.left } else { Align.right })
 
   var text = "{measure.title} by accident year and age in months, as of {rebuilt.as_of}\n"
-  for line in unicode.format_table(rows, alignments).lines() { text.add("{line.trim_end()}\n") }
+  text.add(layout.columns(rows, column => column > 0))
   if not triangle.is_year_end(rebuilt.as_of) {
     text.add("* Valued at {rebuilt.as_of}, before the year reached this age.\n")
   }
