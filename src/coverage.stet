@@ -11,15 +11,20 @@ pub fn Posting.date(self) -> Date { @entry.row.stamp.date }
 
 // `total` is what the coverage will have paid if the estimate comes true. Keeping that, and not
 // what's left, lets a reversal restore exactly the reserve that its payment used up.
-type Estimate { number: ClaimNumber, made: Stamp, total: Money }
+type Estimate {
+  number: ClaimNumber,
+  made: Stamp,
+  total: Money,
+  released: Date? = none,  // when its claim closed, which can be undone until that day ends
+}
 
 // What each of the accident's claim numbers says about the coverage.
 type ClaimFiles {
   ever_opened: Set<ClaimNumber> = Set(),
   open: Set<ClaimNumber> = Set(),
-  estimates: List<Estimate> = [],  // each open number's latest, oldest first
+  estimates: List<Estimate> = [],  // each number's latest, oldest first
 }
-  claim every estimate in @estimates { @open.has(estimate.number) }
+  claim every estimate in @estimates { estimate.released is not none or @open.has(estimate.number) }
 
 pub type Coverage {
   pub readonly name: Text,
@@ -132,29 +137,34 @@ fn ClaimFiles.refusal(self, row: Transaction) -> Text? {
 
 // `paid` is what the coverage had paid before this entry.
 fn ClaimFiles.apply(edit self, entry: Entry, paid: Money) {
-  number = entry.row.number
+  (number, date) = (entry.row.number, entry.row.stamp.date)
+  @estimates.retain(estimate => estimate.released is none or estimate.released == some(date))
   match entry.row.action {
     :open | :reopen => {
       @ever_opened.add(number)
       @open.add(number)
+      for edit estimate in @estimates {
+        if estimate.number == number { estimate.released = none }
+      }
     }
     :close => {
-      @drop_estimate(number)
+      for edit estimate in @estimates {
+        if estimate.number == number { estimate.released = date }
+      }
+
       _ = @open.swap_remove(number)
     }
-    :estimate(amount) => if @open.has(number) {
-      @drop_estimate(number)
-      @estimates.push(Estimate { number, made: entry.row.stamp, total: paid + amount })
+    :estimate(amount) => {
+      @estimates.retain(estimate => estimate.number != number)
+      if @open.has(number) {
+        @estimates.push(Estimate { number, made: entry.row.stamp, total: paid + amount })
+      }
     }
     :transfer(transfer) => if transfer.direction is :payment
         and entry.standing is :copy_of(original) {
       @deduct_copy(number, original, transfer.amount)
     }
   }
-}
-
-fn ClaimFiles.drop_estimate(edit self, number: Str) {
-  @estimates.retain(estimate => estimate.number != number)
 }
 
 // A duplicate that made its estimate after a payment, and books its copy only now, still expected
@@ -166,6 +176,6 @@ fn ClaimFiles.deduct_copy(edit self, number: Str, original: Stamp, amount: Money
 
 // Linked claims estimate the same loss, so only the latest estimate counts.
 fn ClaimFiles.reserve(self, paid: Money) -> Money {
-  latest = @estimates.last() else return 0
+  latest = @estimates.last_where(estimate => estimate.released is none) else return 0
   if latest.total > paid { latest.total - paid } else { 0 }
 }

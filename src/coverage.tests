@@ -30,6 +30,11 @@ test "a reopening doesn't bring back the old reserve" {
   expect reserves("A open; A estimate 100; A close; A reopen") == [0, 100, 0, 0]
 }
 
+test "a closing that's undone the same day does" {
+  expect reserves("A open; A estimate 100; A close, A reopen") == [0, 100, 0, 100]
+  expect reserves("A open; A estimate 100; A close; A close, A reopen") == [0, 100, 0, 0, 0]
+}
+
 test "duplicates share one reserve, and closing one leaves the other's estimate" {
   expect reserves(
     "A open; A estimate 100; B open; B estimate 120; B payment 30 P1; B close; A close"
