@@ -5,6 +5,8 @@ import time { Date }
 import ./book { Book }
 import ./claim_view
 import ./log_file
+import ./movements { Threshold }
+import ./report_view
 import ./transactions { BadLog, Remark }
 import ./triangle { Measure }
 import ./triangle_view
@@ -16,9 +18,15 @@ data Options {
 }
 
 type Command =
+  | report(log: cli.FileOrDash, ReportOptions)  // print the table, and explain large movements
   | table(log: cli.FileOrDash, TableOptions)  // print just the table by accident year and age
-  | reopenings(log: cli.FileOrDash)           // list the reopenings, real and clerical
-  | show(log: cli.FileOrDash, number: Text)   // print the history of a claim and those linked to it
+  | reopenings(log: cli.FileOrDash)  // list the reopenings, real and clerical
+  | show(log: cli.FileOrDash, number: Text)  // print the history of a claim and those linked to it
+
+data ReportOptions {
+  large: Threshold = :share(10),  // the smallest large movement, as a percentage or an amount
+  top: Size = 5,                  // how many claims to name for each movement
+}
 
 data TableOptions {
   measure: Measure = :cost,  // what to show
@@ -26,6 +34,7 @@ data TableOptions {
 }
 
 Options is cli.Cli { as_of as "--as-of DATE", command as "COMMAND" }
+ReportOptions is cli.Cli { large as "--large SIZE" }
 TableOptions is cli.Cli { measure as "--measure" }
 
 type NotText {}
@@ -33,6 +42,7 @@ type UnknownClaim { number: Text, as_of: Date }
 
 fn run(options: Options) -> Text {
   match options.command {
+    :report(log, wanted) => report_view.report(load(log, options.as_of), wanted.large, wanted.top)
     :table(log, wanted) => {
       rebuilt = load(log, options.as_of)
       if wanted.csv {
