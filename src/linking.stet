@@ -13,10 +13,10 @@ pub data LinkedClaims {
 
 // Returns the accidents in the order of their first transactions.
 pub fn join(log: LogFile, edit warnings: List<Remark>) -> List<LinkedClaims> {
+  check_links(log, edit warnings)
   ids = accident_ids(log)
   dates = log.accident_dates.group_by(given => ids[given.number])
   history = log.transactions.sorted_by(row => row.stamp)
-  warnings.append(dangling_links(log))
 
   var accidents = List<LinkedClaims>(), problems = List<Remark>()
   for id, rows in history.group_by(row => ids[row.number]) {
@@ -71,20 +71,29 @@ fn earliest_date(given: [AccidentDate], edit warnings: List<Remark>) -> Date {
   earliest.date
 }
 
-// A mistyped link leaves a duplicate unmerged, so the user has to hear of it.
-fn dangling_links(log: LogFile) -> List<Remark> {
-  var known = Set<ClaimNumber>(), warnings = List<Remark>()
+// Looks at the links to numbers that have no row of their own. One such link may be a typo, which
+// leaves a duplicate unmerged. Several may be a filler such as N/A, which would merge strangers.
+fn check_links(log: LogFile, edit warnings: List<Remark>) {
+  var known = Set<ClaimNumber>(), problems = List<Remark>()
   for row in log.transactions { known.add(row.number) }
   for link in log.links {
-    for number in [link.number, link.other] {
-      if known.has(number) { continue }
-      known.add(number)
-      warnings.push(Remark {
-        line: link.line,
-        message: "the linked claim {number} has no transactions",
+    if known.has(link.number) { continue }
+    known.add(link.number)
+    warnings.push(Remark { line: link.line, message: "{link.number} has no transactions" })
+  }
+
+  dangling = log.links.filter(link => not known.has(link.other))
+  for unknown, links in dangling.group_by(link => link.other) {
+    line = links[0].line
+    if links.all(link => link.number == links[0].number) {
+      warnings.push(Remark { line, message: "the linked claim {unknown} isn't in the log" })
+    } else {
+      problems.push(Remark {
+        line,
+        message: "several claims link to {unknown}, which isn't in the log",
       })
     }
   }
 
-  warnings
+  if not problems.is_empty() { fail BadLog { problems } }
 }

@@ -31,11 +31,26 @@ test "the earliest accident date wins, with a warning" {
     == ["2: the accident date 2021-01-01 differs from 2020-12-31 on line 3, which is used"]
 }
 
-test "a number with no transactions still joins the claims that link to it" {
-  (accidents, warnings) =
-    joined(["2021-01-05,A,glass,open,,,2021-01-01,X", "2021-01-06,B,glass,open,,,,X"])
+test "a link to an unknown number gets a warning" {
+  (_, warnings) =
+    joined(["2021-01-05,A,glass,open,,,2021-01-01,X", "2021-01-06,A,glass,close,,,,X"])
+  expect warnings == ["2: the linked claim X isn't in the log"]
+}
+
+test "a filler in the column of links doesn't merge strangers" {
+  rows: List<Str> = [
+    "2021-01-05,A,glass,open,,,2021-01-01,N/A", "2021-01-06,B,glass,open,,,2021-01-01,N/A",
+  ]
+  expect problems_in(() => { _ = joined(rows) })
+    == ["2: several claims link to N/A, which isn't in the log"]
+}
+
+test "a number with no transactions can join claims by rows of its own" {
+  (accidents, warnings) = joined([
+    "2021-01-05,A,glass,open,,,2021-01-01,X", "2021-01-06,B,glass,open", "2021-01-07,X,,link,,,,B",
+  ])
   expect accidents.size == 1
-  expect warnings == ["2: the linked claim X has no transactions"]
+  expect warnings == ["4: X has no transactions"]
 }
 
 test "an accident needs a date, and nothing can come before it" {
