@@ -21,3 +21,28 @@ each one changes the figures.
 4. A reserve is never negative, and a closed coverage has none.
 5. Every transaction belongs to exactly one accident, and so to one row of the table.
 6. The claims listed behind a movement add up to that movement.
+
+## Other rules
+- Spaces around a cell, and the case of ASCII letters, are ignored everywhere in the log.
+- A log with a problem gives no figures. Every malformed row is listed, or else each accident's
+  first row that can't follow the others.
+- These are refused: a row before its accident date; a row on a coverage that nobody has opened; a
+  closing or an estimate from a claim number that hasn't opened it; an estimate above zero on a
+  closed claim; and one reference with two amounts or two coverages in an accident. So a check that
+  pays two coverages, or a partial refund, needs a reference for each part.
+- The amounts in a log, ignoring signs, may add up to 10^15, so that no total overflows.
+- Opening what's open, or closing what's closed, changes nothing.
+- A payment or a recovery on a closed coverage counts, and doesn't reopen it.
+- A link closes nothing. A duplicate that's never closed keeps its coverage open, and its estimate.
+- A payment counts from its first booking. It comes off each estimate once, even a duplicate's
+  estimate that's made between the payment and that duplicate's copy of it.
+- Reversing a payment on an open coverage puts it back in the reserve, except for any part that
+  went beyond the estimate. A reversal from a linked number that never booked it voids it outright.
+- A reopening that's still open is judged by what has happened so far.
+- Links and accident dates hold at every date, even those booked after `--as-of`.
+- A link to a number that isn't in the log gets a warning. It's refused if several claims link to
+  that number, since it may be a filler such as N/A.
+- Without `--as-of`, transactions dated in the future are left out, with a warning.
+- The table has no row for a year without accidents. If the as-of date isn't December 31, each
+  row's last cell is valued early. It has a star in text, and no mark in CSV.
+- A movement names its `--top` largest accidents, and any more that are large by themselves.
