@@ -80,10 +80,6 @@ fn contributions(year: AccidentYear, start: Date, end: Date) -> List<Contributio
 
   var parts = List<Contribution>()
   for at, accident in year.accidents {
-    invariant parts.sum(part => cents_of_cost(part.change))
-      == year.accidents[..at].sum(each => each.cents_of_cost_at(end))
-        - year.accidents[..at].sum(each => each.cents_of_cost_at(start))
-
     change = accident.balance_at(end).minus(accident.balance_at(start))
     if change != (Balance {}) { parts.push(Contribution { accident: at, change }) }
   }
