@@ -69,5 +69,5 @@ NOTES.md has the finer rules, and the guesses behind these.
 - The changes in a year's accidents add up to the change in its cost. Choosing which to name is
   only tested.
 
-Reading the log, joining linked claims, sorting rows into coverages and years, and printing are
+Reading the log, joining linked claims, sorting rows by date, coverage and year, and printing are
 only tested: by examples, against a slow model on generated logs, and on a million rows.

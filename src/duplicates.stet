@@ -123,6 +123,11 @@ fn Booking.stands(self) -> Bool { @is_held_by.any((_, is_held) => is_held) }
 
 fn id_of(transfer: Transfer) -> TransferId { (transfer.direction, transfer.reference) }
 
+// The claims on `mark` share `id_of` with its code, so this says what an id means.
+pub proof fn same_reference_is_same_transfer(a: Transfer, b: Transfer) {
+  claim (id_of(a) == id_of(b)) == (a.direction == b.direction and a.reference == b.reference)
+}
+
 spec fn cents_counted(entries: [Entry], id: TransferId) -> Int {
   entries.sum(
     entry => if entry.standing is :counted
