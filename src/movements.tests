@@ -23,6 +23,12 @@ test "a movement is large from the very cent that reaches the threshold" {
   expect named_for([105, 114.99], threshold) is none
 }
 
+test "a share of a negative cost is a share of its size" {
+  limit = Threshold.share(10)
+  expect limit.is_reached(each(Money(20), -20), cost_before: -200)
+  expect not limit.is_reached(each(Money(19.99), -19.99), cost_before: -200)
+}
+
 test "a rise and a fall don't hide each other" {
   expect named_for([150, 100, 50], "10%") == some([0, 2])
 }

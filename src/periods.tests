@@ -41,6 +41,11 @@ test "nor is a duplicate that turns up late" {
   expect causes("B open; B estimate 90; B payment 80 P1; B close") == [:duplicate]
 }
 
+test "a number that has had the coverage open is no duplicate, however it first appeared" {
+  first = each("open", "reopen")
+  expect causes("B {first}; B close; B open; B estimate 5").last() == some(:renewed_work)
+}
+
 test "work after an undone closing belongs to the period that it continues" {
   expect causes("A reopen; A close, A reopen; A payment 5 P2") == [:renewed_work]
 }
