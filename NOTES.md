@@ -35,9 +35,11 @@ each one changes the figures.
 - A payment or a recovery on a closed coverage counts, and doesn't reopen it.
 - A link closes nothing. A duplicate that's never closed keeps its coverage open, and its estimate.
 - A payment counts from its first booking. It comes off each estimate once, even a duplicate's
-  estimate that's made between the payment and that duplicate's copy of it.
+  estimate that's made between the payment and that duplicate's copy of it. A payment that's voided
+  and then booked again starts afresh.
 - Reversing a payment on an open coverage puts it back in the reserve, except for any part that
   went beyond the estimate. A reversal from a linked number that never booked it voids it outright.
+  One from a number that has ever booked it takes back only that number's copy.
 - A reopening that's still open is judged by what has happened so far.
 - Links and accident dates hold at every date, even those booked after `--as-of`.
 - A link to a number that isn't in the log gets a warning. It's refused if several claims link to

@@ -50,6 +50,19 @@ test "a copied payment comes off the reserve once, whenever the duplicate estima
   expect reserves("A open; A payment 30 P1; A estimate 70; B payment 30 P1") == [0, 0, 70, 70]
 }
 
+test "so does the copy of a payment that was voided and booked again" {
+  void = each("A payment -30 P1", "B payment -30 P1")
+  steps =
+    "A open, B open; B payment 30 P1; {void}; A payment 30 P1; B estimate 100; B payment 30 P1"
+  expect replay(steps).balance == Balance { paid: 30, reserve: 70 }
+}
+
+test "but a copy that's reversed and booked again doesn't come off twice" {
+  expect reserves(
+    "A open, B open; A payment 30 P1; B estimate 100; B payment 30 P1; B payment -30 P1; B payment 30 P1"
+  ) == [0, 0, 0, 100, 70, 70, 70]
+}
+
 test "a row that can't follow the others is refused" {
   step = each("close", "reopen", "estimate 0", "payment 1 P1", "recovery 1 R1")
   expect problem("A {step}") == "A hasn't opened glass yet"

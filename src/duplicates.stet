@@ -7,7 +7,7 @@ import ./transactions { ClaimNumber, Direction, Remark, Stamp, Transaction, Tran
 
 pub type Standing =
   | counted
-  | copy_of(Stamp)  // a claim number first books a transfer that another has booked
+  | copy_of(Stamp)  // a claim number's first booking since another's made the transfer count
   | redundant       // a repeated row, or a reversal of one copy among several
 
 pub data Entry { row: Transaction, standing: Standing }
@@ -22,12 +22,18 @@ pub fn Entry.amount_counted(self, direction: Direction) -> Money {
 
 type TransferId = (Direction, Text)
 
+// What has become of one claim number's copy of a transfer.
+type Holding =
+  | held
+  | reversed  // while another copy keeps the transfer standing
+  | voided    // along with the transfer itself, which may have been booked again since
+
 // What's known of one transfer.
 type Booking {
   counted_at: Stamp,  // the latest row that counted
   coverage: Text,
   amount: Money,
-  is_held_by: Map<ClaimNumber, Bool>,  // false once that claim number has reversed it
+  holdings: Map<ClaimNumber, Holding>,  // for each claim number that has ever booked it
 }
 
 // Takes one accident's rows, oldest first. Fails if a reference is used for different things.
@@ -81,7 +87,7 @@ fn book(edit bookings: Map<TransferId, Booking>, row: Transaction, transfer: Tra
     counted_at: row.stamp,
     coverage: row.coverage,
     amount: transfer.amount,
-    is_held_by: Map(),
+    holdings: Map(),
   })
 
   is_reversal = transfer.amount != booking.amount
@@ -102,24 +108,22 @@ fn Booking.record(edit self, number: Str, is_reversal: Bool) -> Standing {
   claim if is_reversal { (old self).stands() or not @stands() } else { @stands() }
 
   stood = @stands()
-  is_new_holder = not is_reversal and not @is_held_by.has(number)
-  if is_reversal and not @is_held_by.has(number) {
-    // This number has no copy to take back, so it's voiding the transfer itself.
-    @is_held_by.clear()
-  } else {
-    @is_held_by[number] = not is_reversal
+  holding = @holdings.get(number)
+  if not is_reversal {
+    @holdings[number] = :held
+    if not stood { return :counted }
+    return if holding is none | some(:voided) { :copy_of(@counted_at) } else { :redundant }
   }
 
-  if @stands() != stood {
-    :counted
-  } else if is_new_holder {
-    :copy_of(@counted_at)
-  } else {
-    :redundant
-  }
+  if holding is some(:held) { @holdings[number] = :reversed }
+
+  // A number that never booked the transfer has no copy to take back, so it voids them all.
+  if holding is not none and @stands() { return :redundant }
+  for _, edit each in @holdings { each = :voided }
+  if stood { :counted } else { :redundant }
 }
 
-fn Booking.stands(self) -> Bool { @is_held_by.any((_, is_held) => is_held) }
+fn Booking.stands(self) -> Bool { @holdings.any((_, holding) => holding is :held) }
 
 fn id_of(transfer: Transfer) -> TransferId { (transfer.direction, transfer.reference) }
 

@@ -43,6 +43,11 @@ test "a linked claim can void a payment that it never booked" {
   expect standings([a_pays, b_reverses, a_reverses]) == "counted, counted, redundant"
 }
 
+test "reversing a copy that was already voided doesn't lose a later booking" {
+  expect standings([a_pays, b_reverses, b_pays, a_reverses])
+    == "counted, counted, counted, redundant"
+}
+
 test "a reference can't stand for two things" {
   expect standings([a_pays, each("B,glass,payment,100.01,P1", "B,rental,payment,100,P1")])
     == "3: payment P1 has another amount or coverage on line 2"

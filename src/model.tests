@@ -79,7 +79,7 @@ data Guess { number: Claim, left: Int, unseen: List<Int>, closed_on: Int? = none
 
 // Takes the steps of one coverage of one accident.
 fn model_figure(steps: [Step], measure: Measure) -> Int {
-  var held = List<(Claim, Int)>(), ever_held = List<(Claim, Int)>(), guesses = List<Guess>()
+  var held = List<(Claim, Int)>(), seen = List<(Claim, Int)>(), guesses = List<Guess>()
   for step in steps {
     paid_before = cents_held(held)
     match step.act {
@@ -93,11 +93,11 @@ fn model_figure(steps: [Step], measure: Measure) -> Int {
       }
       :estimate(pick) => {
         guesses.retain(guess => guess.number != step.number)
-        unseen = held.map(each => each.1).filter(each => not ever_held.has((step.number, each)))
+        unseen = held.map(each => each.1).filter(each => not seen.has((step.number, each)))
         guesses.push(Guess { number: step.number, left: cents[pick], unseen })
       }
       :pay(pick) => {
-        is_copy = held.any(each => each.1 == pick) and not ever_held.has((step.number, pick))
+        is_copy = held.any(each => each.1 == pick) and not seen.has((step.number, pick))
         for edit guess in guesses {
           if is_copy and guess.number == step.number and guess.unseen.has(pick) {
             guess.left -= cents[pick]
@@ -105,12 +105,13 @@ fn model_figure(steps: [Step], measure: Measure) -> Int {
         }
 
         held.push((step.number, pick))
-        ever_held.push((step.number, pick))
+        seen.push((step.number, pick))
       }
       :void(pick) => held.retain(each => each != (step.number, Int(pick)))
       :recover(_) => {}
     }
 
+    seen.retain(((_, pick)) => held.any(each => each.1 == pick))
     for edit guess in guesses {
       guess.left -= cents_held(held) - paid_before
       guess.unseen.retain(pick => held.any(each => each.1 == pick))
