@@ -1,169 +1,192 @@
-// Compares the triangles of generated logs with a slow model, which is written from the README and
+// Compares the output for generated logs with a slow model, which is written from the README and
 // calls none of the program's code.
-import ./book
-import ./helpers { day, header }
+import ./book { Book }
+import ./generated { Claim, Cover, Day, Draft, History, Kind, Pick, Step, cents, days, dollars }
+import ./helpers { day }
 import ./log_file
 import ./movements
 import ./report_view
 import ./triangle { Measure }
 import ./triangle_view
 
-// a and b are linked. c is another accident in their year.
-table Claim | accident: Int | year: Int {
-  a         | 0             | 2020
-  b         | 0             | 2020
-  c         | 1             | 2020
-  d         | 2             | 2019
+data Figures { paid: Int = 0, recovered: Int = 0, reserve: Int = 0 }
+
+fn Figures.cost(self) -> Int { @paid - @recovered + @reserve }
+
+fn Figures.plus(self, other: Figures, sign: Int = 1) -> Figures {
+  Figures {
+    paid: @paid + sign * other.paid,
+    recovered: @recovered + sign * other.recovered,
+    reserve: @reserve + sign * other.reserve,
+  }
 }
 
-type Cover = glass | injury
+type Id = (Kind, Pick)
 
-// The k-th reference always has the k-th amount.
-type Pick = Int where 0 <= it < 3
+data Move { id: Id, number: Claim, amount: Int }
 
-const cents: [Int; 3] = [0, 3001, 10_050]
-const days: List<Text> = ["2020-12-30", "2020-12-31", "2021-01-01", "2021-12-31", "2022-06-30"]
+fn Step.move(self) -> Move? {
+  match @act {
+    :plus(kind, pick) => Move { id: (kind, pick), number: @number, amount: cents[pick] }
+    :minus(kind, pick) => Move { id: (kind, pick), number: @number, amount: -cents[pick] }
+    else => none
+  }
+}
 
-type Act = open | close | estimate(Pick) | pay(Pick) | void(Pick) | recover(Pick)
-type Day = Int where 0 <= it < 5
-
-data Step { day: Day, number: Claim, cover: Cover, act: Act }
-
-// Opens everything first. Then it adds whatever a step needs to be valid: a reopening before an
-// estimate, and a payment before its reversal.
-fn valid_history(steps: [Step]) -> List<Step> {
-  var history = List<Step>()
-  for number in Claim.all {
-    for cover in Cover.all { history.push(Step { day: 0, number, cover, act: :open }) }
+// Takes the moves of one reference. A booking lasts until its own number reverses it, or one that
+// has never booked it does.
+fn stands(moves: [Move]) -> Bool {
+  var holders = List<Claim>(), bookers = List<Claim>()
+  for move in moves {
+    if move.amount == moves[0].amount {
+      holders.push(move.number)
+      bookers.push(move.number)
+    } else {
+      holders.retain(holder => holder != move.number and bookers.has(move.number))
+    }
   }
 
-  for step in steps.sorted_by(each => each.day) {
-    if step.act is :estimate(_) { history.push(Step { ..step, act: :open }) }
-    if step.act is :void(pick)
-        and not history.any(each => each == Step { ..step, day: each.day, act: :pay(pick) }) {
-      history.push(Step { ..step, act: :pay(pick) })
-    }
-
-    history.push(step)
-  }
-
-  history
+  not holders.is_empty()
 }
 
-fn dollars(amount: Int) -> Text {
-  "{if amount < 0 { "-" } else { "" }}{amount.abs() / 100}.{(amount.abs() % 100).zero_pad(2)}"
-}
+// `unseen` has the payments that stood when the estimate was made, and that its number has yet to
+// copy.
+data Guess { number: Claim, left: Int, unseen: List<Id>, closed_on: Int? = none }
 
-// The days are written newest first, since a log needn't be sorted.
-fn log_of(history: [Step]) -> Text {
-  var text = "{header}\n2022-06-30,b,,link,,,,a\n"
-  for step in history.sorted_by(each => -each.day) {
-    what: Text = match step.act {
-      :open => "open,,"
-      :close => "close,,"
-      :estimate(pick) => "estimate,{dollars(cents[pick])},"
-      :pay(pick) => "payment,{dollars(cents[pick])},{step.cover.name}{pick}"
-      :void(pick) => "payment,{dollars(-cents[pick])},{step.cover.name}{pick}"
-      :recover(pick) => "recovery,{dollars(cents[pick])},{step.cover.name}{pick}"
+// One coverage of one accident, after a step.
+data State { step: Step, figures: Figures, is_open: Bool, is_duplicate_row: Bool }
+
+fn states_of(steps: [Step]) -> List<State> {
+  var states = List<State>(), guesses = List<Guess>(), figures = Figures {}
+  var standing = List<Id>(), seen = List<(Claim, Id)>()  // who has booked what now stands
+  for at, step in steps {
+    var is_duplicate_row = false
+    has_open = generated.is_open(steps[..at + 1].filter(each => each.number == step.number))
+    guesses.retain(guess => guess.closed_on is none or guess.closed_on == some(step.day))
+    for edit guess in guesses {
+      if guess.number == step.number {
+        guess.closed_on = if has_open { none } else { step.day }
+      }
     }
 
-    text.add(
-      "{days[step.day]},{step.number.name},{step.cover.name},{what},{step.number.year}-07-01,\n"
+    if step.act is :estimate(pick) {
+      guesses.retain(guess => guess.number != step.number)
+      unseen = standing.filter(id => id.0 is :payment and not seen.has((step.number, id)))
+      if has_open {
+        guesses.push(Guess { number: step.number, left: cents[pick], unseen })
+      }
+    }
+
+    if step.move() is some(move) {
+      moves = steps[..at + 1].filter_map(each => each.move()).filter(each => each.id == move.id)
+      is_booking = move.amount == moves[0].amount
+      is_duplicate_row = stands(moves) == standing.has(move.id)
+      change = if is_duplicate_row { 0 } else { move.amount }
+      if move.id.0 is :payment { figures.paid += change } else { figures.recovered += change }
+      for edit guess in guesses {
+        is_late_copy = is_booking and guess.number == step.number and guess.unseen.has(move.id)
+        if move.id.0 is :payment {
+          guess.left -= if is_late_copy { move.amount } else { change }
+        }
+
+        if is_late_copy or not stands(moves) { guess.unseen.retain(id => id != move.id) }
+      }
+
+      if is_booking { seen.push((step.number, move.id)) }
+      if not stands(moves) { seen.retain(each => each.1 != move.id) }
+      standing = Set.of(seen.map(each => each.1)).keys()
+    }
+
+    figures.reserve = max(guesses.last_where(guess => guess.closed_on is none)?.left else 0, 0)
+    is_open = Claim.all.any(
+      number => generated.is_open(steps[..at + 1].filter(each => each.number == number))
     )
+    states.push(State { step, figures, is_open, is_duplicate_row })
+  }
+
+  states
+}
+
+data Case { numbers: List<Claim>, year: Int, covers: List<List<State>> }
+
+// The accidents that have a step by this day, in the order of their first steps.
+fn cases_of(history: History, as_of: Day) -> List<Case> {
+  history.steps
+    .group_by(step => history.accident_of(step.number))
+    .map((linked, steps) => Case {
+      numbers: Set.of(steps.map(step => step.number)).keys(),
+      year: linked.map(number => number.year).min() else panic("an accident has a number"),
+      covers: steps
+        .filter(step => step.day <= as_of)
+        .group_by(step => step.cover)
+        .values()
+        .map(states_of),
+    })
+    .filter(case => not case.covers.is_empty())
+}
+
+fn figures_at(cases: [Case], year_end: Int) -> Figures {
+  var total = Figures {}
+  for case in cases {
+    for states in case.covers {
+      latest = states.last_where(state => days[state.step.day] <= "{year_end}-12-31") else continue
+      total = total.plus(latest.figures)
+    }
+  }
+
+  total
+}
+
+fn years_of(cases: [Case]) -> List<Int> { Set.of(cases.map(case => case.year)).keys().sorted() }
+
+fn year_of(as_of: Day) -> Int {
+  days[as_of][..4].to_int() else panic("a date begins with its year")
+}
+
+fn model_csv(cases: [Case], as_of: Day, measure: Measure) -> Text {
+  years = years_of(cases)
+  ages = year_of(as_of) + 1 - (years.first() else return "Year\n")
+  var text = "Year,{List.filled_by(ages, age => "{12 * age + 12}").join(",")}\n"
+  for year in years {
+    cells = List.filled_by(ages, age => {
+      if year + age > year_of(as_of) { return Text() }
+      figures = figures_at(cases.filter(case => case.year == year), year + age)
+      dollars(match measure {
+        :cost => figures.cost()
+        :paid => figures.paid
+        :recovered => figures.recovered
+        :reserve => figures.reserve
+      })
+    })
+
+    text.add("{year},{cells.join(",")}\n")
   }
 
   text
 }
 
-data Guess { number: Claim, left: Int, unseen: List<Int>, closed_on: Int? = none }
-
-// Takes the steps of one coverage of one accident.
-fn model_figure(steps: [Step], measure: Measure) -> Int {
-  var held = List<(Claim, Int)>(), seen = List<(Claim, Int)>(), guesses = List<Guess>()
-  for step in steps {
-    paid_before = cents_held(held)
-    match step.act {
-      :open => for edit guess in guesses {
-        if guess.number == step.number and guess.closed_on == some(step.day) {
-          guess.closed_on = none
-        }
-      }
-      :close => for edit guess in guesses {
-        if guess.number == step.number and guess.closed_on is none { guess.closed_on = step.day }
-      }
-      :estimate(pick) => {
-        guesses.retain(guess => guess.number != step.number)
-        unseen = held.map(each => each.1).filter(each => not seen.has((step.number, each)))
-        guesses.push(Guess { number: step.number, left: cents[pick], unseen })
-      }
-      :pay(pick) => {
-        is_copy = held.any(each => each.1 == pick) and not seen.has((step.number, pick))
-        for edit guess in guesses {
-          if is_copy and guess.number == step.number and guess.unseen.has(pick) {
-            guess.left -= cents[pick]
-          }
-        }
-
-        held.push((step.number, pick))
-        seen.push((step.number, pick))
-      }
-      :void(pick) => held.retain(each => each != (step.number, Int(pick)))
-      :recover(_) => {}
-    }
-
-    seen.retain(((_, pick)) => held.any(each => each.1 == pick))
-    for edit guess in guesses {
-      guess.left -= cents_held(held) - paid_before
-      guess.unseen.retain(pick => held.any(each => each.1 == pick))
-    }
-  }
-
-  recovered =
-    [0, 1, 2].filter(pick => steps.any(step => step.act == :recover(pick))).sum(pick => cents[pick])
-  reserve = max(guesses.last_where(guess => guess.closed_on is none)?.left else 0, 0)
-  match measure {
-    :paid => cents_held(held)
-    :recovered => recovered
-    :reserve => reserve
-    :cost => cents_held(held) - recovered + reserve
-  }
+fn book_for(history: History, as_of: Day) -> Book {
+  book.rebuild(log_file.parse(history.log()), day(days[as_of]))
 }
 
-fn cents_held(held: [(Claim, Int)]) -> Int {
-  Set.of(held.map(each => each.1)).keys().sum(pick => cents[pick])
-}
-
-fn model_cell(history: [Step], year: Int, valued: Int, measure: Measure) -> Text {
-  if valued > 2022 { return "" }
-  known = history.filter(step => step.number.year == year and days[step.day] <= "{valued}-12-31")
-  groups = known.group_by(step => (step.number.accident, step.cover))
-  dollars(groups.values().sum(steps => model_figure(steps, measure)))
-}
-
-// With `is_crowded`, every step falls on one coverage of the two linked claims.
-test "every cell matches the model" (steps: List<Step>, is_crowded: Bool) {
-  history = valid_history(steps.map(step => {
-    if is_crowded {
-      Step { ..step, number: Claim.all[Int(step.number) % 2], cover: :glass }
-    } else {
-      step
-    }
-  }))
-
-  rebuilt = book.rebuild(log_file.parse(log_of(history)), day("2022-06-30"))
+fn expect_cells(draft: Draft, as_of: Day) {
+  history = draft.history()
+  (rebuilt, cases) = (book_for(history, as_of), cases_of(history, as_of))
   for measure in Measure.all {
-    var expected = "Year,12,24,36,48\n"
-    for year in 2019..=2020 {
-      cells = List.filled_by(4, age => model_cell(history, year, year + age, measure))
-      expected.add("{year},{cells.join(",")}\n")
-    }
-
-    expect triangle_view.as_csv(rebuilt, measure) == expected
+    expect triangle_view.as_csv(rebuilt, measure) == model_csv(cases, as_of, measure)
   }
 }
 
-test "the named claims and the others add up to each movement" (steps: List<Step>, top: Pick) {
-  rebuilt = book.rebuild(log_file.parse(log_of(valid_history(steps))), day("2022-06-30"))
+test "every cell matches the model" (draft: Draft, as_of: Day) { expect_cells(draft, as_of) }
+
+test "every cell of a long log matches the model" {
+  for seed in 0..400 {
+    expect_cells(generated.long_draft(seed), as_of: 7 - seed % 5)
+  }
+}
+
+test "the named claims and the others add up to each movement" (draft: Draft, top: Pick) {
+  rebuilt = book_for(draft.history(), as_of: 6)
   for year in rebuilt.years {
     for movement in movements.find_large(year, rebuilt.as_of, :amount(50), top) {
       expect (movement.named + movement.others).sum(part => part.change.cost())
@@ -178,9 +201,15 @@ fn report_for(text: Str) -> Text? {
   report_view.report(rebuilt, :share(10), 5)
 }
 
-test "rows in any order never cause a panic" (steps: List<Step>, are_opened: Bool) {
-  openings = if are_opened { valid_history([]) } else { [] }
-  _ = report_for(log_of(openings + steps))
+test "rows in any order never cause a panic" (draft: Draft, are_opened: Bool) {
+  var steps = List<Step>()
+  for number in Claim.all {
+    for cover in Cover.all {
+      if are_opened { steps.push(Step { day: 0, number, cover, act: :open }) }
+    }
+  }
+
+  _ = report_for(History { steps: steps + draft.steps, links: draft.links }.log())
 }
 
 const example: [u8] = embed "../examples/log.csv"
