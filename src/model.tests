@@ -9,11 +9,11 @@ import ./report_view
 import ./triangle { Measure }
 import ./triangle_view
 
-data Figures { paid: Int = 0, recovered: Int = 0, reserve: Int = 0 }
+pub data Figures { paid: Int = 0, recovered: Int = 0, reserve: Int = 0 }
 
-fn Figures.cost(self) -> Int { @paid - @recovered + @reserve }
+pub fn Figures.cost(self) -> Int { @paid - @recovered + @reserve }
 
-fn Figures.plus(self, other: Figures, sign: Int = 1) -> Figures {
+pub fn Figures.plus(self, other: Figures, sign: Int = 1) -> Figures {
   Figures {
     paid: @paid + sign * other.paid,
     recovered: @recovered + sign * other.recovered,
@@ -54,7 +54,7 @@ fn stands(moves: [Move]) -> Bool {
 data Guess { number: Claim, left: Int, unseen: List<Id>, closed_on: Int? = none }
 
 // One coverage of one accident, after a step.
-data State { step: Step, figures: Figures, is_open: Bool, is_duplicate_row: Bool }
+pub data State { step: Step, figures: Figures, is_open: Bool, is_duplicate_row: Bool }
 
 fn states_of(steps: [Step]) -> List<State> {
   var states = List<State>(), guesses = List<Guess>(), figures = Figures {}
@@ -107,10 +107,10 @@ fn states_of(steps: [Step]) -> List<State> {
   states
 }
 
-data Case { numbers: List<Claim>, year: Int, covers: List<List<State>> }
+pub data Case { numbers: List<Claim>, year: Int, covers: List<List<State>> }
 
 // The accidents that have a step by this day, in the order of their first steps.
-fn cases_of(history: History, as_of: Day) -> List<Case> {
+pub fn cases_of(history: History, as_of: Day) -> List<Case> {
   history.steps
     .group_by(step => history.accident_of(step.number))
     .map((linked, steps) => Case {
@@ -125,7 +125,7 @@ fn cases_of(history: History, as_of: Day) -> List<Case> {
     .filter(case => not case.covers.is_empty())
 }
 
-fn figures_at(cases: [Case], year_end: Int) -> Figures {
+pub fn figures_at(cases: [Case], year_end: Int) -> Figures {
   var total = Figures {}
   for case in cases {
     for states in case.covers {
@@ -137,9 +137,9 @@ fn figures_at(cases: [Case], year_end: Int) -> Figures {
   total
 }
 
-fn years_of(cases: [Case]) -> List<Int> { Set.of(cases.map(case => case.year)).keys().sorted() }
+pub fn years_of(cases: [Case]) -> List<Int> { Set.of(cases.map(case => case.year)).keys().sorted() }
 
-fn year_of(as_of: Day) -> Int {
+pub fn year_of(as_of: Day) -> Int {
   days[as_of][..4].to_int() else panic("a date begins with its year")
 }
 
@@ -165,7 +165,7 @@ fn model_csv(cases: [Case], as_of: Day, measure: Measure) -> Text {
   text
 }
 
-fn book_for(history: History, as_of: Day) -> Book {
+pub fn book_for(history: History, as_of: Day) -> Book {
   book.rebuild(log_file.parse(history.log()), day(days[as_of]))
 }
 
