@@ -33,11 +33,11 @@ pub type Coverage {
   files: ClaimFiles = ClaimFiles {},
 }
   // Payments and recoveries are those of the rows that count, to the cent.
-  claim @balance.paid.units == @ledger.sum(posting => cents_moved(posting.entry, :payment))
-  claim @balance.recovered.units == @ledger.sum(posting => cents_moved(posting.entry, :recovery))
+  claim @balance.paid.units == @ledger.sum(posting => posting.entry.cents_moved(:payment))
+  claim @balance.recovered.units == @ledger.sum(posting => posting.entry.cents_moved(:recovery))
   claim every posting in @ledger {
-    posting.change.paid.units == cents_moved(posting.entry, :payment)
-      and posting.change.recovered.units == cents_moved(posting.entry, :recovery)
+    posting.change.paid.units == posting.entry.cents_moved(:payment)
+      and posting.change.recovered.units == posting.entry.cents_moved(:recovery)
   }
   // The ledger has every change of the reserve.
   claim @balance.reserve.units == @ledger.sum(posting => posting.change.reserve.units)
@@ -47,15 +47,6 @@ pub type Coverage {
   claim every posting in @ledger {
     if posting.leaves_open { posting.after.reserve >= 0 } else { posting.after.reserve == 0 }
   }
-
-spec fn cents_moved(entry: Entry, direction: Direction) -> Int {
-  :transfer(transfer) = entry.row.action else return 0
-  if entry.standing is :counted and transfer.direction == direction {
-    transfer.amount.units
-  } else {
-    0
-  }
-}
 
 // Takes the coverage's rows, oldest first, and fails at the first that can't follow the others.
 pub fn rebuild(name: Str, entries: [Entry]) -> Coverage {
@@ -88,11 +79,7 @@ pub fn Coverage.balance_at(self, date: Date) -> Balance {
 }
 
 spec fn Coverage.cents_moved_by(self, date: Date, direction: Direction) -> Int {
-  @ledger.sum(posting => if posting.entry.row.stamp.date <= date {
-    cents_moved(posting.entry, direction)
-  } else {
-    0
-  })
+  @ledger.sum(posting => posting.entry.cents_moved_by(date, direction))
 }
 
 spec fn Coverage.cents_reserved_at(self, date: Date) -> Int {

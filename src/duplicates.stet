@@ -2,7 +2,11 @@
 //
 // A transfer counts once while any claim number has it on its books. So reversing a duplicate's
 // copy leaves the original standing, and reversing the last copy voids it.
+part proofs/duplicates
+
+import time { Date }
 import ./money { Money }
+import ./net_transfers { TransferId }
 import ./transactions { ClaimNumber, Direction, Remark, Stamp, Transaction, Transfer }
 
 pub type Standing =
@@ -20,7 +24,14 @@ pub fn Entry.amount_counted(self, direction: Direction) -> Money {
   }
 }
 
-type TransferId = (Direction, Text)
+pub spec fn Entry.cents_moved(self, direction: Direction) -> Int {
+  :transfer(transfer) = @row.action else return 0
+  if @standing is :counted and transfer.direction == direction { transfer.amount.units } else { 0 }
+}
+
+pub spec fn Entry.cents_moved_by(self, date: Date, direction: Direction) -> Int {
+  if @row.stamp.date <= date { @cents_moved(direction) } else { 0 }
+}
 
 // What has become of one claim number's copy of a transfer.
 type Holding =
@@ -58,6 +69,15 @@ pub fn mark(rows: [Transaction]) -> List<Entry> {
     }
   }
 
+  // Reversed or not, it counts for exactly its amount while it stands, and otherwise for nothing.
+  claim if succeeds {
+    every id: TransferId {
+      cents_counted(result, id) == net_transfers.cents_due(rows, id)
+    }
+  }
+
+  claim if succeeds and transactions.is_in_date_order(rows) { is_net_of_duplicates(result, rows) }
+
   var bookings = Map<TransferId, Booking>(), entries = List<Entry>()
   for at, row in rows {
     invariant entries.map(entry => entry.row) == rows[..at]
@@ -70,15 +90,30 @@ pub fn mark(rows: [Transaction]) -> List<Entry> {
       if not is_reversed(rows, transfer) { is_intact(bookings, transfer) }
     }
 
+    invariant every id: TransferId { agrees(bookings, rows[..at], id) }
+
+    invariant every id: TransferId {
+      cents_standing(bookings, id) == net_transfers.cents_due(rows[..at], id)
+    }
+
+    invariant every i, entry in entries { moves_what_is_due(entry, rows[..i + 1]) }
+
     standing: Standing = if row.action is :transfer(transfer) {
       book(edit bookings, row, transfer)
     } else {
       :counted
     }
 
+    prove every id: TransferId { agrees(bookings, rows[..at + 1], id) }
+    prove every id: TransferId {
+      cents_standing(bookings, id) == net_transfers.cents_due(rows[..at + 1], id)
+    }
+
+    prove moves_what_is_due(Entry { row, standing }, rows[..at + 1])
     entries.push(Entry { row, standing })
   }
 
+  proof adds_up_at_every_date(entries, rows)
   entries
 }
 
@@ -104,6 +139,20 @@ fn book(edit bookings: Map<TransferId, Booking>, row: Transaction, transfer: Tra
 
 fn Booking.record(edit self, number: Str, is_reversal: Bool) -> Standing {
   claim @amount == old @amount
+  claim every other: ClaimNumber {
+    @holdings.has(other) == ((old @holdings).has(other) or (other == number and not is_reversal))
+  }
+
+  claim every other: ClaimNumber {
+    (@holdings.get(other) == some(:held))
+      == if other == number {
+        not is_reversal
+      } else {
+        (old @holdings).get(other) == some(:held)
+          and (not is_reversal or (old @holdings).has(number))
+      }
+  }
+
   claim (result is :counted) == (@stands() != (old self).stands())
   claim if is_reversal { (old self).stands() or not @stands() } else { @stands() }
 
@@ -132,6 +181,16 @@ pub proof fn same_reference_is_same_transfer(a: Transfer, b: Transfer) {
   claim (id_of(a) == id_of(b)) == (a.direction == b.direction and a.reference == b.reference)
 }
 
+// At every date, the rows that count add up to the transfers that stand, each taken once.
+pub spec fn is_net_of_duplicates(entries: [Entry], rows: [Transaction]) -> Bool {
+  every date: Date {
+    every direction: Direction {
+      entries.sum(entry => entry.cents_moved_by(date, direction))
+        == net_transfers.cents_at(rows, date, direction)
+    }
+  }
+}
+
 spec fn cents_counted(entries: [Entry], id: TransferId) -> Int {
   entries.sum(
     entry => if entry.standing is :counted
@@ -149,22 +208,5 @@ spec fn is_reversed(rows: [Transaction], transfer: Transfer) -> Bool {
     row.action is :transfer(other)
       and id_of(other) == id_of(transfer)
       and other.amount != transfer.amount
-  }
-}
-
-spec fn cents_standing(bookings: Map<TransferId, Booking>, id: TransferId) -> Int {
-  if bookings.get(id) is some(booking) and booking.stands() { booking.amount.units } else { 0 }
-}
-
-spec fn is_booked(bookings: Map<TransferId, Booking>, transfer: Transfer) -> Bool {
-  bookings.get(id_of(transfer)) is some(booking)
-    and booking.amount.units.abs() == transfer.amount.units.abs()
-}
-
-spec fn is_intact(bookings: Map<TransferId, Booking>, transfer: Transfer) -> Bool {
-  if bookings.get(id_of(transfer)) is some(booking) {
-    booking.stands() and booking.amount == transfer.amount
-  } else {
-    true
   }
 }

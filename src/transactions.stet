@@ -32,3 +32,9 @@ pub data BadLog { problems: List<Remark> }
 pub fn Transaction.remark(self, take message: Text) -> Remark {
   Remark { line: @stamp.line, message }
 }
+
+pub spec fn is_in_date_order(rows: [Transaction]) -> Bool {
+  every later in 0..rows.size {
+    every at in 0..later { rows[at].stamp.date <= rows[later].stamp.date }
+  }
+}

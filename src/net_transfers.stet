@@ -1,0 +1,93 @@
+// What an accident has really paid and recovered, defined on its rows alone, for claims to use.
+// Nothing here runs, or shares code with duplicates.stet. Rows are oldest first.
+import time { Date }
+import ./money { Money }
+import ./transactions { ClaimNumber, Direction, Transaction }
+
+// A direction and a reference.
+pub type TransferId = (Direction, Text)
+
+// The payments or the recoveries that stand at the end of a day.
+pub spec fn cents_at(rows: [Transaction], date: Date, direction: Direction) -> Int {
+  cents_in_all(rows.filter(row => row.stamp.date <= date), direction)
+}
+
+// Each reference is taken once.
+pub spec fn cents_in_all(rows: [Transaction], direction: Direction) -> Int {
+  ids(rows, direction).sum(id => cents_due(rows, id))
+}
+
+// A transfer counts for its amount while any claim number holds it.
+pub spec fn cents_due(rows: [Transaction], id: TransferId) -> Int {
+  amount = first_amount(rows, id) else return 0
+  if any number: ClaimNumber { holds(rows, id, number) } { amount.units } else { 0 }
+}
+
+// A claim number holds a transfer from when it books it, until it reverses it, or a number that has
+// never booked it does.
+pub spec fn holds(rows: [Transaction], id: TransferId, number: ClaimNumber) -> Bool {
+  last = rows.last() else return false
+  earlier = rows[..rows.size - 1]
+  if amount_for(last, id) is none { return holds(earlier, id, number) }
+  if last.number == number { return amount_for(last, id) == first_amount(rows, id) }
+  holds(earlier, id, number) and has_booked(rows, id, last.number)
+}
+
+pub spec fn has_booked(rows: [Transaction], id: TransferId, number: ClaimNumber) -> Bool {
+  last = rows.last() else return false
+  has_booked(rows[..rows.size - 1], id, number)
+    or (last.number == number
+      and amount_for(last, id) is some(amount)
+      and first_amount(rows, id) == some(amount))
+}
+
+// The first row with an id gives the transfer's amount. A row with the opposite one reverses it.
+pub spec fn first_amount(rows: [Transaction], id: TransferId) -> Money? {
+  last = rows.last() else return none
+  first_amount(rows[..rows.size - 1], id) else amount_for(last, id)
+}
+
+spec fn amount_for(row: Transaction, id: TransferId) -> Money? {
+  :transfer(transfer) = row.action else return none
+  if (transfer.direction, transfer.reference) == id { transfer.amount } else { none }
+}
+
+spec fn ids(rows: [Transaction], direction: Direction) -> [TransferId] {
+  claim every id: TransferId {
+    result.has(id) == (id.0 == direction and first_amount(rows, id) is not none)
+  }
+
+  claim every i in 0..result.size {
+    every j in 0..i { result[i] != result[j] }
+  }
+
+  last = rows.last() else return []
+  earlier = ids(rows[..rows.size - 1], direction)
+  :transfer(transfer) = last.action else return earlier
+  id = (transfer.direction, transfer.reference)
+  if transfer.direction != direction or earlier.has(id) { earlier } else { earlier + [id] }
+}
+
+// The last row changes the total by what it does to its own transfer.
+pub proof fn changes_one_transfer(rows: [Transaction], direction: Direction) {
+  require rows.size > 0
+  claim cents_in_all(rows, direction) - cents_in_all(rows[..rows.size - 1], direction)
+    == if rows[rows.size - 1].action is :transfer(transfer) and transfer.direction == direction {
+      cents_due(rows, (direction, transfer.reference))
+        - cents_due(rows[..rows.size - 1], (direction, transfer.reference))
+    } else {
+      0
+    }
+
+  (last, earlier) = (rows[rows.size - 1], rows[..rows.size - 1])
+  known = ids(earlier, direction)
+  prove every id: TransferId {
+    if amount_for(last, id) is none { cents_due(rows, id) == cents_due(earlier, id) }
+  }
+
+  if known.find_where(id => amount_for(last, id) is not none) is some(at) {
+    sum_differs_at(known, at, id => cents_due(rows, id), id => cents_due(earlier, id))
+  } else {
+    sum_same(known, id => cents_due(rows, id), id => cents_due(earlier, id))
+  }
+}

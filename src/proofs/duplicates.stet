@@ -1,0 +1,74 @@
+// The invariants of `mark`, and the lemmas that lead from them to its claims.
+part of duplicates
+
+spec fn cents_standing(bookings: Map<TransferId, Booking>, id: TransferId) -> Int {
+  if bookings.get(id) is some(booking) and booking.stands() { booking.amount.units } else { 0 }
+}
+
+spec fn is_booked(bookings: Map<TransferId, Booking>, transfer: Transfer) -> Bool {
+  bookings.get(id_of(transfer)) is some(booking)
+    and booking.amount.units.abs() == transfer.amount.units.abs()
+}
+
+spec fn is_intact(bookings: Map<TransferId, Booking>, transfer: Transfer) -> Bool {
+  if bookings.get(id_of(transfer)) is some(booking) {
+    booking.stands() and booking.amount == transfer.amount
+  } else {
+    true
+  }
+}
+
+spec fn agrees(bookings: Map<TransferId, Booking>, rows: [Transaction], id: TransferId) -> Bool {
+  if bookings.get(id) is some(booking) {
+    net_transfers.first_amount(rows, id) == some(booking.amount) and every number: ClaimNumber {
+      booking.holdings.has(number) == net_transfers.has_booked(rows, id, number)
+        and (booking.holdings.get(number) == some(:held)) == net_transfers.holds(rows, id, number)
+    }
+  } else {
+    net_transfers.first_amount(rows, id) is none and every number: ClaimNumber {
+      not net_transfers.has_booked(rows, id, number) and not net_transfers.holds(rows, id, number)
+    }
+  }
+}
+
+// `rows` ends with the entry's own.
+spec fn moves_what_is_due(entry: Entry, rows: [Transaction]) -> Bool {
+  :transfer(transfer) = entry.row.action else return true
+  rows.size > 0
+    and entry.cents_moved(transfer.direction)
+      == net_transfers.cents_due(rows, id_of(transfer))
+        - net_transfers.cents_due(rows[..rows.size - 1], id_of(transfer))
+}
+
+proof fn adds_up_at_every_date(entries: [Entry], rows: [Transaction]) {
+  require entries.map(entry => entry.row) == rows
+  require every i, entry in entries { moves_what_is_due(entry, rows[..i + 1]) }
+  claim if transactions.is_in_date_order(rows) { is_net_of_duplicates(entries, rows) }
+
+  if not transactions.is_in_date_order(rows) { return }
+  prove every date: Date {
+    every direction: Direction {
+      entries.sum(entry => entry.cents_moved_by(date, direction))
+        == net_transfers.cents_at(rows, date, direction)
+    }
+  } by {
+    adds_up_by_date(entries, rows, date, :payment)
+    adds_up_by_date(entries, rows, date, :recovery)
+  }
+}
+
+proof fn adds_up_by_date(entries: [Entry], rows: [Transaction], date: Date, direction: Direction) {
+  require entries.map(entry => entry.row) == rows, transactions.is_in_date_order(rows)
+  require every i, entry in entries { moves_what_is_due(entry, rows[..i + 1]) }
+  claim entries.sum(entry => entry.cents_moved_by(date, direction))
+    == net_transfers.cents_at(rows, date, direction)
+
+  last = rows.last() else return
+  earlier = rows[..rows.size - 1]
+  adds_up_by_date(entries[..rows.size - 1], earlier, date, direction)
+  if last.stamp.date <= date {
+    net_transfers.changes_one_transfer(rows, direction)
+    filter_all(rows, row => row.stamp.date <= date)
+    filter_all(earlier, row => row.stamp.date <= date)
+  }
+}
