@@ -76,7 +76,7 @@ pub fn mark(rows: [Transaction]) -> List<Entry> {
     }
   }
 
-  claim if succeeds and transactions.is_in_date_order(rows) { is_net_of_duplicates(result, rows) }
+  claim if succeeds and transactions.is_oldest_first(rows) { is_net_of_duplicates(result, rows) }
 
   var bookings = Map<TransferId, Booking>(), entries = List<Entry>()
   for at, row in rows {

@@ -33,8 +33,20 @@ pub fn Transaction.remark(self, take message: Text) -> Remark {
   Remark { line: @stamp.line, message }
 }
 
-pub spec fn is_in_date_order(rows: [Transaction]) -> Bool {
+pub spec fn is_oldest_first(rows: [Transaction]) -> Bool {
   every later in 0..rows.size {
-    every at in 0..later { rows[at].stamp.date <= rows[later].stamp.date }
+    every at in 0..later { rows[at].stamp <= rows[later].stamp }
+  }
+}
+
+pub proof fn filter_keeps_order(rows: [Transaction], keeps: fn(Transaction) -> Bool) {
+  require is_oldest_first(rows)
+  claim is_oldest_first(rows.filter(keeps))
+
+  if rows.size > 0 {
+    filter_keeps_order(rows[..rows.size - 1], keeps)
+    prove every kept in rows[..rows.size - 1].filter(keeps) {
+      kept.stamp <= rows[rows.size - 1].stamp
+    }
   }
 }

@@ -43,9 +43,9 @@ spec fn moves_what_is_due(entry: Entry, rows: [Transaction]) -> Bool {
 proof fn adds_up_at_every_date(entries: [Entry], rows: [Transaction]) {
   require entries.map(entry => entry.row) == rows
   require every i, entry in entries { moves_what_is_due(entry, rows[..i + 1]) }
-  claim if transactions.is_in_date_order(rows) { is_net_of_duplicates(entries, rows) }
+  claim if transactions.is_oldest_first(rows) { is_net_of_duplicates(entries, rows) }
 
-  if not transactions.is_in_date_order(rows) { return }
+  if not transactions.is_oldest_first(rows) { return }
   prove every date: Date {
     every direction: Direction {
       entries.sum(entry => entry.cents_moved_by(date, direction))
@@ -58,7 +58,7 @@ proof fn adds_up_at_every_date(entries: [Entry], rows: [Transaction]) {
 }
 
 proof fn adds_up_by_date(entries: [Entry], rows: [Transaction], date: Date, direction: Direction) {
-  require entries.map(entry => entry.row) == rows, transactions.is_in_date_order(rows)
+  require entries.map(entry => entry.row) == rows, transactions.is_oldest_first(rows)
   require every i, entry in entries { moves_what_is_due(entry, rows[..i + 1]) }
   claim entries.sum(entry => entry.cents_moved_by(date, direction))
     == net_transfers.cents_at(rows, date, direction)
