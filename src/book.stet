@@ -1,11 +1,14 @@
 // The insurer's whole book of claims, rebuilt from the log.
+part proofs/book
+
 import time { Date }
 import ./coverage { Coverage }
-import ./duplicates
+import ./duplicates { Entry }
 import ./linking { LinkedClaims }
 import ./log_file { LogFile }
 import ./money { Balance }
-import ./transactions { BadLog, ClaimNumber, Remark }
+import ./net_transfers
+import ./transactions { BadLog, ClaimNumber, Direction, Remark, Transaction }
 
 pub data Book {
   as_of: Date,
@@ -15,7 +18,12 @@ pub data Book {
 
 pub data AccidentYear { year: Int, accidents: List<Accident> }
 
-pub data Accident { numbers: List<ClaimNumber>, date: Date, coverages: List<Coverage> }
+pub data Accident {
+  numbers: List<ClaimNumber>,
+  date: Date,
+  coverages: List<Coverage>,
+  history: ProofOnly<List<Transaction>>,  // its rows in the log, even those after the as-of date
+}
 
 // Transactions after `as_of` are left out. Later links still hold, since a payment that's known to
 // be a duplicate was one all along.
@@ -35,11 +43,39 @@ pub fn rebuild(log: LogFile, as_of: Date) -> Book {
 }
 
 fn rebuild_accident(linked: LinkedClaims, as_of: Date) -> Accident {
+  proved require transactions.is_oldest_first(linked.transactions)
+  claim if succeeds {
+    result.numbers == linked.numbers
+      and result.date == linked.accident_date
+      and result.history == linked.transactions
+  }
+
+  claim if succeeds { result.counts_each_transfer_once(as_of) }
+  claim if succeeds { result.has_each_row_once(as_of) }
+
   end = linked.transactions.partition_point(row => row.stamp.date <= as_of)
-  entries = duplicates.mark(linked.transactions[..end])
-  coverages =
-    entries.group_by(entry => entry.row.coverage).map((name, rows) => coverage.rebuild(name, rows))
-  Accident { numbers: linked.numbers, date: linked.accident_date, coverages }
+  proof prefix_is_all_up_to(linked.transactions, end, as_of)
+  coverages = by_coverage(duplicates.mark(linked.transactions[..end]))
+  Accident {
+    numbers: linked.numbers,
+    date: linked.accident_date,
+    coverages,
+    history: proof_only(linked.transactions),
+  }
+}
+
+fn by_coverage(entries: [Entry]) -> List<Coverage> {
+  proved require transactions.is_oldest_first(entries.map(entry => entry.row))
+  claim if succeeds { shares_out(result, entries) }
+
+  groups = entries.group_by(entry => entry.row.coverage)
+  coverages = groups.map((name, rows) => {
+    proof group_is_oldest_first(entries, name)
+    coverage.rebuild(name, rows)
+  })
+
+  proof groups_share_out(coverages, entries, groups)
+  coverages
 }
 
 // This moves the accidents, where `group_by` would copy every ledger.
@@ -85,4 +121,38 @@ pub spec fn Accident.cents_of_cost_at(self, date: Date) -> Int {
 
 pub spec fn AccidentYear.cents_of_cost_at(self, date: Date) -> Int {
   @accidents.sum(accident => accident.cents_of_cost_at(date))
+}
+
+pub spec fn Accident.cents_moved_by(self, date: Date, direction: Direction) -> Int {
+  @coverages.sum(each => each.cents_moved_by(date, direction))
+}
+
+// Merging duplicate claims never counts a payment twice, and never loses one.
+pub spec fn Accident.counts_each_transfer_once(self, as_of: Date) -> Bool {
+  every date: Date {
+    every direction: Direction {
+      if date <= as_of {
+        @cents_moved_by(date, direction) == net_transfers.cents_at(@history, date, direction)
+      }
+    }
+  }
+}
+
+// Each row up to the as-of date is in one ledger, which is its own coverage's.
+pub spec fn Accident.has_each_row_once(self, as_of: Date) -> Bool {
+  (every row: Transaction {
+    times_posted(@coverages, row)
+      == if row.stamp.date <= as_of { @history.count_of(row) } else { 0 }
+  }) and are_kept_apart(@coverages)
+}
+
+spec fn are_kept_apart(coverages: [Coverage]) -> Bool {
+  every at, each in coverages {
+    each.ledger.all(posting => posting.entry.row.coverage == each.name)
+      and every i in 0..at { coverages[i].name != each.name }
+  }
+}
+
+spec fn times_posted(coverages: [Coverage], row: Transaction) -> Int {
+  coverages.sum(each => each.ledger.count(posting => posting.entry.row == row))
 }

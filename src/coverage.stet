@@ -32,6 +32,8 @@ pub type Coverage {
   pub readonly ledger: List<Posting> = [],
   files: ClaimFiles = ClaimFiles {},
 }
+  // The ledger is in date order, so a day's last posting is where the coverage stood that night.
+  claim transactions.is_oldest_first(@ledger.map(posting => posting.entry.row))
   // Payments and recoveries are those of the rows that count, to the cent.
   claim @balance.paid.units == @ledger.sum(posting => posting.entry.cents_moved(:payment))
   claim @balance.recovered.units == @ledger.sum(posting => posting.entry.cents_moved(:recovery))
@@ -50,10 +52,19 @@ pub type Coverage {
 
 // Takes the coverage's rows, oldest first, and fails at the first that can't follow the others.
 pub fn rebuild(name: Str, entries: [Entry]) -> Coverage {
-  claim if succeeds { result.ledger.map(posting => posting.entry) == entries }
+  proved require transactions.is_oldest_first(entries.map(entry => entry.row))
+  claim if succeeds {
+    result.name == name and result.ledger.map(posting => posting.entry) == entries
+  }
 
   var coverage = Coverage { name }
-  for entry in entries { coverage.post(entry) }
+  for at, entry in entries {
+    invariant coverage.name == name
+      and coverage.ledger.map(posting => posting.entry) == entries[..at]
+
+    coverage.post(entry)
+  }
+
   coverage
 }
 
@@ -78,11 +89,11 @@ pub fn Coverage.balance_at(self, date: Date) -> Balance {
   }
 }
 
-spec fn Coverage.cents_moved_by(self, date: Date, direction: Direction) -> Int {
+pub spec fn Coverage.cents_moved_by(self, date: Date, direction: Direction) -> Int {
   @ledger.sum(posting => posting.entry.cents_moved_by(date, direction))
 }
 
-spec fn Coverage.cents_reserved_at(self, date: Date) -> Int {
+pub spec fn Coverage.cents_reserved_at(self, date: Date) -> Int {
   latest = @ledger.last_where(posting => posting.entry.row.stamp.date <= date) else return 0
   latest.after.reserve.units
 }
@@ -93,6 +104,7 @@ pub spec fn Coverage.cents_of_cost_at(self, date: Date) -> Int {
 }
 
 fn Coverage.post(edit self, entry: Entry) {
+  proved require every posting in @ledger { posting.entry.row.stamp <= entry.row.stamp }
   claim if succeeds {
     @ledger.map(posting => posting.entry) == (old @ledger).map(posting => posting.entry) + [entry]
   }
