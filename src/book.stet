@@ -28,8 +28,38 @@ pub data Accident {
 // Transactions after `as_of` are left out. Later links still hold, since a payment that's known to
 // be a duplicate was one all along.
 pub fn rebuild(log: LogFile, as_of: Date) -> Book {
+  claim if succeeds { result.as_of == as_of and is_by_year(result.years) }
+
+  // Every transaction belongs to exactly one accident, and so to one row of the table.
+  claim if succeeds {
+    every row: Transaction {
+      result.years.sum(year => times_in(year.accidents, row))
+        == times_due(log.transactions, row, as_of)
+    }
+  }
+
+  claim if succeeds {
+    every year in result.years {
+      every accident in year.accidents { accident.is_from(log, as_of) }
+    }
+  }
+
   var accidents = List<Accident>(), warnings = List<Remark>(), problems = List<Remark>()
-  for linked in take linking.join(log, edit warnings) {
+  joined = linking.join(log, edit warnings)
+  spec all = joined
+  for at, linked in take joined {
+    invariant every accident in accidents { accident.is_from(log, as_of) }
+    invariant if problems.is_empty() {
+      every row: Transaction {
+        times_in(accidents, row)
+          == if row.stamp.date <= as_of {
+            all[..at].sum(each => each.transactions.count_of(row))
+          } else {
+            0
+          }
+      }
+    }
+
     accident = rebuild_accident(linked, as_of) catch problem {
       problems.push(problem)
       continue
@@ -52,6 +82,9 @@ fn rebuild_accident(linked: LinkedClaims, as_of: Date) -> Accident {
 
   claim if succeeds { result.counts_each_transfer_once(as_of) }
   claim if succeeds { result.has_each_row_once(as_of) }
+  claim if succeeds and not result.coverages.is_empty() {
+    linked.transactions.any(row => row.stamp.date <= as_of)
+  }
 
   end = linked.transactions.partition_point(row => row.stamp.date <= as_of)
   proof prefix_is_all_up_to(linked.transactions, end, as_of)
@@ -66,7 +99,9 @@ fn rebuild_accident(linked: LinkedClaims, as_of: Date) -> Accident {
 
 fn by_coverage(entries: [Entry]) -> List<Coverage> {
   proved require transactions.is_oldest_first(entries.map(entry => entry.row))
-  claim if succeeds { shares_out(result, entries) }
+  claim if succeeds {
+    shares_out(result, entries) and result.is_empty() == entries.is_empty()
+  }
 
   groups = entries.group_by(entry => entry.row.coverage)
   coverages = groups.map((name, rows) => {
@@ -80,9 +115,33 @@ fn by_coverage(entries: [Entry]) -> List<Coverage> {
 
 // This moves the accidents, where `group_by` would copy every ledger.
 fn by_year(take accidents: List<Accident>) -> List<AccidentYear> {
+  claim is_by_year(result)
+  claim every row: Transaction {
+    result.sum(year => times_in(year.accidents, row)) == times_in(old accidents, row)
+  }
+
+  claim every year in result {
+    every accident in year.accidents {
+      any given in old accidents { identical(accident, given) }
+    }
+  }
+
   accidents.sort_by_int(accident => accident.date.year)
+  spec sorted = accidents
   var years = List<AccidentYear>()
-  for accident in take accidents {
+  for at, accident in take accidents {
+    invariant is_by_year(years)
+    invariant if years.last() is some(last) { at > 0 and last.year == sorted[at - 1].date.year }
+    invariant every row: Transaction {
+      years.sum(year => times_in(year.accidents, row)) == times_in(sorted[..at], row)
+    }
+
+    invariant every year in years {
+      every each in year.accidents {
+        any given in sorted { identical(each, given) }
+      }
+    }
+
     year: Int = accident.date.year
     if years.last()?.year != some(year) { years.push(AccidentYear { year, accidents: [] }) }
     years[years.size - 1].accidents.push(accident)
@@ -104,6 +163,7 @@ pub fn Accident.name(self) -> Text { @numbers.join("+") }
 
 pub fn Accident.balance_at(self, date: Date) -> Balance {
   claim result.paid.units - result.recovered.units + result.reserve.units == @cents_of_cost_at(date)
+  claim @stands_at(date, result)
 
   money.total(@coverages.map(each => each.balance_at(date)))
 }
@@ -111,6 +171,7 @@ pub fn Accident.balance_at(self, date: Date) -> Balance {
 pub fn AccidentYear.balance_at(self, date: Date) -> Balance {
   // At every date, cost is payments minus recoveries plus remaining reserves, to the cent.
   claim result.cost().units == @cents_of_cost_at(date)
+  claim @stands_at(date, result)
 
   money.total(@accidents.map(accident => accident.balance_at(date)))
 }
@@ -139,11 +200,14 @@ pub spec fn Accident.counts_each_transfer_once(self, as_of: Date) -> Bool {
 }
 
 // Each row up to the as-of date is in one ledger, which is its own coverage's.
-pub spec fn Accident.has_each_row_once(self, as_of: Date) -> Bool {
-  (every row: Transaction {
-    times_posted(@coverages, row)
-      == if row.stamp.date <= as_of { @history.count_of(row) } else { 0 }
-  }) and are_kept_apart(@coverages)
+spec fn Accident.has_each_row_once(self, as_of: Date) -> Bool {
+  are_kept_apart(@coverages) and every row: Transaction {
+    times_posted(@coverages, row) == times_due(@history, row, as_of)
+  }
+}
+
+spec fn times_due(rows: [Transaction], row: Transaction, as_of: Date) -> Int {
+  if row.stamp.date <= as_of { rows.count_of(row) } else { 0 }
 }
 
 spec fn are_kept_apart(coverages: [Coverage]) -> Bool {
@@ -155,4 +219,43 @@ spec fn are_kept_apart(coverages: [Coverage]) -> Bool {
 
 spec fn times_posted(coverages: [Coverage], row: Transaction) -> Int {
   coverages.sum(each => each.ledger.count(posting => posting.entry.row == row))
+}
+
+spec fn times_in(accidents: [Accident], row: Transaction) -> Int {
+  accidents.sum(accident => times_posted(accident.coverages, row))
+}
+
+pub spec fn Accident.is_from(self, log: LogFile, as_of: Date) -> Bool {
+  @numbers.size > 0
+    and linking.is_history_of(@history, log, @numbers[0])
+    and linking.is_date_of(@date, log, @numbers[0])
+    and @date <= as_of
+    and @has_each_row_once(as_of)
+    and @counts_each_transfer_once(as_of)
+}
+
+// Each year that has accidents appears once, in order, with just its own.
+spec fn is_by_year(years: [AccidentYear]) -> Bool {
+  every at, year in years {
+    year.accidents.size > 0
+      and (every accident in year.accidents { accident.date.year == year.year })
+      and every i in 0..at { years[i].year < year.year }
+  }
+}
+
+pub spec fn Accident.cents_reserved_at(self, date: Date) -> Int {
+  @coverages.sum(each => each.cents_reserved_at(date))
+}
+
+pub spec fn Accident.stands_at(self, date: Date, balance: Balance) -> Bool {
+  balance.paid.units == @cents_moved_by(date, :payment)
+    and balance.recovered.units == @cents_moved_by(date, :recovery)
+    and balance.reserve.units == @cents_reserved_at(date)
+}
+
+pub spec fn AccidentYear.stands_at(self, date: Date, balance: Balance) -> Bool {
+  balance.paid.units == @accidents.sum(accident => accident.cents_moved_by(date, :payment))
+    and balance.recovered.units
+      == @accidents.sum(accident => accident.cents_moved_by(date, :recovery))
+    and balance.reserve.units == @accidents.sum(accident => accident.cents_reserved_at(date))
 }

@@ -41,7 +41,10 @@ pub fn join(log: LogFile, edit warnings: List<Remark>) -> List<LinkedClaims> {
   }
 
   for id, rows in groups {
-    invariant every accident in accidents { accident.is_from(log) }
+    invariant if problems.is_empty() {
+      every accident in accidents { accident.is_from(log) }
+    }
+
     invariant if problems.is_empty() {
       every row: Transaction {
         accidents.sum(accident => accident.transactions.count_of(row))
@@ -85,6 +88,7 @@ pub spec fn LinkedClaims.is_from(self, log: LogFile) -> Bool {
   @numbers.size > 0
     and is_history_of(@transactions, log, @numbers[0])
     and is_date_of(@accident_date, log, @numbers[0])
+    and every row in @transactions { @accident_date <= row.stamp.date }
 }
 
 // This is the earliest accident date that any linked number gives.

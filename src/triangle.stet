@@ -1,7 +1,9 @@
 // The development triangle: each accident year, valued at the end of each year of its life.
 import time { Date }
 import ./book { AccidentYear }
+import ./log_file { LogFile }
 import ./money { Balance, Money }
+import ./net_transfers
 
 // `age` is in months from the start of the accident year. The last cell is dated before its age is
 // reached, unless the book ends with a year.
@@ -24,8 +26,31 @@ pub fn Measure.amount(self, balance: Balance) -> Money {
 }
 
 pub fn row(year: AccidentYear, as_of: Date) -> List<Cell> {
+  claim result.size == max(as_of.year + 1 - year.year, 0)
+  claim every at, cell in result { cell.is_at(at, year, as_of) }
+  claim if year.accidents.all(each => each.counts_each_transfer_once(as_of)) {
+    every cell in result { cell.has_net_transfers(year) }
+  } by {
+    prove every cell in result { cell.has_net_transfers(year) } by {
+      prove cell.date <= as_of and year.stands_at(cell.date, cell.balance)
+      sum_same(
+        year.accidents,
+        each => each.cents_moved_by(cell.date, :payment),
+        each => net_transfers.cents_at(each.history, cell.date, :payment),
+      )
+      sum_same(
+        year.accidents,
+        each => each.cents_moved_by(cell.date, :recovery),
+        each => net_transfers.cents_at(each.history, cell.date, :recovery),
+      )
+    }
+  }
+
   var cells = List<Cell>()
-  for calendar_year in year.year..=as_of.year {
+  for calendar_year in year.year..as_of.year + 1 {
+    invariant cells.size == calendar_year - year.year
+    invariant every at, cell in cells { cell.is_at(at, year, as_of) }
+
     year_end = Date.of(calendar_year, 12, 31) else panic("every year has a last day")
     date = if as_of < year_end { as_of } else { year_end }
     cells.push(Cell { age: 12 * (cells.size + 1), date, balance: year.balance_at(date) })
@@ -35,3 +60,35 @@ pub fn row(year: AccidentYear, as_of: Date) -> List<Cell> {
 }
 
 pub fn is_year_end(date: Date) -> Bool { date.month == 12 and date.day == 31 }
+
+// A cell values its year on a December 31, or on the as-of date if it's the last.
+pub spec fn Cell.is_at(self, at: Int, year: AccidentYear, as_of: Date) -> Bool {
+  @age == 12 * (at + 1)
+    and @date.year == year.year + at
+    and (if @date.year == as_of.year {
+      @date == as_of
+    } else {
+      @date.month == 12 and @date.day == 31
+    })
+    and year.stands_at(@date, @balance)
+    and @balance.paid.units - @balance.recovered.units + @balance.reserve.units
+      == year.cents_of_cost_at(@date)
+}
+
+spec fn Cell.has_net_transfers(self, year: AccidentYear) -> Bool {
+  @balance.paid.units
+      == year.accidents.sum(each => net_transfers.cents_at(each.history, @date, :payment))
+    and @balance.recovered.units
+      == year.accidents.sum(each => net_transfers.cents_at(each.history, @date, :recovery))
+}
+
+// From the log to the table: a year has cells, and each has every transfer that stands, once.
+pub proof fn cells_count_each_transfer_once(log: LogFile, as_of: Date, at: Size) {
+  claim if book.rebuild(log, as_of) returns rebuilt {
+    if rebuilt.years.get(at) is some(year) {
+      if row(year, as_of) returns cells {
+        cells.size > 0 and every cell in cells { cell.has_net_transfers(year) }
+      }
+    }
+  }
+}
