@@ -1,7 +1,10 @@
 // Rebuilds one coverage of one accident, a transaction at a time.
+part proofs/coverage
+
 import time { Date }
 import ./duplicates { Entry }
 import ./money { Balance, Money }
+import ./reserves
 import ./transactions { ClaimNumber, Direction, Stamp, Transaction }
 
 // A row of the log, with what it did to the coverage.
@@ -43,12 +46,25 @@ pub type Coverage {
   }
   // The ledger has every change of the reserve.
   claim @balance.reserve.units == @ledger.sum(posting => posting.change.reserve.units)
+  // Each posting has the balance that the rows so far give, with exactly the reserve that's due.
+  claim every at, posting in @ledger { posting.follows(entries_of(@ledger)[..at + 1]) }
+  claim @files.follow(entries_of(@ledger), @balance.paid.units)
   // A reserve is never negative, and a closed coverage has none.
   claim @balance.reserve >= 0
   claim if @files.open.is_empty() { @balance.reserve == 0 }
   claim every posting in @ledger {
     if posting.leaves_open { posting.after.reserve >= 0 } else { posting.after.reserve == 0 }
   }
+
+pub spec fn entries_of(ledger: [Posting]) -> [Entry] { ledger.map(posting => posting.entry) }
+
+// `entries` ends with the posting's own.
+spec fn Posting.follows(self, entries: [Entry]) -> Bool {
+  @after.paid.units == entries.sum(entry => entry.cents_moved(:payment))
+    and @after.recovered.units == entries.sum(entry => entry.cents_moved(:recovery))
+    and @after.reserve.units == reserves.cents_after(entries)
+    and @leaves_open == reserves.is_open(entries)
+}
 
 // Takes the coverage's rows, oldest first, and fails at the first that can't follow the others.
 pub fn rebuild(name: Str, entries: [Entry]) -> Coverage {
@@ -69,7 +85,11 @@ pub fn rebuild(name: Str, entries: [Entry]) -> Coverage {
 }
 
 // A coverage is open while any of its claim numbers has it open.
-pub fn Coverage.is_open(self) -> Bool { not @files.open.is_empty() }
+pub fn Coverage.is_open(self) -> Bool {
+  claim result == reserves.is_open(entries_of(@ledger))
+
+  not @files.open.is_empty()
+}
 
 // Where the coverage stood at the end of a day.
 pub fn Coverage.balance_at(self, date: Date) -> Balance {
@@ -77,6 +97,7 @@ pub fn Coverage.balance_at(self, date: Date) -> Balance {
   claim result.recovered.units == @cents_moved_by(date, :recovery)
   claim result.reserve.units == @cents_reserved_at(date) and result.reserve >= 0
 
+  proof up_to_is_prefix(@ledger, date)
   latest = @ledger.last_where(posting => posting.date() <= date)
   Balance {
     paid: @ledger.sum(posting => if posting.date() <= date { posting.change.paid } else { 0 }),
@@ -94,8 +115,7 @@ pub spec fn Coverage.cents_moved_by(self, date: Date, direction: Direction) -> I
 }
 
 pub spec fn Coverage.cents_reserved_at(self, date: Date) -> Int {
-  latest = @ledger.last_where(posting => posting.entry.row.stamp.date <= date) else return 0
-  latest.after.reserve.units
+  reserves.cents_after(entries_of(@ledger).filter(entry => entry.row.stamp.date <= date))
 }
 
 // Cost, as SPEC.md defines it.
@@ -110,14 +130,17 @@ fn Coverage.post(edit self, entry: Entry) {
   }
 
   if @files.refusal(entry.row) is some(reason) { fail entry.row.remark(reason) }
-  @files.apply(entry, @balance.paid)
+  spec earlier = entries_of(@ledger)
+  @files.apply(entry, @balance.paid, proof_only(earlier))
 
   paid = @balance.paid + entry.amount_counted(:payment)
   recovered = @balance.recovered + entry.amount_counted(:recovery)
+  proof latest_gives_reserve(@files, earlier + [entry], paid.units)
   after = Balance { paid, recovered, reserve: @files.reserve(paid) }
   leaves_open = not @files.open.is_empty()
   @ledger.push(Posting { entry, change: after.minus(@balance), after, leaves_open })
   @balance = after
+  prove entries_of(@ledger) == earlier + [entry]
 }
 
 // Each of these means that the log has lost a row, or misspells a coverage.
@@ -135,9 +158,18 @@ fn ClaimFiles.refusal(self, row: Transaction) -> Text? {
 }
 
 // `paid` is what the coverage had paid before this entry.
-fn ClaimFiles.apply(edit self, entry: Entry, paid: Money) {
+fn ClaimFiles.apply(edit self, entry: Entry, paid: Money, earlier: ProofOnly<List<Entry>>) {
+  proved require @follow(earlier, paid.units)
+  claim @follow(earlier + [entry], paid.units + entry.cents_moved(:payment))
+
+  proof next_entry_comes_off(earlier, entry)
   (number, date) = (entry.row.number, entry.row.stamp.date)
   @estimates.retain(estimate => estimate.released is none or estimate.released == some(date))
+  prove are_in_order(@estimates, earlier)
+  prove every i, a in @estimates {
+    every j, b in @estimates { i == j or a.number != b.number }
+  }
+
   match entry.row.action {
     :open | :reopen => {
       @ever_opened.add(number)
@@ -169,6 +201,21 @@ fn ClaimFiles.apply(edit self, entry: Entry, paid: Money) {
 // A duplicate that made its estimate after a payment, and books its copy only now, still expected
 // that money to be paid. Left alone, it would be in the cost twice: as paid, and as reserved.
 fn ClaimFiles.deduct_copy(edit self, number: Str, original: Stamp, amount: Money) {
+  proved require every i, a in @estimates {
+    every j, b in @estimates { i == j or a.number != b.number }
+  }
+
+  claim identical(@open, old @open) and @estimates.size == (old @estimates).size
+  claim every at, was in old @estimates {
+    now = @estimates[at]
+    now.number == was.number
+      and now.made == was.made
+      and now.released == was.released
+      and now.total.units
+        == was.total.units
+          - if was.number == number and was.made > original { amount.units } else { 0 }
+  }
+
   edit estimate = @estimates.last_where(each => each.number == number) else return
   if estimate.made > original { estimate.total -= amount }
 }

@@ -1,0 +1,76 @@
+// What a coverage's reserve should be, defined on its rows alone, for claims to use. Nothing here
+// runs, or shares code with coverage.stet. Entries are oldest first.
+import ./duplicates { Entry }
+import ./transactions { ClaimNumber }
+
+// The reserve is what's left of the latest estimate that's in force.
+pub spec fn cents_after(entries: [Entry]) -> Int {
+  at = latest_in_force(entries, end: entries.size) else return 0
+  max(cents_left(entries, at), 0)
+}
+
+pub spec fn latest_in_force(entries: [Entry], end: Int) -> Int? {
+  claim if result is some(at) { 0 <= at < end and is_in_force(entries, at) }
+  claim every at in (result else -1) + 1..end { not is_in_force(entries, at) }
+
+  if end <= 0 { return none }
+  if is_in_force(entries, end - 1) { end - 1 } else { latest_in_force(entries, end - 1) }
+}
+
+// An estimate is in force if its number had the coverage open, hasn't estimated again, and has
+// undone every later closing on the day that it made it.
+pub spec fn is_in_force(entries: [Entry], at: Int) -> Bool {
+  is_own_latest(entries, at) and every later in at + 1..entries.size {
+    if closes(entries[later], entries[at].row.number) { is_undone(entries, later) }
+  }
+}
+
+pub spec fn is_own_latest(entries: [Entry], at: Int) -> Bool {
+  row = entries.get(at)?.row else return false
+  row.action is :estimate(_)
+    and has_open(entries[..at], row.number)
+    and every later in at + 1..entries.size {
+      entries[later].row.number != row.number or entries[later].row.action is not :estimate(_)
+    }
+}
+
+pub spec fn is_undone(entries: [Entry], at: Int) -> Bool {
+  closing = entries.get(at)?.row else return false
+  any later in at + 1..entries.size {
+    opens(entries[later], closing.number) and entries[later].row.stamp.date == closing.stamp.date
+  }
+}
+
+// Later payments come off an estimate, and so do its own number's copies of earlier ones.
+pub spec fn cents_left(entries: [Entry], at: Int) -> Int {
+  estimate = entries.get(at) else return 0
+  :estimate(amount) = estimate.row.action else return 0
+  amount.units
+    - entries[at + 1..].sum(later => later.cents_moved(:payment) + cents_copied(later, estimate))
+}
+
+pub spec fn cents_copied(entry: Entry, estimate: Entry) -> Int {
+  :transfer(transfer) = entry.row.action else return 0
+  :copy_of(original) = entry.standing else return 0
+  is_own = entry.row.number == estimate.row.number and transfer.direction is :payment
+  if is_own and original < estimate.row.stamp { transfer.amount.units } else { 0 }
+}
+
+// A coverage is open while any of its claim numbers has it open.
+pub spec fn is_open(entries: [Entry]) -> Bool {
+  any number: ClaimNumber { has_open(entries, number) }
+}
+
+pub spec fn has_open(entries: [Entry], number: ClaimNumber) -> Bool {
+  last = entries.last() else return false
+  opens(last, number)
+    or (not closes(last, number) and has_open(entries[..entries.size - 1], number))
+}
+
+pub spec fn opens(entry: Entry, number: ClaimNumber) -> Bool {
+  entry.row.number == number and entry.row.action is :open | :reopen
+}
+
+pub spec fn closes(entry: Entry, number: ClaimNumber) -> Bool {
+  entry.row.number == number and entry.row.action is :close
+}
