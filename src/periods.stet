@@ -1,7 +1,10 @@
 // Finds a coverage's open periods, and tells real reopenings from clerical ones.
+part proofs/periods
+
 import time { Date }
 import ./coverage { Posting }
 import ./money { Money }
+import ./reserves
 import ./transactions { Action, ClaimNumber }
 
 // Why a coverage was opened. Every reopening but `renewed_work` is clerical.
@@ -22,6 +25,8 @@ pub data Period {
   paid: Money,
   recovered: Money,
   undone_closings: List<UndoneClosing>,
+  start: Size,  // where it lies in the ledger
+  end: Size,
 }
 
 // A closing that's undone on the same day doesn't end a period.
@@ -33,29 +38,67 @@ pub data Reopening { date: Date, number: ClaimNumber, cause: Cause }
 type Span { start: Size, end: Size, is_new_number: Bool, undone_closings: List<UndoneClosing> = [] }
 
 pub fn find(ledger: [Posting]) -> List<Period> {
-  spans(ledger).map(span => {
-    postings = ledger[span.start..span.end]
-    first = ledger[span.start].entry.row
-    last = ledger[span.end - 1]
-    closed = if last.leaves_open { none } else { some(last.date()) }
-    is_brief = closed == some(first.stamp.date)
-    Period {
-      number: first.number,
-      opened: first.stamp.date,
-      closed,
-      cause: if span.start == 0 {
-        :first_report
-      } else {
-        judge_reopening(postings, span.is_new_number, is_brief)
-      },
-      paid: postings.sum(posting => posting.change.paid),
-      recovered: postings.sum(posting => posting.change.recovered),
-      undone_closings: span.undone_closings,
+  // The periods are in order, and have every row that leaves the coverage open.
+  claim every at, period in result {
+    is_period(ledger, period.start, period.end) and (at == 0 or result[at - 1].end <= period.start)
+  }
+
+  claim every at, posting in ledger {
+    if posting.leaves_open {
+      any period in result { period.start <= at < period.end }
     }
-  })
+  }
+
+  claim every period in result { period.describes(ledger) }
+
+  // A claim reopened only to record a recovery isn't counted as renewed work.
+  claim every period in result {
+    if ledger[period.start..period.end].all(posting => is_paperwork(posting.entry.row.action)) {
+      period.cause != :renewed_work
+    }
+  }
+
+  spans(ledger).map(span => period_of(ledger, span))
+}
+
+fn period_of(ledger: [Posting], span: Span) -> Period {
+  claim result.start == span.start and result.end == span.end
+  claim if span.start < span.end and span.is_new_number == begins_duplicate(ledger, span.start) {
+    result.describes(ledger)
+  }
+
+  postings = ledger[span.start..span.end]
+  first = ledger[span.start].entry.row
+  last = ledger[span.end - 1]
+  closed = if last.leaves_open { none } else { some(last.date()) }
+  is_brief = closed == some(first.stamp.date)
+  Period {
+    number: first.number,
+    opened: first.stamp.date,
+    closed,
+    cause: if span.start == 0 {
+      :first_report
+    } else {
+      judge_reopening(postings, span.is_new_number, is_brief)
+    },
+    paid: postings.sum(posting => posting.change.paid),
+    recovered: postings.sum(posting => posting.change.recovered),
+    undone_closings: span.undone_closings,
+    start: span.start,
+    end: span.end,
+  }
 }
 
 pub fn reopenings(ledger: [Posting]) -> List<Reopening> {
+  // Each later period is listed once with its verdict, and an undone closing is never real.
+  claim if find(ledger) returns all {
+    every cause: Cause {
+      if cause is not :first_report | :same_day {
+        result.count(each => each.cause == cause) == all.count(period => period.cause == cause)
+      }
+    }
+  }
+
   var found = List<Reopening>()
   for period in find(ledger) {
     if period.cause != :first_report {
@@ -71,8 +114,22 @@ pub fn reopenings(ledger: [Posting]) -> List<Reopening> {
 }
 
 fn spans(ledger: [Posting]) -> List<Span> {
+  claim are_spans_up_to(result, ledger, ledger.size)
+
   var found = List<Span>(), openers = Set<ClaimNumber>(), was_open = false
   for at, posting in ledger {
+    invariant was_open == (at > 0 and ledger[at - 1].leaves_open)
+    invariant every number: ClaimNumber { openers.has(number) == has_opened(ledger, at, number) }
+    invariant are_spans_up_to(found, ledger, at)
+    invariant latest_open(ledger, at)
+      == if found.last() is some(last) {
+        some(if was_open { last.end - 1 } else { last.end - 2 })
+      } else {
+        none
+      }
+
+    invariant if was_open { found.last()?.end == some(at) }
+
     row = posting.entry.row
     if posting.leaves_open and not was_open {
       if found.last() is some(last) and ledger[last.end - 1].date() == posting.date() {
@@ -107,6 +164,8 @@ fn judge_reopening(postings: [Posting], is_new_number: Bool, is_brief: Bool) -> 
     result == :renewed_work
   }
 
+  claim is_verdict(result, postings, is_new_number, is_brief)
+
   paid = postings.sum(posting => posting.entry.amount_counted(:payment))
   has_estimate =
     postings.any(posting => posting.entry.row.action is :estimate(amount) and amount > 0)
@@ -132,5 +191,72 @@ spec fn is_paperwork(action: Action) -> Bool {
     :open | :reopen | :close => true
     :estimate(amount) => amount == 0
     :transfer(transfer) => transfer.direction is :recovery
+  }
+}
+
+// A period begins when a closed coverage is opened, unless it was closed that very day.
+spec fn begins_period(ledger: [Posting], at: Int) -> Bool {
+  posting = ledger.get(at) else return false
+  latest = latest_open(ledger, at) else return posting.leaves_open
+  posting.leaves_open and latest + 1 < at and ledger[latest + 1].date() != posting.date()
+}
+
+spec fn latest_open(ledger: [Posting], end: Int) -> Int? {
+  claim if result is some(at) { 0 <= at < end and at < ledger.size }
+
+  posting = ledger.get(end - 1) else return none
+  if posting.leaves_open { end - 1 } else { latest_open(ledger, end - 1) }
+}
+
+// It ends with the row that closes the coverage, or else with the ledger.
+spec fn is_period(ledger: [Posting], start: Int, end: Int) -> Bool {
+  0 <= start < end <= ledger.size
+    and (every at in start..end { begins_period(ledger, at) == (at == start) })
+    and if ledger[end - 1].leaves_open {
+      end == ledger.size
+    } else {
+      start < end - 1 and ledger[end - 2].leaves_open
+    }
+}
+
+// A duplicate begins with an `open` row, from a number that has never had the coverage open.
+spec fn begins_duplicate(ledger: [Posting], at: Int) -> Bool {
+  row = ledger.get(at)?.entry.row else return false
+  row.action is :open and not has_opened(ledger, at, row.number)
+}
+
+spec fn has_opened(ledger: [Posting], end: Int, number: ClaimNumber) -> Bool {
+  any at, posting in ledger { at < end and reserves.opens(posting.entry, number) }
+}
+
+spec fn Period.describes(self, ledger: [Posting]) -> Bool {
+  if not (@start < @end <= ledger.size) { return false }
+  (first, last, postings) = (ledger[@start], ledger[@end - 1], ledger[@start..@end])
+  @number == first.entry.row.number
+    and @opened == first.date()
+    and @closed == (if last.leaves_open { none } else { some(last.date()) })
+    and @paid.units == postings.sum(posting => posting.change.paid.units)
+    and @recovered.units == postings.sum(posting => posting.change.recovered.units)
+    and if @start == 0 {
+      @cause == :first_report
+    } else {
+      is_verdict(@cause, postings, begins_duplicate(ledger, @start), @closed == some(@opened))
+    }
+}
+
+spec fn is_verdict(cause: Cause, postings: [Posting], is_duplicate: Bool, is_brief: Bool) -> Bool {
+  pays_more = postings.sum(posting => posting.entry.cents_moved(:payment)) > 0
+  sets_reserve = any posting in postings {
+    posting.entry.row.action is :estimate(amount) and amount > 0
+  }
+
+  is_real = pays_more or (sets_reserve and not is_brief and not is_duplicate)
+  recovers = any posting in postings { posting.change.recovered != 0 }
+  match cause {
+    :renewed_work => is_real
+    :duplicate => not is_real and is_duplicate
+    :recovery_only => not is_real and not is_duplicate and recovers
+    :no_work => not is_real and not is_duplicate and not recovers
+    :first_report | :same_day => false
   }
 }

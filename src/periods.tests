@@ -63,6 +63,8 @@ test "overlapping claims and undone closings make one period" {
       paid: 7,
       recovered: 0,
       undone_closings: [UndoneClosing { date: day("2021-01-04"), number: "B" }],
+      start: 0,
+      end: 7,
     },
   ]
 }

@@ -1,0 +1,26 @@
+// The invariant of `spans`.
+part of periods
+
+// These are the spans of the first `done` postings.
+spec fn are_spans_up_to(found: [Span], ledger: [Posting], done: Int) -> Bool {
+  done <= ledger.size
+    and (every at, span in found {
+      span.is_period_up_to(ledger, done) and (at == 0 or found[at - 1].end <= span.start)
+    })
+    and every at in 0..done {
+      if ledger[at].leaves_open {
+        any span in found { span.start <= at < span.end }
+      }
+    }
+}
+
+spec fn Span.is_period_up_to(self, ledger: [Posting], done: Int) -> Bool {
+  @start < @end <= done <= ledger.size
+    and @is_new_number == begins_duplicate(ledger, @start)
+    and (every at in @start..@end { begins_period(ledger, at) == (at == @start) })
+    and if ledger[@end - 1].leaves_open {
+      @end == done
+    } else {
+      @start < @end - 1 and ledger[@end - 2].leaves_open
+    }
+}
