@@ -1,0 +1,47 @@
+// The lemmas of `find_large`.
+part of movements
+
+proof fn large_come_first(parts: [Contribution], threshold: Threshold, base: Int) {
+  require is_largest_first(parts),
+    every part in parts { part.size.units == cents_of_cost(part.change).abs() }
+  claim every at, part in parts {
+    threshold.is_large(cents_of_cost(part.change), base)
+      == (at < parts.count(each => threshold.is_large(each.size.units, base)))
+  }
+
+  if parts.size > 0 { large_come_first(parts[..parts.size - 1], threshold, base) }
+}
+
+proof fn large_part_is_large_accident(
+  parts: [Contribution],
+  year: AccidentYear,
+  start: Date,
+  end: Date,
+  threshold: Threshold,
+  base: Int,
+) {
+  require are_changes_of(parts, year, start, end),
+    every part in parts { part.size.units == cents_of_cost(part.change).abs() }
+  claim (parts.count(part => threshold.is_large(part.size.units, base)) > 0)
+    == any accident in year.accidents {
+      threshold.is_large(cents_of_change(accident, start, end), base)
+    }
+
+  prove every accident in year.accidents {
+    every date: Date {
+      accident.cents_of_cost_at(date)
+        == accident.cents_moved_by(date, :payment)
+          - accident.cents_moved_by(date, :recovery)
+          + accident.cents_reserved_at(date)
+    }
+  }
+
+  if year.accidents.find_where(
+    accident => threshold.is_large(cents_of_change(accident, start, end), base)
+  ) is some(at) {
+    prove parts.count(part => part.accident == at) == 1
+    prove any part in parts { part.accident == at }
+  } else {
+    prove every part in parts { not threshold.is_large(part.size.units, base) }
+  }
+}
