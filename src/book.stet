@@ -130,16 +130,9 @@ fn by_year(take accidents: List<Accident>) -> List<AccidentYear> {
   spec sorted = accidents
   var years = List<AccidentYear>()
   for at, accident in take accidents {
-    invariant is_by_year(years)
     invariant if years.last() is some(last) { at > 0 and last.year == sorted[at - 1].date.year }
     invariant every row: Transaction {
       years.sum(year => times_in(year.accidents, row)) == times_in(sorted[..at], row)
-    }
-
-    invariant every year in years {
-      every each in year.accidents {
-        any given in sorted { identical(each, given) }
-      }
     }
 
     year: Int = accident.date.year

@@ -136,8 +136,6 @@ fn accident_ids(log: LogFile) -> Map<ClaimNumber, Size> {
   }
 
   for at, given in log.accident_dates {
-    invariant is_numbering(ids)
-    invariant every row in log.transactions { ids.has(row.number) }
     invariant every earlier in log.accident_dates[..at] { ids.has(earlier.number) }
 
     _ = intern(edit ids, given.number)
@@ -146,7 +144,6 @@ fn accident_ids(log: LogFile) -> Map<ClaimNumber, Size> {
   for at, link in log.links {
     invariant is_numbering(ids)
     invariant every given in log.accident_dates { ids.has(given.number) }
-    invariant every row in log.transactions { ids.has(row.number) }
     invariant follows_links(ids, sets, log.links[..at])
 
     one = intern(edit ids, link.number)
@@ -158,11 +155,7 @@ fn accident_ids(log: LogFile) -> Map<ClaimNumber, Size> {
 
   spec numbered = ids
   spec joined = sets
-  for _, edit id in ids {
-    invariant every k: Int { sets.smallest_in_set(k) == joined.smallest_in_set(k) }
-
-    id = sets.find(id)
-  }
+  for _, edit id in ids { id = sets.find(id) }
 
   prove every number, id in ids {
     numbered.has(number) and id == joined.smallest_in_set(numbered[number])

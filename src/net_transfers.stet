@@ -81,9 +81,6 @@ pub proof fn changes_one_transfer(rows: [Transaction], direction: Direction) {
 
   (last, earlier) = (rows[rows.size - 1], rows[..rows.size - 1])
   known = ids(earlier, direction)
-  prove every id: TransferId {
-    if amount_for(last, id) is none { cents_due(rows, id) == cents_due(earlier, id) }
-  }
 
   if known.find_where(id => amount_for(last, id) is not none) is some(at) {
     sum_differs_at(known, at, id => cents_due(rows, id), id => cents_due(earlier, id))

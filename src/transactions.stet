@@ -38,15 +38,3 @@ pub spec fn is_oldest_first(rows: [Transaction]) -> Bool {
     every at in 0..later { rows[at].stamp <= rows[later].stamp }
   }
 }
-
-pub proof fn filter_keeps_order(rows: [Transaction], keeps: fn(Transaction) -> Bool) {
-  require is_oldest_first(rows)
-  claim is_oldest_first(rows.filter(keeps))
-
-  if rows.size > 0 {
-    filter_keeps_order(rows[..rows.size - 1], keeps)
-    prove every kept in rows[..rows.size - 1].filter(keeps) {
-      kept.stamp <= rows[rows.size - 1].stamp
-    }
-  }
-}

@@ -32,7 +32,6 @@ pub fn row(year: AccidentYear, as_of: Date) -> List<Cell> {
     every cell in result { cell.has_net_transfers(year) }
   } by {
     prove every cell in result { cell.has_net_transfers(year) } by {
-      prove cell.date <= as_of and year.stands_at(cell.date, cell.balance)
       sum_same(
         year.accidents,
         each => each.cents_moved_by(cell.date, :payment),

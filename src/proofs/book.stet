@@ -15,9 +15,6 @@ proof fn prefix_is_all_up_to(rows: [Transaction], end: Int, as_of: Date) {
         rows.filter(row => row.stamp.date <= date),
       )
     }
-  } by {
-    filter_join(rows[..end], rows[end..], row => row.stamp.date <= date)
-    filter_none(rows[end..], row => row.stamp.date <= date)
   }
 }
 
@@ -25,12 +22,6 @@ proof fn group_is_oldest_first(entries: [Entry], name: Text) {
   require transactions.is_oldest_first(entries.map(entry => entry.row))
   claim transactions.is_oldest_first(
     entries.filter(entry => entry.row.coverage == name).map(entry => entry.row)
-  )
-
-  transactions.filter_keeps_order(entries.map(entry => entry.row), row => row.coverage == name)
-  prove identical(
-    entries.filter(entry => entry.row.coverage == name).map(entry => entry.row),
-    entries.map(entry => entry.row).filter(row => row.coverage == name),
   )
 }
 

@@ -108,17 +108,7 @@ proof fn kept_is_restorable(entries: [Entry], at: Int) {
   if at == earlier.size { return }
   kept_is_restorable(earlier, at)
   if reserves.has_open(earlier, number) { open_today_is_undone(earlier, number) }
-  last = entries[earlier.size]
-  prove every i in 0..earlier.size {
-    reserves.is_undone(entries, i)
-      == (reserves.is_undone(earlier, i)
-        or (reserves.opens(last, entries[i].row.number)
-          and last.row.stamp.date == entries[i].row.stamp.date))
-  }
 
-  prove reserves.is_own_latest(entries, at)
-    == (reserves.is_own_latest(earlier, at)
-      and not (last.row.number == number and last.row.action is :estimate(_)))
   if reserves.is_own_latest(earlier, at) and not reserves.has_open(earlier, number) {
     closed_is_not_undone(earlier, at)
   }
@@ -131,10 +121,6 @@ proof fn in_force_is_kept_and_open(entries: [Entry], at: Int) {
       and reserves.has_open(entries, entries[at].row.number))
 
   kept_is_restorable(entries, at)
-  if reserves.is_own_latest(entries, at)
-      and not reserves.has_open(entries, entries[at].row.number) {
-    closed_is_not_undone(entries, at)
-  }
 }
 
 proof fn latest_gives_reserve(files: ClaimFiles, entries: [Entry], paid: Int) {
@@ -152,15 +138,6 @@ proof fn latest_gives_reserve(files: ClaimFiles, entries: [Entry], paid: Int) {
         and reserves.has_open(entries, entries[at].row.number))
   } by {
     in_force_is_kept_and_open(entries, at)
-  }
-
-  if files.estimates.find_last_where(estimate => estimate.released is none) is some(i) {
-    latest = kept_at(entries, files.estimates[i].number) else -1
-    prove reserves.is_in_force(entries, latest)
-    prove every at in latest + 1..entries.size { not reserves.is_in_force(entries, at) }
-    prove reserves.latest_in_force(entries, entries.size) == some(latest)
-  } else {
-    prove every at in 0..entries.size { not reserves.is_in_force(entries, at) }
   }
 }
 
@@ -184,7 +161,6 @@ proof fn up_to_is_prefix(ledger: [Posting], date: Date) {
 
   (entries, end) =
     (entries_of(ledger), (ledger.find_last_where(posting => posting.date() <= date) else -1) + 1)
-  filter_join(entries[..end], entries[end..], entry => entry.row.stamp.date <= date)
   filter_all(entries[..end], entry => entry.row.stamp.date <= date)
   filter_none(entries[end..], entry => entry.row.stamp.date <= date)
 }

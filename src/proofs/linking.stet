@@ -41,8 +41,6 @@ proof fn group_is_history(
     row => ids.get(row.number) == ids.get(number),
     row => are_linked(log.links, number, row.number),
   )
-  transactions.filter_keeps_order(history, row => are_linked(log.links, number, row.number))
-  permutation_filter(history, log.transactions, row => are_linked(log.links, number, row.number))
 }
 
 proof fn groups_share_out(

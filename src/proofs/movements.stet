@@ -39,9 +39,6 @@ proof fn large_part_is_large_accident(
   if year.accidents.find_where(
     accident => threshold.is_large(cents_of_change(accident, start, end), base)
   ) is some(at) {
-    prove parts.count(part => part.accident == at) == 1
     prove any part in parts { part.accident == at }
-  } else {
-    prove every part in parts { not threshold.is_large(part.size.units, base) }
   }
 }
