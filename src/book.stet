@@ -81,14 +81,19 @@ fn rebuild_accident(linked: LinkedClaims, as_of: Date) -> Accident {
   }
 
   claim if succeeds { result.counts_each_transfer_once(as_of) }
-  claim if succeeds { result.has_each_row_once(as_of) }
+  claim if succeeds { result.has_each_row_once(as_of) and result.tells_copies() }
   claim if succeeds and not result.coverages.is_empty() {
     linked.transactions.any(row => row.stamp.date <= as_of)
   }
 
   end = linked.transactions.partition_point(row => row.stamp.date <= as_of)
   proof prefix_is_all_up_to(linked.transactions, end, as_of)
-  coverages = by_coverage(duplicates.mark(linked.transactions[..end]))
+  entries = duplicates.mark(linked.transactions[..end])
+  prove every at, entry in entries {
+    linked.transactions[at] == entry.row and entry.names_original(linked.transactions[..at])
+  }
+
+  coverages = by_coverage(entries)
   Accident {
     numbers: linked.numbers,
     date: linked.accident_date,
@@ -101,6 +106,12 @@ fn by_coverage(entries: [Entry]) -> List<Coverage> {
   proved require transactions.is_oldest_first(entries.map(entry => entry.row))
   claim if succeeds {
     shares_out(result, entries) and result.is_empty() == entries.is_empty()
+  }
+
+  claim if succeeds {
+    every each in result {
+      every posting in each.ledger { entries.has(posting.entry) }
+    }
   }
 
   groups = entries.group_by(entry => entry.row.coverage)
@@ -199,6 +210,16 @@ spec fn Accident.has_each_row_once(self, as_of: Date) -> Bool {
   }
 }
 
+spec fn Accident.tells_copies(self) -> Bool {
+  every each in @coverages {
+    every posting in each.ledger {
+      any at, row in @history {
+        row == posting.entry.row and posting.entry.names_original(@history[..at])
+      }
+    }
+  }
+}
+
 spec fn times_due(rows: [Transaction], row: Transaction, as_of: Date) -> Int {
   if row.stamp.date <= as_of { rows.count_of(row) } else { 0 }
 }
@@ -224,6 +245,7 @@ pub spec fn Accident.is_from(self, log: LogFile, as_of: Date) -> Bool {
     and linking.is_date_of(@date, log, @numbers[0])
     and @date <= as_of
     and @has_each_row_once(as_of)
+    and @tells_copies()
     and @counts_each_transfer_once(as_of)
 }
 

@@ -33,6 +33,12 @@ pub spec fn Entry.cents_moved_by(self, date: Date, direction: Direction) -> Int 
   if @row.stamp.date <= date { @cents_moved(direction) } else { 0 }
 }
 
+// A reserve depends on which rows are copies, and of what.
+pub spec fn Entry.names_original(self, earlier: [Transaction]) -> Bool {
+  net_transfers.original_of(@row, earlier)
+    == if @standing is :copy_of(original) { some(original) } else { none }
+}
+
 // What has become of one claim number's copy of a transfer.
 type Holding =
   | held
@@ -78,6 +84,10 @@ pub fn mark(rows: [Transaction]) -> List<Entry> {
 
   claim if succeeds and transactions.is_oldest_first(rows) { is_net_of_duplicates(result, rows) }
 
+  claim if succeeds {
+    every at, entry in result { entry.names_original(rows[..at]) }
+  }
+
   var bookings = Map<TransferId, Booking>(), entries = List<Entry>()
   for at, row in rows {
     invariant entries.map(entry => entry.row) == rows[..at]
@@ -98,6 +108,9 @@ pub fn mark(rows: [Transaction]) -> List<Entry> {
 
     invariant every i, entry in entries { moves_what_is_due(entry, rows[..i + 1]) }
 
+    invariant every id: TransferId { knows_copies(bookings, rows[..at], id) }
+    invariant every i, entry in entries { entry.names_original(rows[..i]) }
+
     standing: Standing = if row.action is :transfer(transfer) {
       book(edit bookings, row, transfer)
     } else {
@@ -109,6 +122,8 @@ pub fn mark(rows: [Transaction]) -> List<Entry> {
       cents_standing(bookings, id) == net_transfers.cents_due(rows[..at + 1], id)
     }
 
+    prove every id: TransferId { knows_copies(bookings, rows[..at + 1], id) }
+    prove (Entry { row, standing }).names_original(rows[..at])
     prove moves_what_is_due(Entry { row, standing }, rows[..at + 1])
     entries.push(Entry { row, standing })
   }
@@ -138,7 +153,17 @@ fn book(edit bookings: Map<TransferId, Booking>, row: Transaction, transfer: Tra
 }
 
 fn Booking.record(edit self, number: Str, is_reversal: Bool) -> Standing {
-  claim @amount == old @amount
+  claim @amount == old @amount and @counted_at == old @counted_at
+  claim (result is :copy_of(_))
+    == (not is_reversal and (old self).stands() and not (old self).has_copy(number))
+  claim if result is :copy_of(original) { original == @counted_at }
+  claim if (old self).stands() or every other: ClaimNumber { not (old self).has_copy(other) } {
+    every other: ClaimNumber {
+      @has_copy(other)
+        == (@stands() and ((old self).has_copy(other) or (other == number and not is_reversal)))
+    }
+  }
+
   claim every other: ClaimNumber {
     @holdings.has(other) == ((old @holdings).has(other) or (other == number and not is_reversal))
   }

@@ -111,6 +111,20 @@ pub fn long_draft(seed: Int) -> Draft {
   draft
 }
 
+// Three linked claims that only estimate, and book or reverse one payment.
+pub fn one_payment_draft(seed: Int) -> Draft {
+  var rng = random.new(seed)
+  acts: List<Act> = [:estimate(2), :plus(:payment, 1), :plus(:payment, 1), :minus(:payment, 1)]
+  steps = List.filled_by(14, _ => Step {
+    day: rng.below(days.size),
+    number: Claim.all[rng.below(3)],
+    cover: :glass,
+    act: acts[rng.below(acts.size)],
+  })
+
+  Draft { steps, links: [(:a, :b), (:c, :b)], is_crowded: false }
+}
+
 pub fn dollars(amount: Int) -> Text {
   "{if amount < 0 { "-" } else { "" }}{amount.abs() / 100}.{(amount.abs() % 100).zero_pad(2)}"
 }

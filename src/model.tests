@@ -185,6 +185,10 @@ test "every cell of a long log matches the model" {
   }
 }
 
+test "so does one payment that's copied, reversed and booked again, between estimates" {
+  for seed in 0..1000 { expect_cells(generated.one_payment_draft(seed), as_of: 7) }
+}
+
 test "the named claims and the others add up to each movement" (draft: Draft, top: Pick) {
   rebuilt = book_for(draft.history(), as_of: 6)
   for year in rebuilt.years {

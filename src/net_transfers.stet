@@ -2,7 +2,7 @@
 // Nothing here runs, or shares code with duplicates.stet. Rows are oldest first.
 import time { Date }
 import ./money { Money }
-import ./transactions { ClaimNumber, Direction, Transaction }
+import ./transactions { ClaimNumber, Direction, Stamp, Transaction }
 
 // A direction and a reference.
 pub type TransferId = (Direction, Text)
@@ -20,7 +20,11 @@ pub spec fn cents_in_all(rows: [Transaction], direction: Direction) -> Int {
 // A transfer counts for its amount while any claim number holds it.
 pub spec fn cents_due(rows: [Transaction], id: TransferId) -> Int {
   amount = first_amount(rows, id) else return 0
-  if any number: ClaimNumber { holds(rows, id, number) } { amount.units } else { 0 }
+  if stands(rows, id) { amount.units } else { 0 }
+}
+
+pub spec fn stands(rows: [Transaction], id: TransferId) -> Bool {
+  any number: ClaimNumber { holds(rows, id, number) }
 }
 
 // A claim number holds a transfer from when it books it, until it reverses it, or a number that has
@@ -39,6 +43,30 @@ pub spec fn has_booked(rows: [Transaction], id: TransferId, number: ClaimNumber)
     or (last.number == number
       and amount_for(last, id) is some(amount)
       and first_amount(rows, id) == some(amount))
+}
+
+// A row is a copy if it books a transfer that stands, and its number hasn't since it came to stand.
+// This gives the row that it's a copy of.
+pub spec fn original_of(row: Transaction, earlier: [Transaction]) -> Stamp? {
+  :transfer(transfer) = row.action else return none
+  id = (transfer.direction, transfer.reference)
+  is_booking = first_amount(earlier, id) == some(transfer.amount)
+  if is_booking and not has_copy(earlier, id, row.number) {
+    standing_since(earlier, id)
+  } else {
+    none
+  }
+}
+
+pub spec fn standing_since(rows: [Transaction], id: TransferId) -> Stamp? {
+  last = rows.last() else return none
+  if stands(rows, id) { standing_since(rows[..rows.size - 1], id) else last.stamp } else { none }
+}
+
+pub spec fn has_copy(rows: [Transaction], id: TransferId, number: ClaimNumber) -> Bool {
+  rows.size > 0
+    and stands(rows, id)
+    and (holds(rows, id, number) or has_copy(rows[..rows.size - 1], id, number))
 }
 
 // The first row with an id gives the transfer's amount. A row with the opposite one reverses it.

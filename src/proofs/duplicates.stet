@@ -31,6 +31,23 @@ spec fn agrees(bookings: Map<TransferId, Booking>, rows: [Transaction], id: Tran
   }
 }
 
+spec fn Booking.has_copy(self, number: Str) -> Bool {
+  @holdings.get(number) is some(:held | :reversed)
+}
+
+spec fn knows_copies(
+  bookings: Map<TransferId, Booking>,
+  rows: [Transaction],
+  id: TransferId,
+) -> Bool {
+  booking = bookings.get(id) else return true
+  net_transfers.standing_since(rows, id)
+      == (if booking.stands() { some(booking.counted_at) } else { none })
+    and every number: ClaimNumber {
+      booking.has_copy(number) == net_transfers.has_copy(rows, id, number)
+    }
+}
+
 // `rows` ends with the entry's own.
 spec fn moves_what_is_due(entry: Entry, rows: [Transaction]) -> Bool {
   :transfer(transfer) = entry.row.action else return true
