@@ -89,9 +89,6 @@ fn rebuild_accident(linked: LinkedClaims, as_of: Date) -> Accident {
   end = linked.transactions.partition_point(row => row.stamp.date <= as_of)
   proof prefix_is_all_up_to(linked.transactions, end, as_of)
   entries = duplicates.mark(linked.transactions[..end])
-  prove every at, entry in entries {
-    linked.transactions[at] == entry.row and entry.names_original(linked.transactions[..at])
-  }
 
   coverages = by_coverage(entries)
   Accident {

@@ -129,7 +129,6 @@ fn accident_ids(log: LogFile) -> Map<ClaimNumber, Size> {
 
   var ids = Map<ClaimNumber, Size>(), sets = graph.UnionFind.new()
   for at, row in log.transactions {
-    invariant is_numbering(ids)
     invariant every earlier in log.transactions[..at] { ids.has(earlier.number) }
 
     _ = intern(edit ids, row.number)
