@@ -40,6 +40,8 @@ each one changes the figures.
 - Reversing a payment on an open coverage puts it back in the reserve, except for any part that
   went beyond the estimate. A reversal from a linked number that never booked it voids it outright.
   One from a number that has ever booked it takes back only that number's copy.
+- A period begins as a duplicate if its first row is an `open` from a number that has never had that
+  coverage open. A `reopen` row never begins one, even from a new number.
 - A reopening that's still open is judged by what has happened so far.
 - Links and accident dates hold at every date, even those booked after `--as-of`.
 - A link to a number that isn't in the log gets a warning. It's refused if several claims link to

@@ -59,15 +59,42 @@ sorted by date, but those of one day happen in the order of their lines.
 NOTES.md has the finer rules, and the guesses behind these.
 
 ## What's proved
-- At every date, an accident year's cost is the payments that count, minus the recoveries that
-  count, plus each coverage's reserve, to the cent.
-- Among one accident's rows, a payment or a recovery never counts for more than its amount, however
-  often its reference appears. Unless it's reversed, it counts for exactly that amount.
-- A reopened period with no payment and no estimate above zero is never judged renewed work, and
-  one that pays out more always is. Finding where periods begin and end is only tested.
-- A reserve is never negative, and a closed coverage has none. Its exact size is only tested.
-- The changes in a year's accidents add up to the change in its cost. Choosing which to name is
-  only tested.
+The proofs begin with the rows that were read, and end with the figures before they're printed. They
+hold for any log that's accepted, and any as-of date.
 
-Reading the log, joining linked claims, sorting rows by date, coverage and year, and printing are
-only tested: by examples, against a slow model on generated logs, and on a million rows.
+- **Accidents.** An accident has the rows of just the claim numbers that a chain of links joins,
+  oldest first, and the earliest accident date that any of them gives. Each row up to the as-of date
+  is in exactly one ledger: its own coverage's, in its accident, under that accident's year.
+- **Payments and recoveries.** In every cell, each one that stands at the cell's date counts once
+  within its accident, for exactly its amount, and one that has been voided counts for nothing.
+  src/net_transfers.stet says when one stands, and which rows are copies. Whatever that definition
+  says, one never counts for more than its amount, and counts in full if nobody reverses it.
+- **Reserves.** After each row and at every date, a reserve is exactly what's left of the latest
+  estimate that's in force, as src/reserves.stet defines it. It's never negative, and a closed
+  coverage has none.
+- **Cost.** At every date, an accident year's cost is those payments, minus those recoveries, plus
+  those reserves, to the cent. The year has a cell for each December 31 before the as-of date's year,
+  from its own on, and a last one for the as-of date.
+- **Reopenings.** A period begins when a closed coverage is opened, unless it was closed that day,
+  and every row that leaves the coverage open is in exactly one. Its dates, amounts and verdict
+  come from its own rows, by the rule above. A period with no payment and no estimate above zero is
+  never renewed work, and a reopening that pays out more always is. A coverage's list of reopenings
+  has as many real ones as it has periods of renewed work.
+- **Movements.** Every large movement is found, and no other. Each accident that changed is listed
+  once, with its own change, largest first. The named ones and the others add up to the movement in
+  payments, recoveries, reserve and cost. No accident that's large by itself is among the others,
+  and nor is one of the `--top` largest, if its cost moved.
+
+## What's only tested
+- Reading the log and the options, choosing the default as-of date, and the warnings.
+- That a good log is accepted, and that a bad one is refused.
+- All printing, including the choice of a measure, the totals, the counts, the line of "others", the
+  events beside a named claim, and the dates and numbers in the list of reopenings.
+- The list of undone closings, the claim numbers in an accident's name, finding an accident by
+  number, and that a movement names no more claims than it has to.
+
+Examples test these, and so does a log of a million rows. A slow model also works out every cell,
+period, verdict, count and movement of generated logs, which have any links and every kind of row.
+
+That no total overflows isn't proved. A log with too much money is refused, and arithmetic that
+could overflow is checked at run time.
