@@ -73,8 +73,8 @@ hold for any log that's accepted, and any as-of date.
   estimate that's in force, as src/reserves.stet defines it. It's never negative, and a closed
   coverage has none.
 - **Cost.** At every date, an accident year's cost is those payments, minus those recoveries, plus
-  those reserves, to the cent. The year has a cell for each December 31 before the as-of date's year,
-  from its own on, and a last one for the as-of date.
+  those reserves, to the cent. Its cells are valued on each December 31 from its own year on, and
+  the last on the as-of date.
 - **Reopenings.** A period begins when a closed coverage is opened, unless it was closed that day,
   and every row that leaves the coverage open is in exactly one. Its dates, amounts and verdict
   come from its own rows, by the rule above. A period with no payment and no estimate above zero is
