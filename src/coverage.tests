@@ -63,6 +63,29 @@ test "but a copy that's reversed and booked again doesn't come off twice" {
   ) == [0, 0, 0, 100, 70, 70, 70]
 }
 
+test "a payment that's moved to a duplicate isn't also left in its reserve" {
+  move = each(
+    "B payment 30 P1, A payment -30 P1",
+    "A payment -30 P1, B payment 30 P1",
+    "A payment -30 P1, A payment 30 P1, B payment 30 P1",
+  )
+  early_copy = each("", "B payment 30 P1, B payment -30 P1; ")
+  expect replay("A open, B open; A payment 30 P1; {early_copy}B estimate 100; {move}").balance
+    == Balance { paid: 30, reserve: 70 }
+}
+
+test "a void adds nothing to an estimate that its payment never came off" {
+  expect reserves("A open, B open; A payment 30 P1; B estimate 100; A payment -30 P1")
+    == [0, 0, 0, 100, 100]
+}
+
+test "but a claim's own check can be voided and reissued after an estimate" {
+  voider = each("A", "B")
+  expect reserves(
+    "A open; A payment 30 P1; A estimate 70; {voider} payment -30 P1; A payment 30 P2"
+  ) == [0, 0, 70, 100, 70]
+}
+
 test "a row that can't follow the others is refused" {
   step = each("close", "reopen", "estimate 0", "payment 1 P1", "recovery 1 R1")
   expect problem("A {step}") == "A hasn't opened glass yet"
