@@ -34,12 +34,14 @@ each one changes the figures.
 - Opening what's open, or closing what's closed, changes nothing.
 - A payment or a recovery on a closed coverage counts, and doesn't reopen it.
 - A link closes nothing. A duplicate that's never closed keeps its coverage open, and its estimate.
-- A payment counts from its first booking. It comes off each estimate once, even a duplicate's
-  estimate that's made between the payment and that duplicate's copy of it. A payment that's voided
-  and then booked again starts afresh.
-- Reversing a payment on an open coverage puts it back in the reserve, except for any part that
-  went beyond the estimate. A reversal from a linked number that never booked it voids it outright.
-  One from a number that has ever booked it takes back only that number's copy.
+- A payment counts from its first booking, and comes off each estimate once. An estimate made while
+  a payment is on a linked number's books, and not on its own, is taken to include that payment. Its
+  own number's copy then takes it off, and a void before that copy adds nothing.
+- Any other void on an open coverage goes back into the latest estimate. If the payment came after
+  that estimate, the part that went beyond it is left out. If it came before, all of it goes back.
+  A refund, which is a negative payment with its own reference, goes back too.
+- A reversal from a linked number that never booked the payment voids it outright. One from a number
+  that has ever booked it takes back only that number's copy.
 - A period begins as a duplicate if its first row is an `open` from a number that has never had that
   coverage open. A `reopen` row never begins one, even from a new number.
 - A reopening that's still open is judged by what has happened so far.

@@ -211,7 +211,7 @@ spec fn Accident.tells_copies(self) -> Bool {
   every each in @coverages {
     every posting in each.ledger {
       any at, row in @history {
-        row == posting.entry.row and posting.entry.names_original(@history[..at])
+        row == posting.entry.row and posting.entry.tells_copies(@history[..at + 1])
       }
     }
   }

@@ -64,8 +64,8 @@ fn describe(action: Action) -> Text {
 
 fn why_not_counted(standing: Standing) -> Text {
   match standing {
-    :counted => ""
-    :copy_of(original) => " (copy of line {original.line})"
+    :counted | :voids(_, _) => ""
+    :copy_of(original, _) => " (copy of line {original.line})"
     :redundant => " (not counted)"
   }
 }

@@ -191,33 +191,18 @@ fn ClaimFiles.apply(edit self, entry: Entry, paid: Money, earlier: ProofOnly<Lis
         @estimates.push(Estimate { number, made: entry.row.stamp, total: paid + amount })
       }
     }
-    :transfer(transfer) => if transfer.direction is :payment
-        and entry.standing is :copy_of(original) {
-      @deduct_copy(number, original, transfer.amount)
-    }
+    :transfer(_) => for edit estimate in @estimates { estimate.total -= estimate.overlooked(entry) }
   }
 }
 
-// A duplicate that made its estimate after a payment, and books its copy only now, still expected
-// that money to be paid. Left alone, it would be in the cost twice: as paid, and as reserved.
-fn ClaimFiles.deduct_copy(edit self, number: Str, original: Stamp, amount: Money) {
-  proved require every i, a in @estimates {
-    every j, b in @estimates { i == j or a.number != b.number }
-  }
-
-  claim identical(@open, old @open) and @estimates.size == (old @estimates).size
-  claim every at, was in old @estimates {
-    now = @estimates[at]
-    now.number == was.number
-      and now.made == was.made
-      and now.released == was.released
-      and now.total.units
-        == was.total.units
-          - if was.number == number and was.made > original { amount.units } else { 0 }
-  }
-
-  edit estimate = @estimates.last_where(each => each.number == number) else return
-  if estimate.made > original { estimate.total -= amount }
+// A duplicate that estimated while a payment was missing from its books still expected that money
+// to be paid. Left alone, it would be in the cost twice: as paid and as reserved after a copy, or
+// twice in the reserve after a void.
+fn Estimate.overlooked(self, entry: Entry) -> Money {
+  :transfer(transfer) = entry.row.action else return 0
+  since = entry.standing.missing_since(@number, booker: entry.row.number) else return 0
+  if transfer.direction is :recovery or @made <= since { return 0 }
+  if entry.standing is :voids(_, _) { -transfer.amount } else { transfer.amount }
 }
 
 // Linked claims estimate the same loss, so only the latest estimate counts.

@@ -9,48 +9,80 @@ import ./money { Money }
 import ./net_transfers { TransferId }
 import ./transactions { ClaimNumber, Direction, Remark, Stamp, Transaction, Transfer }
 
+// What has become of one claim number's copy of a transfer that stands.
+pub type Holding = held | reversed(Stamp)
+
+// `original` is the booking that made the transfer stand.
 pub type Standing =
   | counted
-  | copy_of(Stamp)  // a claim number's first booking since another's made the transfer count
-  | redundant       // a repeated row, or a reversal of one copy among several
+  | copy_of(original: Stamp, missing_since: Stamp)  // a booking by a number that lacked it
+  | voids(original: Stamp, copies: List<MapEntry<ClaimNumber, Holding>>)
+  | redundant  // a repeated row, or a reversal of one copy among several
+
+pub fn Standing.counts(self) -> Bool { self is :counted | :voids(_, _) }
+
+// If this row gives a claim number a transfer that its books lacked, or voids one that they lacked,
+// this says since when they had.
+pub fn Standing.missing_since(self, number: Str, booker: Str) -> Stamp? {
+  match self {
+    :copy_of(_, since) if number == booker => since
+    :voids(original, copies) =>
+      lacked_since(copies.first_where(each => each.key == number)?.value, original)
+    else => none
+  }
+}
+
+fn lacked_since(holding: Holding?, original: Stamp) -> Stamp? {
+  match holding {
+    none => original
+    some(:reversed(stamp)) => stamp
+    some(:held) => none
+  }
+}
 
 pub data Entry { row: Transaction, standing: Standing }
 
 // What this row adds to the accident's payments, or to its recoveries.
 pub fn Entry.amount_counted(self, direction: Direction) -> Money {
-  match (@standing, @row.action) {
-    (:counted, :transfer(transfer)) if transfer.direction == direction => transfer.amount
-    else => 0
-  }
+  :transfer(transfer) = @row.action else return 0
+  if @standing.counts() and transfer.direction == direction { transfer.amount } else { 0 }
 }
 
 pub spec fn Entry.cents_moved(self, direction: Direction) -> Int {
   :transfer(transfer) = @row.action else return 0
-  if @standing is :counted and transfer.direction == direction { transfer.amount.units } else { 0 }
+  if @standing is :counted | :voids(_, _) and transfer.direction == direction {
+    transfer.amount.units
+  } else {
+    0
+  }
 }
 
 pub spec fn Entry.cents_moved_by(self, date: Date, direction: Direction) -> Int {
   if @row.stamp.date <= date { @cents_moved(direction) } else { 0 }
 }
 
-// A reserve depends on which rows are copies, and of what.
-pub spec fn Entry.names_original(self, earlier: [Transaction]) -> Bool {
-  net_transfers.original_of(@row, earlier)
-    == if @standing is :copy_of(original) { some(original) } else { none }
-}
+// A copy names its original, and a row says which numbers lacked its transfer until then, since a
+// reserve depends on that. `rows` ends with the entry's own.
+pub spec fn Entry.tells_copies(self, rows: [Transaction]) -> Bool {
+  :transfer(transfer) = @row.action else return true
+  if @standing is :copy_of(original, _)
+      and net_transfers.standing_since(rows, id_of(transfer)) != some(original) {
+    return false
+  }
 
-// What has become of one claim number's copy of a transfer.
-type Holding =
-  | held
-  | reversed  // while another copy keeps the transfer standing
-  | voided    // along with the transfer itself, which may have been booked again since
+  every number: ClaimNumber {
+    @standing.missing_since(number, booker: @row.number)
+      == net_transfers.was_missing_since(rows, id_of(transfer), number)
+  }
+}
 
 // What's known of one transfer.
 type Booking {
   counted_at: Stamp,  // the latest row that counted
   coverage: Text,
   amount: Money,
-  holdings: Map<ClaimNumber, Holding>,  // for each claim number that has ever booked it
+  holdings: Map<ClaimNumber, Holding> = Map(),  // for each number that has booked it since a void
+  former_holders: Set<ClaimNumber> = Set(),     // those that booked it before one
 }
 
 // Takes one accident's rows, oldest first. Fails if a reference is used for different things.
@@ -85,7 +117,7 @@ pub fn mark(rows: [Transaction]) -> List<Entry> {
   claim if succeeds and transactions.is_oldest_first(rows) { is_net_of_duplicates(result, rows) }
 
   claim if succeeds {
-    every at, entry in result { entry.names_original(rows[..at]) }
+    every at, entry in result { entry.tells_copies(rows[..at + 1]) }
   }
 
   var bookings = Map<TransferId, Booking>(), entries = List<Entry>()
@@ -109,7 +141,7 @@ pub fn mark(rows: [Transaction]) -> List<Entry> {
     invariant every i, entry in entries { moves_what_is_due(entry, rows[..i + 1]) }
 
     invariant every id: TransferId { knows_copies(bookings, rows[..at], id) }
-    invariant every i, entry in entries { entry.names_original(rows[..i]) }
+    invariant every i, entry in entries { entry.tells_copies(rows[..i + 1]) }
 
     standing: Standing = if row.action is :transfer(transfer) {
       book(edit bookings, row, transfer)
@@ -123,7 +155,7 @@ pub fn mark(rows: [Transaction]) -> List<Entry> {
     }
 
     prove every id: TransferId { knows_copies(bookings, rows[..at + 1], id) }
-    prove (Entry { row, standing }).names_original(rows[..at])
+    prove (Entry { row, standing }).tells_copies(rows[..at + 1])
     prove moves_what_is_due(Entry { row, standing }, rows[..at + 1])
     entries.push(Entry { row, standing })
   }
@@ -137,7 +169,6 @@ fn book(edit bookings: Map<TransferId, Booking>, row: Transaction, transfer: Tra
     counted_at: row.stamp,
     coverage: row.coverage,
     amount: transfer.amount,
-    holdings: Map(),
   })
 
   is_reversal = transfer.amount != booking.amount
@@ -147,25 +178,31 @@ fn book(edit bookings: Map<TransferId, Booking>, row: Transaction, transfer: Tra
     )
   }
 
-  standing = booking.record(row.number, is_reversal)
-  if standing is :counted { booking.counted_at = row.stamp }
-  standing
+  booking.record(row.number, row.stamp, is_reversal)
 }
 
-fn Booking.record(edit self, number: Str, is_reversal: Bool) -> Standing {
-  claim @amount == old @amount and @counted_at == old @counted_at
-  claim (result is :copy_of(_))
-    == (not is_reversal and (old self).stands() and not (old self).has_copy(number))
-  claim if result is :copy_of(original) { original == @counted_at }
-  claim if (old self).stands() or every other: ClaimNumber { not (old self).has_copy(other) } {
+fn Booking.record(edit self, number: Str, stamp: Stamp, is_reversal: Bool) -> Standing {
+  claim @amount == old @amount
+  claim @stands() or @holdings.is_empty()
+  claim if (old self).stands() or (old @holdings).is_empty() {
     every other: ClaimNumber {
-      @has_copy(other)
-        == (@stands() and ((old self).has_copy(other) or (other == number and not is_reversal)))
+      @missing_since(other)
+        == if @stands() and @holdings.get(other) != some(:held) {
+          some((old self).missing_since(other) else stamp)
+        } else {
+          none
+        }
     }
   }
 
   claim every other: ClaimNumber {
-    @holdings.has(other) == ((old @holdings).has(other) or (other == number and not is_reversal))
+    result.missing_since(other, booker: number)
+      == if @missing_since(other) is none { (old self).missing_since(other) } else { none }
+  }
+
+  claim every other: ClaimNumber {
+    @was_booked_by(other)
+      == ((old self).was_booked_by(other) or (other == number and not is_reversal))
   }
 
   claim every other: ClaimNumber {
@@ -174,27 +211,41 @@ fn Booking.record(edit self, number: Str, is_reversal: Bool) -> Standing {
         not is_reversal
       } else {
         (old @holdings).get(other) == some(:held)
-          and (not is_reversal or (old @holdings).has(number))
+          and (not is_reversal or (old self).was_booked_by(number))
       }
   }
 
-  claim (result is :counted) == (@stands() != (old self).stands())
+  claim result.counts() == (@stands() != (old self).stands())
   claim if is_reversal { (old self).stands() or not @stands() } else { @stands() }
 
-  stood = @stands()
+  (stood, original) = (@stands(), @counted_at)
   holding = @holdings.get(number)
   if not is_reversal {
     @holdings[number] = :held
-    if not stood { return :counted }
-    return if holding is none | some(:voided) { :copy_of(@counted_at) } else { :redundant }
+    if not stood {
+      @counted_at = stamp
+      return :counted
+    }
+
+    since = lacked_since(holding, original) else return :redundant
+    return :copy_of(original, since)
   }
 
-  if holding is some(:held) { @holdings[number] = :reversed }
-
   // A number that never booked the transfer has no copy to take back, so it voids them all.
-  if holding is not none and @stands() { return :redundant }
-  for _, edit each in @holdings { each = :voided }
-  if stood { :counted } else { :redundant }
+  if @was_booked_by(number) and @holdings.any((other, each) => other != number and each is :held) {
+    if holding is some(:held) { @holdings[number] = :reversed(stamp) }
+    return :redundant
+  }
+
+  copies = replace(edit @holdings, Map())
+  @former_holders.extend(copies.keys())
+  if not stood { return :redundant }
+  @counted_at = stamp
+  :voids(original, copies.entry_list())
+}
+
+fn Booking.was_booked_by(self, number: Str) -> Bool {
+  @holdings.has(number) or @former_holders.has(number)
 }
 
 fn Booking.stands(self) -> Bool { @holdings.any((_, holding) => holding is :held) }
@@ -218,7 +269,7 @@ pub spec fn is_net_of_duplicates(entries: [Entry], rows: [Transaction]) -> Bool 
 
 spec fn cents_counted(entries: [Entry], id: TransferId) -> Int {
   entries.sum(
-    entry => if entry.standing is :counted
+    entry => if entry.standing is :counted | :voids(_, _)
         and entry.row.action is :transfer(transfer)
         and id_of(transfer) == id {
       transfer.amount.units

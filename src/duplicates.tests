@@ -8,8 +8,8 @@ fn standings(rows: [Str]) -> Text {
   entries = mark(log.transactions) catch problem { return "{problem.line}: {problem.message}" }
   entries
     .map(entry => match entry.standing {
-      :counted => "counted"
-      :copy_of(original) => "copy of {original.line}"
+      :counted | :voids(_, _) => "counted"
+      :copy_of(original, _) => "copy of {original.line}"
       :redundant => "redundant"
     })
     .join(", ")

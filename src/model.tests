@@ -58,7 +58,7 @@ pub data State { step: Step, figures: Figures, is_open: Bool, is_duplicate_row: 
 
 fn states_of(steps: [Step]) -> List<State> {
   var states = List<State>(), guesses = List<Guess>(), figures = Figures {}
-  var standing = List<Id>(), seen = List<(Claim, Id)>()  // who has booked what now stands
+  var standing = List<Id>(), seen = List<(Claim, Id)>()  // who holds what now stands
   for at, step in steps {
     var is_duplicate_row = false
     has_open = generated.is_open(steps[..at + 1].filter(each => each.number == step.number))
@@ -85,13 +85,15 @@ fn states_of(steps: [Step]) -> List<State> {
       if move.id.0 is :payment { figures.paid += change } else { figures.recovered += change }
       for edit guess in guesses {
         is_late_copy = is_booking and guess.number == step.number and guess.unseen.has(move.id)
-        if move.id.0 is :payment {
+        is_unseen_void = not stands(moves) and guess.unseen.has(move.id)
+        if move.id.0 is :payment and not is_unseen_void {
           guess.left -= if is_late_copy { move.amount } else { change }
         }
 
         if is_late_copy or not stands(moves) { guess.unseen.retain(id => id != move.id) }
       }
 
+      seen.retain(each => each != (step.number, move.id))
       if is_booking { seen.push((step.number, move.id)) }
       if not stands(moves) { seen.retain(each => each.1 != move.id) }
       standing = Set.of(seen.map(each => each.1)).keys()

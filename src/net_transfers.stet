@@ -45,28 +45,23 @@ pub spec fn has_booked(rows: [Transaction], id: TransferId, number: ClaimNumber)
       and first_amount(rows, id) == some(amount))
 }
 
-// A row is a copy if it books a transfer that stands, and its number hasn't since it came to stand.
-// This gives the row that it's a copy of.
-pub spec fn original_of(row: Transaction, earlier: [Transaction]) -> Stamp? {
-  :transfer(transfer) = row.action else return none
-  id = (transfer.direction, transfer.reference)
-  is_booking = first_amount(earlier, id) == some(transfer.amount)
-  if is_booking and not has_copy(earlier, id, row.number) {
-    standing_since(earlier, id)
-  } else {
-    none
-  }
-}
-
 pub spec fn standing_since(rows: [Transaction], id: TransferId) -> Stamp? {
   last = rows.last() else return none
   if stands(rows, id) { standing_since(rows[..rows.size - 1], id) else last.stamp } else { none }
 }
 
-pub spec fn has_copy(rows: [Transaction], id: TransferId, number: ClaimNumber) -> Bool {
-  rows.size > 0
-    and stands(rows, id)
-    and (holds(rows, id, number) or has_copy(rows[..rows.size - 1], id, number))
+// A transfer is missing from a number's books while it stands and that number doesn't hold it. This
+// gives the row since which it has been.
+pub spec fn missing_since(rows: [Transaction], id: TransferId, number: ClaimNumber) -> Stamp? {
+  last = rows.last() else return none
+  if not stands(rows, id) or holds(rows, id, number) { return none }
+  missing_since(rows[..rows.size - 1], id, number) else last.stamp
+}
+
+// The same, for a transfer that was missing until the last row copied or voided it.
+pub spec fn was_missing_since(rows: [Transaction], id: TransferId, number: ClaimNumber) -> Stamp? {
+  if rows.is_empty() or missing_since(rows, id, number) is not none { return none }
+  missing_since(rows[..rows.size - 1], id, number)
 }
 
 // The first row with an id gives the transfer's amount. A row with the opposite one reverses it.

@@ -37,7 +37,7 @@ fn counts(rebuilt: Book) -> Text {
       numbers += accident.numbers.size
       for covered in accident.coverages {
         if covered.is_open() { open += 1 }
-        duplicate_rows += covered.ledger.count(posting => posting.entry.standing is not :counted)
+        duplicate_rows += covered.ledger.count(posting => not posting.entry.standing.counts())
         for reopening in periods.reopenings(covered.ledger) {
           if reopening.cause is :renewed_work { real += 1 } else { clerical += 1 }
         }

@@ -41,19 +41,22 @@ pub spec fn is_undone(entries: [Entry], at: Int) -> Bool {
   }
 }
 
-// Later payments come off an estimate, and so do its own number's copies of earlier ones.
+// Later payments come off an estimate, and later voids go back in.
 pub spec fn cents_left(entries: [Entry], at: Int) -> Int {
   estimate = entries.get(at) else return 0
   :estimate(amount) = estimate.row.action else return 0
-  amount.units
-    - entries[at + 1..].sum(later => later.cents_moved(:payment) + cents_copied(later, estimate))
+  amount.units - entries[at + 1..].sum(
+    later => later.cents_moved(:payment) + cents_overlooked(later, estimate)
+  )
 }
 
-pub spec fn cents_copied(entry: Entry, estimate: Entry) -> Int {
+// An estimate includes any payment that was missing from its number's books. So that number's copy
+// takes the payment off, and a void before the copy comes to nothing.
+pub spec fn cents_overlooked(entry: Entry, estimate: Entry) -> Int {
   :transfer(transfer) = entry.row.action else return 0
-  :copy_of(original) = entry.standing else return 0
-  is_own = entry.row.number == estimate.row.number and transfer.direction is :payment
-  if is_own and original < estimate.row.stamp { transfer.amount.units } else { 0 }
+  since = entry.standing.missing_since(estimate.row.number, booker: entry.row.number) else return 0
+  if transfer.direction is :recovery or since >= estimate.row.stamp { return 0 }
+  if entry.standing is :voids(_, _) { -transfer.amount.units } else { transfer.amount.units }
 }
 
 // A coverage is open while any of its claim numbers has it open.

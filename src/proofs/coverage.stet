@@ -147,7 +147,7 @@ proof fn next_entry_comes_off(earlier: [Entry], entry: Entry) {
       reserves.cents_left(earlier + [entry], at)
         == reserves.cents_left(earlier, at)
           - entry.cents_moved(:payment)
-          - reserves.cents_copied(entry, estimate)
+          - reserves.cents_overlooked(entry, estimate)
     }
   }
 }

@@ -21,7 +21,7 @@ spec fn is_intact(bookings: Map<TransferId, Booking>, transfer: Transfer) -> Boo
 spec fn agrees(bookings: Map<TransferId, Booking>, rows: [Transaction], id: TransferId) -> Bool {
   if bookings.get(id) is some(booking) {
     net_transfers.first_amount(rows, id) == some(booking.amount) and every number: ClaimNumber {
-      booking.holdings.has(number) == net_transfers.has_booked(rows, id, number)
+      booking.was_booked_by(number) == net_transfers.has_booked(rows, id, number)
         and (booking.holdings.get(number) == some(:held)) == net_transfers.holds(rows, id, number)
     }
   } else {
@@ -31,8 +31,8 @@ spec fn agrees(bookings: Map<TransferId, Booking>, rows: [Transaction], id: Tran
   }
 }
 
-spec fn Booking.has_copy(self, number: Str) -> Bool {
-  @holdings.get(number) is some(:held | :reversed)
+spec fn Booking.missing_since(self, number: Str) -> Stamp? {
+  if @stands() { lacked_since(@holdings.get(number), @counted_at) } else { none }
 }
 
 spec fn knows_copies(
@@ -43,8 +43,9 @@ spec fn knows_copies(
   booking = bookings.get(id) else return true
   net_transfers.standing_since(rows, id)
       == (if booking.stands() { some(booking.counted_at) } else { none })
+    and (booking.stands() or booking.holdings.is_empty())
     and every number: ClaimNumber {
-      booking.has_copy(number) == net_transfers.has_copy(rows, id, number)
+      booking.missing_since(number) == net_transfers.missing_since(rows, id, number)
     }
 }
 
