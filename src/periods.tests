@@ -41,6 +41,19 @@ test "nor is a duplicate that turns up late" {
   expect causes("B open; B estimate 90; B payment 80 P1; B close") == [:duplicate]
 }
 
+test "a duplicate doesn't turn a reopening for a recovery into renewed work" {
+  steps = each(
+    "A reopen; A recovery 50 R1; B open; B estimate 90; B payment 80 P1; B close; A close",
+    "A reopen; A recovery 50 R1; A close, B open; B estimate 90; B close",
+    "A reopen, A estimate 1, A recovery 50 R1, B open, A close; B close",
+  )
+  expect causes(steps) == [:recovery_only]
+}
+
+test "nor does it hide a real reopening" {
+  expect causes("B open; A reopen; A estimate 40000; B close") == [:renewed_work]
+}
+
 test "a number that has had the coverage open is no duplicate, however it first appeared" {
   first = each("open", "reopen")
   expect causes("B {first}; B close; B open; B estimate 5").last() == some(:renewed_work)
