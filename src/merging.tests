@@ -3,6 +3,7 @@
 import random
 import ./helpers { replay }
 import ./money { Balance }
+import ./periods
 
 const numbers: List<Text> = ["A", "B", "C"]
 
@@ -45,5 +46,40 @@ test "a link changes nothing for a claim that has the latest estimate and every 
     latest = steps.last_where(step => step.what.starts_with("estimate")) else continue
     (linked, own) = (together(steps), alone(steps, latest.number))
     if own.paid == linked.paid { expect linked == own }
+  }
+}
+
+// A step of a reopening, and how many days after the claim was settled it comes.
+data Event { day: Int, step: Text }
+
+fn real_reopenings(events: [Event]) -> Int {
+  days = events
+    .sorted_by(event => event.day)
+    .group_by(event => event.day)
+    .map((_, one_day) => one_day.map(event => event.step).join(", "))
+  ledger = replay("A open; A payment 80 P1; A close; {days.join("; ")}").ledger
+  periods.reopenings(ledger).count(reopening => reopening.cause is :renewed_work)
+}
+
+// Takes the first step, and some of the others.
+fn draw_events(edit rng: random.Rng, steps: [Str]) -> List<Event> {
+  var events = List<Event>(), day = rng.below(3)
+  for at, step in steps {
+    if at == 0 or rng.below(2) == 0 { events.push(Event { day, step }) }
+    if rng.below(3) == 0 { day += 1 }
+  }
+
+  events
+}
+
+test "a duplicate that pays nothing new neither makes a real reopening nor hides one" {
+  for seed in 0..2000 {
+    var rng = random.new(seed)
+    own = draw_events(edit rng, [
+      "A reopen", "A estimate 5", "A recovery 50 R1", "A payment 5 P2", "A close", "A close",
+    ])
+    other = draw_events(edit rng, ["B open", "B estimate 90", "B payment 80 P1", "B close"])
+    expect real_reopenings(own + other) == real_reopenings(own)
+    expect real_reopenings(other + own) == real_reopenings(own)
   }
 }
