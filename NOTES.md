@@ -9,8 +9,8 @@ each one changes the figures.
   amounts can't tell a copy from a second installment, so a payment with no reference is refused.
 - **Do the reserves of linked claims add up?** Not on one coverage, where they're taken to estimate
   the same loss. Two injured people need two coverage names, such as `injury-1` and `injury-2`.
-- **Is a reopening real if it holds a reserve and then pays nothing?** Taken as real, unless it
-  closes on the day that it opened, or began as a duplicate claim number.
+- **Is a reopening real if it holds a reserve and then pays nothing?** Taken as real, unless the
+  number that set the reserve closes on the day that it opened, or is a duplicate.
 - **Which accident date is right when rows disagree?** The earliest is used, with a warning.
 - **How large is a large movement?** 10% of the year's cost at the age before, unless the user says.
 
@@ -42,8 +42,11 @@ each one changes the figures.
   A refund, which is a negative payment with its own reference, goes back too.
 - A reversal from a linked number that never booked the payment voids it outright. One from a number
   that has ever booked it takes back only that number's copy.
-- A period begins as a duplicate if its first row is an `open` from a number that has never had that
-  coverage open. A `reopen` row never begins one, even from a new number.
+- A number is a duplicate in the period where it first opens a coverage, if it does so with an `open`
+  row and not a `reopen`. A reopening is listed under the number and date that began its period,
+  whichever number did the work.
+- Only the number that closed a coverage gets its reserve back by opening it that day. Another
+  number's opening just continues the period.
 - A reopening that's still open is judged by what has happened so far.
 - Links and accident dates hold at every date, even those booked after `--as-of`.
 - A link to a number that isn't in the log gets a warning. It's refused if several claims link to

@@ -51,10 +51,10 @@ sorted by date, but those of one day happen in the order of their lines.
 - **Duplicates.** Within an accident, payments with one reference count once, and so do recoveries.
   The same reference with the opposite amount is a reversal. A payment counts until every claim
   number that booked it has reversed it.
-- **A reopening is real** if it pays out more, after reversals. It's also real if it sets a reserve,
-  unless it closes on the day that it opened, or began as a duplicate claim number. Any other is
-  clerical, such as one for a recovery. So is undoing a closing on the same day, which continues
-  the period and restores its reserve.
+- **A reopening is real** if it pays out more, after reversals. It's also real if a claim number
+  sets a reserve, unless that number closes on the day that it opened, or has just turned up as a
+  duplicate. Any other is clerical, such as one for a recovery. So is undoing a closing on the same
+  day, which continues the period and restores its reserve.
 
 NOTES.md has the finer rules, and the guesses behind these.
 

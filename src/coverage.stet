@@ -5,12 +5,16 @@ import time { Date }
 import ./duplicates { Entry }
 import ./money { Balance, Money }
 import ./reserves
-import ./transactions { ClaimNumber, Direction, Stamp, Transaction }
+import ./transactions { Action, ClaimNumber, Direction, Stamp, Transaction }
 
 // A row of the log, with what it did to the coverage.
 pub data Posting { entry: Entry, change: Balance, after: Balance, leaves_open: Bool }
 
 pub fn Posting.date(self) -> Date { @entry.row.stamp.date }
+
+pub fn Posting.action_by(self, number: Str) -> read Action? {
+  if @entry.row.number == number { @entry.row.action } else { none }
+}
 
 // `total` is what the coverage will have paid if the estimate comes true. Keeping that, and not
 // what's left, lets a reversal restore exactly the reserve that its payment used up.

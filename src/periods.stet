@@ -5,7 +5,7 @@ import time { Date }
 import ./coverage { Posting }
 import ./money { Money }
 import ./reserves
-import ./transactions { Action, ClaimNumber }
+import ./transactions { ClaimNumber }
 
 // Why a coverage was opened. Every reopening but `renewed_work` is clerical.
 pub table Cause | label: Str {
@@ -35,7 +35,7 @@ pub data UndoneClosing { date: Date, number: ClaimNumber }
 pub data Reopening { date: Date, number: ClaimNumber, cause: Cause }
 
 // Where a period lies in the ledger.
-type Span { start: Size, end: Size, is_new_number: Bool, undone_closings: List<UndoneClosing> = [] }
+type Span { start: Size, end: Size, undone_closings: List<UndoneClosing> = [] }
 
 pub fn find(ledger: [Posting]) -> List<Period> {
   // The periods are in order, and have every row that leaves the coverage open.
@@ -51,36 +51,56 @@ pub fn find(ledger: [Posting]) -> List<Period> {
 
   claim every period in result { period.describes(ledger) }
 
-  // A claim reopened only to record a recovery isn't counted as renewed work.
+  // A claim reopened only to record a recovery isn't counted as renewed work, even if a duplicate
+  // turns up meanwhile, with an estimate and copies of old payments.
   claim every period in result {
-    if ledger[period.start..period.end].all(posting => is_paperwork(posting.entry.row.action)) {
+    if ledger[period.start..period.end].all(
+      posting => is_paperwork(posting, ledger, period.start)
+    ) {
       period.cause != :renewed_work
     }
   }
 
-  spans(ledger).map(span => period_of(ledger, span))
+  // A reopening that paid out new money is never dismissed as clerical.
+  claim every period in result {
+    if ledger[period.start..period.end].sum(posting => posting.entry.cents_moved(:payment)) > 0 {
+      period.cause is :first_report | :renewed_work
+    }
+  }
+
+  arrivals = arrivals_in(ledger)
+  spans(ledger).map(span => period_of(ledger, span, arrivals))
 }
 
-fn period_of(ledger: [Posting], span: Span) -> Period {
-  claim result.start == span.start and result.end == span.end
-  claim if span.start < span.end and span.is_new_number == begins_duplicate(ledger, span.start) {
-    result.describes(ledger)
+// Where each claim number first opens the coverage.
+fn arrivals_in(ledger: [Posting]) -> Map<ClaimNumber, Size> {
+  claim are_arrivals_up_to(result, ledger, ledger.size)
+
+  var arrivals = Map<ClaimNumber, Size>()
+  for at, posting in ledger {
+    invariant are_arrivals_up_to(arrivals, ledger, at)
+
+    row = posting.entry.row
+    if row.action is :open | :reopen and not arrivals.has(row.number) { arrivals[row.number] = at }
   }
+
+  arrivals
+}
+
+fn period_of(ledger: [Posting], span: Span, arrivals: Map<ClaimNumber, Size>) -> Period {
+  proved require are_arrivals_up_to(arrivals, ledger, ledger.size)
+  proved require span.start < span.end <= ledger.size
+  claim result.start == span.start and result.end == span.end and result.describes(ledger)
 
   postings = ledger[span.start..span.end]
   first = ledger[span.start].entry.row
   last = ledger[span.end - 1]
   closed = if last.leaves_open { none } else { some(last.date()) }
-  is_brief = closed == some(first.stamp.date)
   Period {
     number: first.number,
     opened: first.stamp.date,
     closed,
-    cause: if span.start == 0 {
-      :first_report
-    } else {
-      judge_reopening(postings, span.is_new_number, is_brief)
-    },
+    cause: if span.start == 0 { :first_report } else { judge_reopening(ledger, span, arrivals) },
     paid: postings.sum(posting => posting.change.paid),
     recovered: postings.sum(posting => posting.change.recovered),
     undone_closings: span.undone_closings,
@@ -116,10 +136,9 @@ pub fn reopenings(ledger: [Posting]) -> List<Reopening> {
 fn spans(ledger: [Posting]) -> List<Span> {
   claim are_spans_up_to(result, ledger, ledger.size)
 
-  var found = List<Span>(), openers = Set<ClaimNumber>(), was_open = false
+  var found = List<Span>(), was_open = false
   for at, posting in ledger {
     invariant was_open == (at > 0 and ledger[at - 1].leaves_open)
-    invariant every number: ClaimNumber { openers.has(number) == has_opened(ledger, at, number) }
     invariant are_spans_up_to(found, ledger, at)
     invariant latest_open(ledger, at)
       == if found.last() is some(last) {
@@ -138,59 +157,84 @@ fn spans(ledger: [Posting]) -> List<Span> {
           number: row.number,
         })
       } else {
-        is_new_number = row.action is :open and not openers.has(row.number)
-        found.push(Span { start: at, end: at, is_new_number })
+        found.push(Span { start: at, end: at })
       }
     }
 
     if was_open or posting.leaves_open { found[found.size - 1].end = at + 1 }
-    if row.action is :open | :reopen { openers.add(row.number) }
     was_open = posting.leaves_open
   }
 
   found
 }
 
-// Judges a reopening by what happened before the coverage closed again. `is_brief` says that it
-// closed on the day that it opened.
-fn judge_reopening(postings: [Posting], is_new_number: Bool, is_brief: Bool) -> Cause {
-  // A claim reopened only to record a recovery isn't counted as renewed work.
-  claim if postings.all(posting => is_paperwork(posting.entry.row.action)) {
-    result != :renewed_work
-  }
+// Judges a reopening by what happened before the coverage closed again. Reserves are judged for
+// each claim number, so that a duplicate's rows can't change the verdict on another's.
+fn judge_reopening(ledger: [Posting], span: Span, arrivals: Map<ClaimNumber, Size>) -> Cause {
+  proved require are_arrivals_up_to(arrivals, ledger, ledger.size)
+  proved require span.start < span.end <= ledger.size
+  claim is_verdict(result, ledger, span.start, span.end)
 
-  // A reopening that paid out new money is never dismissed as clerical.
-  claim if postings.sum(posting => posting.entry.amount_counted(:payment)) > 0 {
-    result == :renewed_work
-  }
+  postings = ledger[span.start..span.end]
+  numbers = Set.of(postings.map(posting => posting.entry.row.number))
+  cause_of(
+    has_paid: postings.sum(posting => posting.entry.amount_counted(:payment)) > 0,
+    has_reserved: numbers.any(
+      number => not span.has_duplicate(number, ledger, arrivals) and has_reserved(postings, number)
+    ),
+    is_new_number: span.has_duplicate(postings[0].entry.row.number, ledger, arrivals),
+    has_recovery: postings.any(posting => posting.change.recovered != 0),
+  )
+}
 
-  claim is_verdict(result, postings, is_new_number, is_brief)
+fn Span.has_duplicate(
+  self,
+  number: ClaimNumber,
+  ledger: [Posting],
+  arrivals: Map<ClaimNumber, Size>,
+) -> Bool {
+  proved require are_arrivals_up_to(arrivals, ledger, ledger.size)
+  claim result == is_duplicate_from(ledger, @start, number)
 
-  paid = postings.sum(posting => posting.entry.amount_counted(:payment))
+  arrivals.get(number) is some(at) and at >= @start and ledger[at].entry.row.action is :open
+}
+
+// Whether a number set a reserve, and didn't close on the day that it opened.
+fn has_reserved(postings: [Posting], number: ClaimNumber) -> Bool {
+  claim result == (sets_reserve(postings, number) and not is_brief(postings, number))
+
   has_estimate =
-    postings.any(posting => posting.entry.row.action is :estimate(amount) and amount > 0)
-  has_recovery = postings.any(posting => posting.change.recovered != 0)
-  cause_of(paid > 0, is_new_number, has_estimate and not is_brief, has_recovery)
+    postings.any(each => each.action_by(number) is some(:estimate(amount)) and amount > 0)
+  latest = postings.find_last_where(each => each.action_by(number) is some(:open | :reopen))
+    else return has_estimate
+  day = postings[latest].date()
+  opened_earlier =
+    postings.any(each => each.action_by(number) is some(:open | :reopen) and each.date() != day)
+  closed_that_day =
+    postings[latest..].any(each => each.action_by(number) is some(:close) and each.date() == day)
+  has_estimate and (opened_earlier or not closed_that_day)
 }
 
 table cause_of(
   has_paid: Bool,
-  is_new_number: Bool,
   has_reserved: Bool,
+  is_new_number: Bool,
   has_recovery: Bool,
 ) -> Cause {
   true | _    | _    | _    => :renewed_work
-  _    | true | _    | _    => :duplicate
-  _    | _    | true | _    => :renewed_work
+  _    | true | _    | _    => :renewed_work
+  _    | _    | true | _    => :duplicate
   _    | _    | _    | true => :recovery_only
   _    | _    | _    | _    => :no_work
 }
 
-spec fn is_paperwork(action: Action) -> Bool {
-  match action {
+// `start` is where the posting's period begins.
+spec fn is_paperwork(posting: Posting, ledger: [Posting], start: Int) -> Bool {
+  row = posting.entry.row
+  match row.action {
     :open | :reopen | :close => true
-    :estimate(amount) => amount == 0
-    :transfer(transfer) => transfer.direction is :recovery
+    :estimate(amount) => amount == 0 or is_duplicate_from(ledger, start, row.number)
+    :transfer(_) => posting.entry.cents_moved(:payment) == 0
   }
 }
 
@@ -219,10 +263,15 @@ spec fn is_period(ledger: [Posting], start: Int, end: Int) -> Bool {
     }
 }
 
-// A duplicate begins with an `open` row, from a number that has never had the coverage open.
-spec fn begins_duplicate(ledger: [Posting], at: Int) -> Bool {
-  row = ledger.get(at)?.entry.row else return false
-  row.action is :open and not has_opened(ledger, at, row.number)
+// A number is a duplicate in the period where it first opens the coverage, if that's an `open` row.
+spec fn is_duplicate_from(ledger: [Posting], start: Int, number: ClaimNumber) -> Bool {
+  any at, posting in ledger {
+    row = posting.entry.row
+    at >= start
+      and row.number == number
+      and row.action is :open
+      and not has_opened(ledger, at, number)
+  }
 }
 
 spec fn has_opened(ledger: [Posting], end: Int, number: ClaimNumber) -> Bool {
@@ -237,20 +286,39 @@ spec fn Period.describes(self, ledger: [Posting]) -> Bool {
     and @closed == (if last.leaves_open { none } else { some(last.date()) })
     and @paid.units == postings.sum(posting => posting.change.paid.units)
     and @recovered.units == postings.sum(posting => posting.change.recovered.units)
-    and if @start == 0 {
-      @cause == :first_report
-    } else {
-      is_verdict(@cause, postings, begins_duplicate(ledger, @start), @closed == some(@opened))
-    }
+    and if @start == 0 { @cause == :first_report } else { is_verdict(@cause, ledger, @start, @end) }
 }
 
-spec fn is_verdict(cause: Cause, postings: [Posting], is_duplicate: Bool, is_brief: Bool) -> Bool {
+spec fn sets_reserve(postings: [Posting], number: ClaimNumber) -> Bool {
+  any posting in postings {
+    posting.entry.row.number == number
+      and posting.entry.row.action is :estimate(amount)
+      and amount > 0
+  }
+}
+
+// The number opens the coverage, and one closing of its own follows every opening on the same day.
+spec fn is_brief(postings: [Posting], number: ClaimNumber) -> Bool {
+  any end, closing in postings {
+    reserves.closes(closing.entry, number)
+      and has_opened(postings, end, number)
+      and every at, posting in postings {
+        if reserves.opens(posting.entry, number) { at < end and posting.date() == closing.date() }
+      }
+  }
+}
+
+spec fn is_verdict(cause: Cause, ledger: [Posting], start: Int, end: Int) -> Bool {
+  if not (0 <= start < end <= ledger.size) { return false }
+  postings = ledger[start..end]
   pays_more = postings.sum(posting => posting.entry.cents_moved(:payment)) > 0
-  sets_reserve = any posting in postings {
-    posting.entry.row.action is :estimate(amount) and amount > 0
+  is_real = pays_more or any number: ClaimNumber {
+    sets_reserve(postings, number)
+      and not is_brief(postings, number)
+      and not is_duplicate_from(ledger, start, number)
   }
 
-  is_real = pays_more or (sets_reserve and not is_brief and not is_duplicate)
+  is_duplicate = is_duplicate_from(ledger, start, ledger[start].entry.row.number)
   recovers = any posting in postings { posting.change.recovered != 0 }
   match cause {
     :renewed_work => is_real

@@ -1,6 +1,6 @@
 // Carries the slow model on to periods, verdicts, counts and movements.
 import ./claim_view
-import ./generated { Day, Draft, days, dollars }
+import ./generated { Claim, Day, Draft, Step, days, dollars }
 import ./model { Case, Figures, State, figures_at }
 import ./movements { Threshold }
 import ./report_view
@@ -20,6 +20,19 @@ fn goes_on(states: [State], at: Int) -> Bool {
     and states[at..].any(state => state.is_open and state.step.day == today)
 }
 
+fn is_new(number: Claim, states: [State], start: Int) -> Bool {
+  at = states.find_where(state => state.step.number == number and state.step.act is :open | :reopen)
+    else return false
+  at >= start and states[at].step.act is :open
+}
+
+// Whether one number's steps have it open when its first day ends, or on a later day.
+fn lasts(steps: [Step]) -> Bool {
+  first = steps.first_where(step => step.act is :open | :reopen) else return false
+  generated.is_open(steps.filter(step => step.day == first.day))
+    or steps.any(step => step.day > first.day and step.act is :open | :reopen)
+}
+
 fn stretches_of(states: [State]) -> List<Stretch> {
   var found = List<Stretch>()
   for start, first in states {
@@ -33,15 +46,15 @@ fn stretches_of(states: [State]) -> List<Stretch> {
     closed = if states[last].is_open { none } else { some(states[last].step.day) }
     inside = states[start..last + 1]
     change = states[last].figures.plus(first.figures, -1)
-    is_new_number = first.step.act is :open
-      and not states[..start].any(
-        state => state.step.number == first.step.number and state.step.act is :open | :reopen
-      )
-    has_reserved = inside.any(state => state.step.act is :estimate(1 | 2))
+    is_new_number = is_new(first.step.number, states, start)
+    has_reserved = inside.any(
+      state => state.step.act is :estimate(1 | 2)
+        and not is_new(state.step.number, states, start)
+        and lasts(inside.map(each => each.step).filter(step => step.number == state.step.number))
+    )
     verdict: Text = if start == 0 {
       first_report
-    } else if change.paid > 0
-        or (has_reserved and not is_new_number and closed != some(first.step.day)) {
+    } else if change.paid > 0 or has_reserved {
       real
     } else if is_new_number {
       "clerical: duplicate claim number"

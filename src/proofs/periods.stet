@@ -1,4 +1,4 @@
-// The invariant of `spans`.
+// The invariants of `spans` and `arrivals_in`.
 part of periods
 
 // These are the spans of the first `done` postings.
@@ -16,11 +16,20 @@ spec fn are_spans_up_to(found: [Span], ledger: [Posting], done: Int) -> Bool {
 
 spec fn Span.is_period_up_to(self, ledger: [Posting], done: Int) -> Bool {
   @start < @end <= done <= ledger.size
-    and @is_new_number == begins_duplicate(ledger, @start)
     and (every at in @start..@end { begins_period(ledger, at) == (at == @start) })
     and if ledger[@end - 1].leaves_open {
       @end == done
     } else {
       @start < @end - 1 and ledger[@end - 2].leaves_open
     }
+}
+
+spec fn are_arrivals_up_to(arrivals: Map<ClaimNumber, Size>, ledger: [Posting], done: Int) -> Bool {
+  done <= ledger.size and every number: ClaimNumber {
+    if arrivals.get(number) is some(at) {
+      at < done and reserves.opens(ledger[at].entry, number) and not has_opened(ledger, at, number)
+    } else {
+      not has_opened(ledger, done, number)
+    }
+  }
 }
