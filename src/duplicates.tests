@@ -24,6 +24,12 @@ test "a payment counts once, under however many numbers" {
   expect standings([a_pays, b_pays, a_pays, b_pays]) == "counted, copy of 2, redundant, redundant"
 }
 
+test "nor does a copy count because of how its reference was typed" {
+  typed = each("chèque-1\u{a0}", "\u{200b}chèque-1", "CHÈQUE-1", "che\u{300}que-1")
+  expect standings(["A,glass,payment,100,chèque-1", "B,glass,payment,100,{typed}"])
+    == "counted, copy of 2"
+}
+
 test "equal installments both count, and so does a recovery that quotes a payment's reference" {
   expect standings([a_pays, "B,glass,payment,100,P2", "A,glass,recovery,100,P1"])
     == "counted, counted, counted"
