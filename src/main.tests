@@ -1,4 +1,5 @@
 // These tests run the real main on a simulated machine.
+import unicode
 import server/scenarios { CommandResult, run_command, write_file }
 import ./helpers { header, log_text }
 
@@ -177,5 +178,25 @@ test "the claims that aren't named are added up" with scenarios {
       .ends_with("{ending}\n")
     expect run_command("report log.csv --large 300%").stdout
       .ends_with("\nNo movements of 300% or more.\n")
+  })
+}
+
+test "a name means the same in any column, however it's spaced or cased" with scenarios {
+  plain = [
+    "2021-01-01,Ä1,dégât,open,,,2021-01-01",
+    "2021-01-02,Ä1,dégât,payment,5,Ç1",
+    "2021-01-03,Ö2,dégât,payment,5,Ç1,,Ä1",
+    "2021-01-04,Ä1,dégât,close",
+  ]
+  (line, column) = (each(2, 3), each(0..8))
+  var rows = log_text(plain).lines().map(row => row.split(',').map(cell => "{cell}"))
+  cell = rows[line + 1][column]
+  rows[line + 1][column] =
+    "\u{feff} {unicode.nfd(each(unicode.lower(cell), unicode.upper(cell)))}\u{a0}"
+  retyped = rows.map(row => row.join(",")).join("\n")
+  with_tool(() => {
+    expected = run_command("show - Ä1", input: log_text(plain))
+    expect expected.stdout.contains("(copy of line 3)")
+    expect run_command("show - ö2\u{a0}", input: retyped) == expected
   })
 }
