@@ -23,7 +23,8 @@ each one changes the figures.
 6. The claims listed behind a movement add up to that movement.
 
 ## Other rules
-- Spaces around a cell, and the case of ASCII letters, are ignored everywhere in the log.
+- Spaces and invisible characters around a cell, the case of letters, and how an accent is encoded
+  are ignored everywhere in the log. Nothing else is: `0012` and `12` are two references.
 - A log with a problem gives no figures. Every malformed row is listed, or else each accident's
   first row that can't follow the others.
 - These are refused: a row before its accident date; a row on a coverage that nobody has opened; a

@@ -1,6 +1,7 @@
 // Reads the transaction log from CSV, and checks each row by itself.
 import csv
 import time { Date }
+import unicode
 import ./money { Money }
 import ./transactions {
   AccidentDate, Action, BadLog, Direction, Link, Remark, Stamp, Transaction, Transfer,
@@ -41,7 +42,7 @@ pub fn parse(text: Str) -> LogFile {
 
 fn open_rows(text: Str) -> csv.Reader {
   var rows = csv.named_reader(text, ',')
-  rows.rename_columns(name => name.trim().lower_ascii())
+  rows.rename_columns(name => trim(name).lower_ascii())
   missing = required_columns.filter(name => not rows.names.has(name))
   if not missing.is_empty() {
     fail BadLog { problems: [Remark { line: 1, message: "the header lacks {missing.join(", ")}" }] }
@@ -53,7 +54,7 @@ fn open_rows(text: Str) -> csv.Reader {
 fn LogFile.add_row(edit self, row: csv.Reader, edit turnover: Money) {
   line = row.line
   date = date_in(row, "date")
-  number = required(row, "claim").upper_ascii()
+  number = identifier(required(row, "claim"))
   kind = required(row, "type").lower_ascii()
 
   if kind == "link" {
@@ -61,12 +62,12 @@ fn LogFile.add_row(edit self, row: csv.Reader, edit turnover: Money) {
     _ = required(row, "linked_claim")
   } else {
     action = action_in(row, kind, edit turnover)
-    coverage = required(row, "coverage").lower_ascii()
+    coverage = unicode.name_key(required(row, "coverage"))
     @transactions.push(Transaction { stamp: Stamp { date, line }, number, coverage, action })
   }
 
   if optional(row, "linked_claim") is some(other) {
-    @links.push(Link { line, number, other: other.upper_ascii() })
+    @links.push(Link { line, number, other: identifier(other) })
   }
 
   if optional(row, "accident_date") is not none {
@@ -77,7 +78,7 @@ fn LogFile.add_row(edit self, row: csv.Reader, edit turnover: Money) {
 fn action_in(row: csv.Reader, kind: Str, edit turnover: Money) -> Action {
   if Direction.from_name(kind) is some(direction) {
     amount = amount_in(row, edit turnover)
-    reference = required(row, "reference").upper_ascii()
+    reference = identifier(required(row, "reference"))
     return :transfer(Transfer { direction, reference, amount })
   }
 
@@ -129,6 +130,14 @@ fn required(row: csv.Reader, column: Str) -> Str {
 }
 
 fn optional(row: csv.Reader, column: Str) -> Str? {
-  cell = (row.get(column) else panic("the header has every column")).trim()
+  cell = trim(row.get(column) else panic("the header has every column"))
   if cell.is_empty() { none } else { cell }
+}
+
+// The one spelling of a claim number or a reference, so that a copy is known however it was typed.
+pub fn identifier(typed: Str) -> Text { unicode.upper(unicode.name_key(trim(typed))) }
+
+// Pasted text often brings a no-break or zero-width space with it.
+fn trim(cell: Str) -> Str {
+  unicode.trim_where(cell, c => c.is_space() or unicode.is_default_ignorable(c))
 }

@@ -54,7 +54,7 @@ fn run(options: Options) -> Text {
     :reopenings(log) => claim_view.reopenings(load(log, options.as_of))
     :show(log, number) => {
       rebuilt = load(log, options.as_of)
-      accident = rebuilt.find(number.upper_ascii())
+      accident = rebuilt.find(log_file.identifier(number))
         else fail UnknownClaim { number, as_of: rebuilt.as_of }
       claim_view.history(accident)
     }
