@@ -55,6 +55,19 @@ test "a misspelled column is refused, since its links would be lost" {
   expect problems(header.replace("linked_claim", "linked")) == ["1: the header lacks linked_claim"]
 }
 
+test "other columns may share a name, but the eight may not" {
+  expect parse("note,{header},Note\nx,2021-01-01,A,glass,open,,,,,y").transactions.size == 1
+  expect problems("\n{header},Amount") == ["2: the header repeats amount"]
+}
+
+test "a row that's too short or too long doesn't hide later problems" {
+  expect problems("{header}\n2021-01-01,A\n2021-01-01,A,glass,payment,1,250,P1,,\n,,,,,,,x") == [
+    "2: the header has 8 cells, and this row has 2",
+    "3: the header has 8 cells, and this row has 9",
+    "4: date is missing",
+  ]
+}
+
 test "broken CSV is refused" {
   expect problems("{header}\n\"2021") == ["2: a quote isn't closed"]
   expect problems("") == ["1: the header lacks {header.replace(",", ", ")}"]
