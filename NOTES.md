@@ -25,8 +25,8 @@ each one changes the figures.
 ## Other rules
 - Spaces and invisible characters around a cell, the case of letters, and how an accent is encoded
   are ignored everywhere in the log. Nothing else is: `0012` and `12` are two references.
-- A log with a problem gives no figures. Every malformed row is listed, or else each accident's
-  first row that can't follow the others.
+- A log with a problem gives no figures. Every malformed row is listed, up to any broken quoting,
+  or else each accident's first row that can't follow the others.
 - These are refused: a row before its accident date; a row on a coverage that nobody has opened; a
   closing or an estimate from a claim number that hasn't opened it; an estimate above zero on a
   closed claim; and one reference with two amounts or two coverages in an accident. So a check that

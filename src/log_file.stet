@@ -22,13 +22,17 @@ pub data LogFile {
 
 type BadRow { message: Text }
 
+type Row { line: Int, header: [Text], cells: [Text] }
+
 // Fails with every bad row, so that they can all be mended at once.
 pub fn parse(text: Str) -> LogFile {
   var log = LogFile {}, problems = List<Remark>()
   {
-    var rows = open_rows(text), turnover: Money = 0
+    var rows = csv.reader(text, ','), turnover: Money = 0
+    header = read_header(edit rows)
     while rows.next() {
-      log.add_row(rows, edit turnover) catch BadRow(bad) {
+      row = Row { line: rows.line, header, cells: rows.row }
+      log.add_row(row, edit turnover) catch BadRow(bad) {
         problems.push(Remark { line: rows.line, message: bad.message })
       }
     }
@@ -40,18 +44,28 @@ pub fn parse(text: Str) -> LogFile {
   log
 }
 
-fn open_rows(text: Str) -> csv.Reader {
-  var rows = csv.named_reader(text, ',')
-  rows.rename_columns(name => trim(name).lower_ascii())
-  missing = required_columns.filter(name => not rows.names.has(name))
-  if not missing.is_empty() {
-    fail BadLog { problems: [Remark { line: 1, message: "the header lacks {missing.join(", ")}" }] }
+fn read_header(edit rows: csv.Reader) -> List<Text> {
+  header: List<Text> = if rows.next() { rows.row.map(name => trim(name).lower_ascii()) } else { [] }
+  missing = required_columns.filter(name => not header.has(name))
+  repeated = required_columns.filter(name => header.count(each => each == name) > 1)
+  if missing.is_empty() and repeated.is_empty() { return header }
+
+  fault = if missing.is_empty() {
+    "repeats {repeated.join(", ")}"
+  } else {
+    "lacks {missing.join(", ")}"
   }
 
-  rows
+  fail BadLog { problems: [Remark { line: rows.line, message: "the header {fault}" }] }
 }
 
-fn LogFile.add_row(edit self, row: csv.Reader, edit turnover: Money) {
+fn LogFile.add_row(edit self, row: Row, edit turnover: Money) {
+  if row.cells.size != row.header.size {
+    fail BadRow {
+      message: "the header has {row.header.size} cells, and this row has {row.cells.size}",
+    }
+  }
+
   line = row.line
   date = date_in(row, "date")
   number = identifier(required(row, "claim"))
@@ -75,7 +89,7 @@ fn LogFile.add_row(edit self, row: csv.Reader, edit turnover: Money) {
   }
 }
 
-fn action_in(row: csv.Reader, kind: Str, edit turnover: Money) -> Action {
+fn action_in(row: Row, kind: Str, edit turnover: Money) -> Action {
   if Direction.from_name(kind) is some(direction) {
     amount = amount_in(row, edit turnover)
     reference = identifier(required(row, "reference"))
@@ -102,13 +116,13 @@ fn action_in(row: csv.Reader, kind: Str, edit turnover: Money) -> Action {
 }
 
 // Money on a row that moves none would silently go missing. Some exports fill such cells with 0.
-fn refuse_amount(row: csv.Reader, kind: Str) {
+fn refuse_amount(row: Row, kind: Str) {
   if optional(row, "amount") is some(cell) and Money.read(cell) != some(0) {
     fail BadRow { message: "a row of type {kind} can't have an amount" }
   }
 }
 
-fn amount_in(row: csv.Reader, edit turnover: Money) -> Money {
+fn amount_in(row: Row, edit turnover: Money) -> Money {
   amount = Money.read(required(row, "amount"))
     else fail BadRow { message: "amount must be a number in whole cents, such as 1250.75" }
   room = max_turnover - turnover
@@ -120,17 +134,18 @@ fn amount_in(row: csv.Reader, edit turnover: Money) -> Money {
   amount
 }
 
-fn date_in(row: csv.Reader, column: Str) -> Date {
+fn date_in(row: Row, column: Str) -> Date {
   Date.parse(required(row, column))
     else fail BadRow { message: "{column} must be a date such as 2024-03-31" }
 }
 
-fn required(row: csv.Reader, column: Str) -> Str {
+fn required(row: Row, column: Str) -> Str {
   optional(row, column) else fail BadRow { message: "{column} is missing" }
 }
 
-fn optional(row: csv.Reader, column: Str) -> Str? {
-  cell = trim(row.get(column) else panic("the header has every column"))
+fn optional(row: Row, column: Str) -> Str? {
+  at = row.header.find(column) else panic("the header has every column")
+  cell = trim(row.cells[at])
   if cell.is_empty() { none } else { cell }
 }
 
