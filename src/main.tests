@@ -52,6 +52,15 @@ test "table reads standard input and writes CSV" with scenarios {
   })
 }
 
+test "CSV has no star for a part of a year, so it comes with a warning" with scenarios {
+  with_tool(() => {
+    expect run_command("table log.csv --csv --as-of 2022-01-10") == CommandResult {
+      stdout: "Year,12,24\n2021,19450.25,19450.25\n",
+      stderr: "claims: warning: each row's last cell is valued at 2022-01-10, before the year reached that age\n",
+    }
+  })
+}
+
 test "a row from the future is left out, with a warning" with scenarios {
   with_tool(() => {
     expect run_command("table -", input: "{example}9999-12-31,C-310,collision,close,,,,\n")
