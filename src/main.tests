@@ -61,6 +61,16 @@ test "CSV has no star for a part of a year, so it comes with a warning" with sce
   })
 }
 
+test "every table says when it's valued early, and only then" with scenarios {
+  command = each("report", "table", "table --csv")
+  date = each("2022-01-31", "2022-12-30", "2022-12-31", "2023-01-01")
+  log = log_text(["2021-01-01,A,glass,open,,,2021-01-01", "{date},A,glass,close"])
+  with_tool(() => {
+    ran = run_command("{command} -", input: log)
+    expect (ran.stdout + ran.stderr).contains("at {date}, before") == (date != "2022-12-31")
+  })
+}
+
 test "a row from the future is left out, with a warning" with scenarios {
   with_tool(() => {
     expect run_command("table -", input: "{example}9999-12-31,C-310,collision,close,,,,\n")
