@@ -54,5 +54,5 @@ each one changes the figures.
   that number, since it may be a filler such as N/A.
 - Without `--as-of`, transactions dated in the future are left out, with a warning.
 - The table has no row for a year without accidents. If the as-of date isn't December 31, each
-  row's last cell is valued early. It has a star in text, and no mark in CSV.
+  row's last cell is valued early. It has a star in text, and CSV comes with a warning.
 - A movement names its `--top` largest accidents, and any more that are large by themselves.

@@ -46,6 +46,7 @@ fn run(options: Options) -> Text {
     :table(log, wanted) => {
       rebuilt = load(log, options.as_of)
       if wanted.csv {
+        warn_of_part_year(rebuilt.as_of)
         triangle_view.as_csv(rebuilt, wanted.measure)
       } else {
         triangle_view.as_text(rebuilt, wanted.measure)
@@ -79,6 +80,14 @@ fn last_date(log: log_file.LogFile) -> Date {
   }
 
   log.transactions.map(row => row.stamp.date).filter(date => date <= today).max() else today
+}
+
+// A star would spoil CSV's numbers.
+fn warn_of_part_year(as_of: Date) {
+  if triangle.is_year_end(as_of) { return }
+  io.print_error(
+    "claims: warning: each row's last cell is valued at {as_of}, before the year reached that age"
+  )
 }
 
 fn print_remarks(prefix: Str, remarks: [Remark]) {
