@@ -219,3 +219,11 @@ test "a name means the same in any column, however it's spaced or cased" with sc
     expect run_command("show - ö2\u{a0}", input: retyped) == expected
   })
 }
+
+test "a cell can't add a line to the warnings" with scenarios {
+  log = log_text(["2021-12-31,A,glass,open,,,2021-01-01,\"X\nY\""])
+  with_tool(() => {
+    expect run_command("table -", input: log).stderr
+      == "claims: warning: line 2: the linked claim X\u{fffd}Y isn't in the log\n"
+  })
+}
