@@ -1,6 +1,7 @@
 // The command line. This is the only module that reads or prints.
 import cli
 import io
+import printf
 import time { Date }
 import ./book { Book }
 import ./claim_view
@@ -92,7 +93,8 @@ fn warn_of_part_year(as_of: Date) {
 
 fn print_remarks(prefix: Str, remarks: [Remark]) {
   for remark in remarks.sorted_by(each => each.line) {
-    io.print_error("claims: {prefix}line {remark.line}: {remark.message}")
+    message = printf.replace_control_chars(remark.message)
+    io.print_error("claims: {prefix}line {remark.line}: {message}")
   }
 }
 
