@@ -41,6 +41,12 @@ pub type Coverage {
 }
   // The ledger is in date order, so a day's last posting is where the coverage stood that night.
   claim transactions.is_oldest_first(@ledger.map(posting => posting.entry.row))
+  // It begins with an opening, so a first report is never taken for a reopening.
+  claim if @ledger.first() is some(first) {
+    first.entry.row.action is :open
+  } else {
+    @files.ever_opened.is_empty()
+  }
   // Payments and recoveries are those of the rows that count, to the cent.
   claim @balance.paid.units == @ledger.sum(posting => posting.entry.cents_moved(:payment))
   claim @balance.recovered.units == @ledger.sum(posting => posting.entry.cents_moved(:recovery))

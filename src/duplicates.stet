@@ -89,11 +89,13 @@ type Booking {
 pub fn mark(rows: [Transaction]) -> List<Entry> {
   claim if succeeds { result.map(entry => entry.row) == rows }
 
-  // However often a transfer is booked, it never counts for more than its amount.
+  // However often a transfer is booked, at no point does it count for more than its amount.
   claim if succeeds {
-    every row in rows {
-      if row.action is :transfer(transfer) {
-        cents_counted(result, id_of(transfer)).abs() <= transfer.amount.units.abs()
+    every end in 0..result.size + 1 {
+      every row in rows {
+        if row.action is :transfer(transfer) {
+          cents_counted(result[..end], id_of(transfer)).abs() <= transfer.amount.units.abs()
+        }
       }
     }
   }
@@ -124,6 +126,12 @@ pub fn mark(rows: [Transaction]) -> List<Entry> {
   for at, row in rows {
     invariant entries.map(entry => entry.row) == rows[..at]
     invariant every id: TransferId { cents_counted(entries, id) == cents_standing(bookings, id) }
+    invariant every end in 0..at + 1 {
+      every id: TransferId {
+        is_all_or_nothing(cents_counted(entries[..end], id), bookings, id)
+      }
+    }
+
     invariant every earlier in rows[..at] {
       if earlier.action is :transfer(transfer) { is_booked(bookings, transfer) }
     }

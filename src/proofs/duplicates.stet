@@ -5,6 +5,10 @@ spec fn cents_standing(bookings: Map<TransferId, Booking>, id: TransferId) -> In
   if bookings.get(id) is some(booking) and booking.stands() { booking.amount.units } else { 0 }
 }
 
+spec fn is_all_or_nothing(cents: Int, bookings: Map<TransferId, Booking>, id: TransferId) -> Bool {
+  cents == 0 or (bookings.get(id) is some(booking) and cents == booking.amount.units)
+}
+
 spec fn is_booked(bookings: Map<TransferId, Booking>, transfer: Transfer) -> Bool {
   bookings.get(id_of(transfer)) is some(booking)
     and booking.amount.units.abs() == transfer.amount.units.abs()
