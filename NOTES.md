@@ -7,11 +7,30 @@ each one changes the figures.
 - **Is an estimate the money still to be paid, or the whole cost?** Taken as still to be paid.
 - **What makes two rows the same payment?** The same reference within one accident. Dates and
   amounts can't tell a copy from a second installment, so a payment with no reference is refused.
+- **If one number books a reference twice and reverses it once, is it paid?** Taken as void, since
+  the second row may be the export's repeat. If the reversal only corrects a double entry, this loses
+  the payment. The alternative is to match each reversal with one booking.
+- **Can one reference be used for equal installments, as a filler such as `EFT` would be?** Taken as
+  no, so they count once, and show only under "Duplicate rows". The alternative is to refuse them.
+- **Does an estimate allow for a payment that only a linked number has booked?** Taken as no, so its
+  own copy comes off it. But until that copy, or a void, the cost has the money as paid and as
+  reserved, even over a year's end. The alternative is to take such payments off at once.
+- **Should a void or a refund raise a reserve above its estimate?** Taken as yes, since the check may
+  be reissued. So a payment of 900, an estimate of 50 and a void leave a reserve of 950, even if the
+  900 was a typo. The alternative is to stop at the estimate, which loses the 50 after a reissue.
+- **Should a link close the duplicate?** Taken as no. One that's never closed keeps its coverage
+  open, which hides the other number's reopenings, and keeps its estimate in force.
 - **Do the reserves of linked claims add up?** Not on one coverage, where they're taken to estimate
   the same loss. Two injured people need two coverage names, such as `injury-1` and `injury-2`.
+  The latest estimate wins even if it's a duplicate's zero, until that duplicate closes.
 - **Is a reopening real if it holds a reserve and then pays nothing?** Taken as real, unless the
-  number that set the reserve closes on the day that it opened, or is a duplicate.
-- **Which accident date is right when rows disagree?** The earliest is used, with a warning.
+  number that set the reserve closes on the day that it opened, or is a duplicate. So a token
+  reserve of 1.00 makes a two-day reopening for a recovery real. The alternative is to need a payment.
+- **Is it renewed work to reissue a check that was voided while the coverage was closed?** Taken as
+  yes, since only the period's own reversals are set against its payments.
+- **Which accident date is right when rows disagree?** The earliest is used, with a warning. No date
+  is too old, so a placeholder such as 0001-01-01 gives thousands of ages, as `--as-of 9999-12-31`
+  does. That takes a minute or more if it applies to 100,000 accidents. Should there be a limit?
 - **How large is a large movement?** 10% of the year's cost at the age before, unless the user says.
 
 ## Rules that must always hold
@@ -34,7 +53,6 @@ each one changes the figures.
 - The amounts in a log, ignoring signs, may add up to 10^15, so that no total overflows.
 - Opening what's open, or closing what's closed, changes nothing.
 - A payment or a recovery on a closed coverage counts, and doesn't reopen it.
-- A link closes nothing. A duplicate that's never closed keeps its coverage open, and its estimate.
 - A payment counts from its first booking, and comes off each estimate once. An estimate made while
   a payment is on a linked number's books, and not on its own, is taken to include that payment. Its
   own number's copy then takes it off, and a void before that copy adds nothing.
@@ -52,7 +70,8 @@ each one changes the figures.
 - Links and accident dates hold at every date, even those booked after `--as-of`.
 - A link to a number that isn't in the log gets a warning. It's refused if several claims link to
   that number, since it may be a filler such as N/A.
-- Without `--as-of`, transactions dated in the future are left out, with a warning.
+- Without `--as-of`, transactions dated in the future are left out, with a warning. The as-of date
+  is then the last one left, and a `link` row doesn't count.
 - The table has no row for a year without accidents. If the as-of date isn't December 31, each
   row's last cell is valued early. It has a star in text, and CSV comes with a warning.
 - A movement names its `--top` largest accidents, and any more that are large by themselves.

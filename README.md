@@ -77,9 +77,9 @@ hold for any log that's accepted, and any as-of date.
   the last on the as-of date.
 - **Reopenings.** A period begins when a closed coverage is opened, unless it was closed that day,
   and every row that leaves the coverage open is in exactly one. Its dates, amounts and verdict
-  come from its own rows, by the rule above. A period with no payment and no estimate above zero is
-  never renewed work, and a reopening that pays out more always is. A coverage's list of reopenings
-  has as many real ones as it has periods of renewed work.
+  come from its own rows, by the rule above. A period is never renewed work if no payment counts in
+  it and only duplicates estimate above zero. A reopening that pays out more always is. A coverage's
+  list of reopenings has as many real ones as it has periods of renewed work.
 - **Movements.** Every large movement is found, and no other. Each accident that changed is listed
   once, with its own change, largest first. The named ones and the others add up to the movement in
   payments, recoveries, reserve and cost. No accident that's large by itself is among the others,
@@ -88,6 +88,8 @@ hold for any log that's accepted, and any as-of date.
 ## What's only tested
 - Reading the log and the options, choosing the default as-of date, and the warnings.
 - That a good log is accepted, and that a bad one is refused.
+- That linking claims never raises their cost, if they have no refunds or recoveries, and that a
+  duplicate that pays nothing new doesn't change whether the reopening that it overlaps is real.
 - All printing, including the choice of a measure, the totals, the counts, the line of "others", the
   events beside a named claim, and the dates and numbers in the list of reopenings.
 - The list of undone closings, the claim numbers in an accident's name, finding an accident by
