@@ -74,12 +74,10 @@ pub fn find(ledger: [Posting]) -> List<Period> {
 
 // Where each claim number first opens the coverage.
 fn arrivals_in(ledger: [Posting]) -> Map<ClaimNumber, Size> {
-  claim are_arrivals_up_to(result, ledger, ledger.size)
+  claim are_arrivals_of(result, ledger)
 
   var arrivals = Map<ClaimNumber, Size>()
   for at, posting in ledger {
-    invariant are_arrivals_up_to(arrivals, ledger, at)
-
     row = posting.entry.row
     if row.action is :open | :reopen and not arrivals.has(row.number) { arrivals[row.number] = at }
   }
@@ -88,7 +86,7 @@ fn arrivals_in(ledger: [Posting]) -> Map<ClaimNumber, Size> {
 }
 
 fn period_of(ledger: [Posting], span: Span, arrivals: Map<ClaimNumber, Size>) -> Period {
-  proved require are_arrivals_up_to(arrivals, ledger, ledger.size)
+  proved require are_arrivals_of(arrivals, ledger)
   proved require span.start < span.end <= ledger.size
   claim result.start == span.start and result.end == span.end and result.describes(ledger)
 
@@ -171,7 +169,7 @@ fn spans(ledger: [Posting]) -> List<Span> {
 // Judges a reopening by what happened before the coverage closed again. Reserves are judged for
 // each claim number, so that a duplicate's rows can't change the verdict on another's.
 fn judge_reopening(ledger: [Posting], span: Span, arrivals: Map<ClaimNumber, Size>) -> Cause {
-  proved require are_arrivals_up_to(arrivals, ledger, ledger.size)
+  proved require are_arrivals_of(arrivals, ledger)
   proved require span.start < span.end <= ledger.size
   claim is_verdict(result, ledger, span.start, span.end)
 
@@ -193,7 +191,7 @@ fn Span.has_duplicate(
   ledger: [Posting],
   arrivals: Map<ClaimNumber, Size>,
 ) -> Bool {
-  proved require are_arrivals_up_to(arrivals, ledger, ledger.size)
+  proved require are_arrivals_of(arrivals, ledger)
   claim result == is_duplicate_from(ledger, @start, number)
 
   arrivals.get(number) is some(at) and at >= @start and ledger[at].entry.row.action is :open

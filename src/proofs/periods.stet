@@ -1,4 +1,4 @@
-// The invariants of `spans` and `arrivals_in`.
+// The invariant of `spans`, and what `arrivals_in` returns.
 part of periods
 
 // These are the spans of the first `done` postings.
@@ -24,12 +24,14 @@ spec fn Span.is_period_up_to(self, ledger: [Posting], done: Int) -> Bool {
     }
 }
 
-spec fn are_arrivals_up_to(arrivals: Map<ClaimNumber, Size>, ledger: [Posting], done: Int) -> Bool {
-  done <= ledger.size and every number: ClaimNumber {
+spec fn are_arrivals_of(arrivals: Map<ClaimNumber, Size>, ledger: [Posting]) -> Bool {
+  every number: ClaimNumber {
     if arrivals.get(number) is some(at) {
-      at < done and reserves.opens(ledger[at].entry, number) and not has_opened(ledger, at, number)
+      at < ledger.size
+        and reserves.opens(ledger[at].entry, number)
+        and not has_opened(ledger, at, number)
     } else {
-      not has_opened(ledger, done, number)
+      not has_opened(ledger, ledger.size, number)
     }
   }
 }
