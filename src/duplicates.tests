@@ -58,3 +58,8 @@ test "a reference can't stand for two things" {
   expect standings([a_pays, each("B,glass,payment,100.01,P1", "B,rental,payment,100,P1")])
     == "3: payment P1 has another amount or coverage on line 2"
 }
+
+test "correcting a double entry doesn't lose the payment, and a second reversal voids it" {
+  expect standings([a_pays, a_pays, a_reverses]).ends_with(", redundant")
+  expect standings([a_pays, a_pays, a_reverses, a_reverses]).ends_with(", redundant, counted")
+}

@@ -227,3 +227,45 @@ test "a cell can't add a line to the warnings" with scenarios {
       == "claims: warning: line 2: the linked claim X\u{fffd}Y isn't in the log\n"
   })
 }
+
+// What `table --csv` prints for these rows, at the end of 2023.
+fn csv_of(measure: Str, rows: [Str]) -> CommandResult {
+  run_command("table - --csv --measure {measure} --as-of 2023-12-31", input: log_text(rows))
+}
+
+test "a reversal takes back one booking of a payment or a recovery" with scenarios {
+  rows: List<Str> = [
+    "2021-03-01,A,collision,open,,,2021-03-01",
+    "2021-03-01,A,collision,estimate,250.00",
+    "2021-03-02,A,collision,payment,100.00,P1",
+    "2021-03-02,A,collision,payment,100.00,P1",
+    "2021-03-03,A,collision,payment,-100.00,P1",
+    "2021-04-01,A,collision,close",
+    "2022-05-02,A,collision,recovery,30.00,R1",
+    "2022-05-03,A,collision,recovery,30.00,R1",
+    "2022-05-04,A,collision,recovery,-30.00,R1",
+    "2023-02-01,A,collision,payment,-100.00,P1",
+  ]
+  with_tool(() => {
+    expect csv_of("cost", rows).stdout == "Year,12,24,36\n2021,100.00,70.00,-30.00\n"
+  })
+}
+
+test "it takes back only its own number's, unless that number never booked it" with scenarios {
+  rows: List<Str> = [
+    "2021-03-01,A,collision,open,,,2021-03-01",
+    "2021-03-02,B,collision,open,,,,A",
+    "2021-03-05,A,collision,payment,100.00,P1",
+    "2021-03-05,A,collision,payment,100.00,P1",
+    "2021-03-06,B,collision,payment,100.00,P1",
+    "2021-03-07,A,collision,payment,40.00,P2",
+    "2021-03-07,A,collision,payment,40.00,P2",
+    "2022-01-10,A,collision,payment,-100.00,P1",
+    "2022-01-11,B,collision,payment,-100.00,P1",
+    "2022-01-12,B,collision,payment,-100.00,P1",
+    "2023-01-10,B,collision,payment,-40.00,P2",
+  ]
+  with_tool(() => {
+    expect csv_of("paid", rows).stdout == "Year,12,24,36\n2021,140.00,140.00,100.00\n"
+  })
+}
