@@ -111,3 +111,43 @@ pub proof fn changes_one_transfer(rows: [Transaction], direction: Direction) {
     sum_same(known, id => cents_due(rows, id), id => cents_due(earlier, id))
   }
 }
+
+// No payment or recovery is lost. It counts in full while any number has booked it more often than
+// it has reversed it, counting from any row after which no other number voids it outright.
+pub proof fn is_never_lost(rows: [Transaction], id: TransferId, amount: Money, start: Size) {
+  require first_amount(rows, id) == some(amount), start <= rows.size
+  claim every number: ClaimNumber {
+    if net_bookings(rows[start..], id, amount, number) > 0
+        and not is_voided_by_other(rows, start, id, amount, number) {
+      cents_due(rows, id) == amount.units
+    }
+  }
+}
+
+spec fn net_bookings(
+  rows: [Transaction],
+  id: TransferId,
+  amount: Money,
+  number: ClaimNumber,
+) -> Int {
+  rows.sum(row => if row.number == number and amount_for(row, id) is some(given) {
+    if given == amount { 1 } else { -1 }
+  } else {
+    0
+  })
+}
+
+// From `start` on, another number reverses the transfer without ever having booked it.
+spec fn is_voided_by_other(
+  rows: [Transaction],
+  start: Size,
+  id: TransferId,
+  amount: Money,
+  number: ClaimNumber,
+) -> Bool {
+  any at in start..rows.size {
+    rows[at].number != number and amount_for(rows[at], id) is not none and every i in 0..at + 1 {
+      rows[i].number != rows[at].number or amount_for(rows[i], id) != some(amount)
+    }
+  }
+}
