@@ -7,9 +7,6 @@ each one changes the figures.
 - **Is an estimate the money still to be paid, or the whole cost?** Taken as still to be paid.
 - **What makes two rows the same payment?** The same reference within one accident. Dates and
   amounts can't tell a copy from a second installment, so a payment with no reference is refused.
-- **If one number books a reference twice and reverses it once, is it paid?** Taken as void, since
-  the second row may be the export's repeat. If the reversal only corrects a double entry, this loses
-  the payment. The alternative is to match each reversal with one booking.
 - **Can one reference be used for equal installments, as a filler such as `EFT` would be?** Taken as
   no, so they count once, and show only under "Duplicate rows". The alternative is to refuse them.
 - **Does an estimate allow for a payment that only a linked number has booked?** Taken as no, so its
@@ -35,7 +32,8 @@ each one changes the figures.
 
 ## Rules that must always hold
 1. At every date, cost is payments minus recoveries plus remaining reserves, to the cent.
-2. Merging duplicate claims never counts a payment twice, and never loses one.
+2. A payment never counts twice, and merging duplicate claims never loses one. It counts while any
+   number has booked it more often than it has reversed it, unless another number voids it outright.
 3. A claim reopened only to record a recovery isn't counted as renewed work.
 4. A reserve is never negative, and a closed coverage has none.
 5. Every transaction belongs to exactly one accident, and so to one row of the table.
@@ -59,8 +57,8 @@ each one changes the figures.
 - Any other void on an open coverage goes back into the latest estimate. If the payment came after
   that estimate, the part that went beyond it is left out. If it came before, all of it goes back.
   A refund, which is a negative payment with its own reference, goes back too.
-- A reversal from a linked number that never booked the payment voids it outright. One from a number
-  that has ever booked it takes back only that number's copy.
+- A reversal from a number that once booked the payment, and has no booking left, changes nothing.
+  It isn't set against a later booking.
 - A number is a duplicate in the period where it first opens a coverage, if it does so with an `open`
   row and not a `reopen`. A reopening is listed under the number and date that began its period,
   whichever number did the work.

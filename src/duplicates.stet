@@ -1,7 +1,7 @@
 // Decides which of an accident's payments and recoveries count.
 //
 // A transfer counts once while any claim number has it on its books. So reversing a duplicate's
-// copy leaves the original standing, and reversing the last copy voids it.
+// copy, or one half of a double entry, leaves it standing, and reversing the last booking voids it.
 part proofs/duplicates
 
 import time { Date }
@@ -9,15 +9,16 @@ import ./money { Money }
 import ./net_transfers { TransferId }
 import ./transactions { ClaimNumber, Direction, Remark, Stamp, Transaction, Transfer }
 
-// What has become of one claim number's copy of a transfer that stands.
-pub type Holding = held | reversed(Stamp)
+// What has become of one claim number's bookings of a transfer that stands.
+pub type Holding = held(times: Times) | reversed(Stamp)
+pub type Times = Int where it >= 1
 
 // `original` is the booking that made the transfer stand.
 pub type Standing =
   | counted
   | copy_of(original: Stamp, missing_since: Stamp)  // a booking by a number that lacked it
   | voids(original: Stamp, copies: List<MapEntry<ClaimNumber, Holding>>)
-  | redundant  // a repeated row, or a reversal of one copy among several
+  | redundant  // a repeated row, or a reversal of one booking among several
 
 pub fn Standing.counts(self) -> Bool { self is :counted | :voids(_, _) }
 
@@ -36,7 +37,7 @@ fn lacked_since(holding: Holding?, original: Stamp) -> Stamp? {
   match holding {
     none => original
     some(:reversed(stamp)) => stamp
-    some(:held) => none
+    some(:held(_)) => none
   }
 }
 
@@ -195,7 +196,7 @@ fn Booking.record(edit self, number: Str, stamp: Stamp, is_reversal: Bool) -> St
   claim if (old self).stands() or (old @holdings).is_empty() {
     every other: ClaimNumber {
       @missing_since(other)
-        == if @stands() and @holdings.get(other) != some(:held) {
+        == if @stands() and @bookings_left(other) == 0 {
           some((old self).missing_since(other) else stamp)
         } else {
           none
@@ -214,12 +215,13 @@ fn Booking.record(edit self, number: Str, stamp: Stamp, is_reversal: Bool) -> St
   }
 
   claim every other: ClaimNumber {
-    (@holdings.get(other) == some(:held))
+    @bookings_left(other)
       == if other == number {
-        not is_reversal
+        max((old self).bookings_left(other) + if is_reversal { -1 } else { 1 }, 0)
+      } else if is_reversal and not (old self).was_booked_by(number) {
+        0
       } else {
-        (old @holdings).get(other) == some(:held)
-          and (not is_reversal or (old self).was_booked_by(number))
+        (old self).bookings_left(other)
       }
   }
 
@@ -227,9 +229,9 @@ fn Booking.record(edit self, number: Str, stamp: Stamp, is_reversal: Bool) -> St
   claim if is_reversal { (old self).stands() or not @stands() } else { @stands() }
 
   (stood, original) = (@stands(), @counted_at)
-  holding = @holdings.get(number)
+  (holding, left) = (@holdings.get(number), @bookings_left(number))
   if not is_reversal {
-    @holdings[number] = :held
+    @holdings[number] = :held(left + 1)
     if not stood {
       @counted_at = stamp
       return :counted
@@ -239,9 +241,15 @@ fn Booking.record(edit self, number: Str, stamp: Stamp, is_reversal: Bool) -> St
     return :copy_of(original, since)
   }
 
+  if left > 1 {
+    @holdings[number] = :held(left - 1)
+    return :redundant
+  }
+
   // A number that never booked the transfer has no copy to take back, so it voids them all.
-  if @was_booked_by(number) and @holdings.any((other, each) => other != number and each is :held) {
-    if holding is some(:held) { @holdings[number] = :reversed(stamp) }
+  if @was_booked_by(number)
+      and @holdings.any((other, each) => other != number and each is :held(_)) {
+    if left == 1 { @holdings[number] = :reversed(stamp) }
     return :redundant
   }
 
@@ -256,7 +264,11 @@ fn Booking.was_booked_by(self, number: Str) -> Bool {
   @holdings.has(number) or @former_holders.has(number)
 }
 
-fn Booking.stands(self) -> Bool { @holdings.any((_, holding) => holding is :held) }
+fn Booking.bookings_left(self, number: Str) -> Int {
+  if @holdings.get(number) is some(:held(times)) { times } else { 0 }
+}
+
+fn Booking.stands(self) -> Bool { @holdings.any((_, holding) => holding is :held(_)) }
 
 fn id_of(transfer: Transfer) -> TransferId { (transfer.direction, transfer.reference) }
 

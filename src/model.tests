@@ -33,21 +33,25 @@ fn Step.move(self) -> Move? {
   }
 }
 
-// Takes the moves of one reference. A booking lasts until its own number reverses it, or one that
-// has never booked it does.
-fn stands(moves: [Move]) -> Bool {
+// Takes the moves of one reference, and returns the number of each booking that's left. A reversal
+// takes back one of its number's, or all of them if that number has never booked it.
+fn holders_after(moves: [Move]) -> List<Claim> {
   var holders = List<Claim>(), bookers = List<Claim>()
   for move in moves {
     if move.amount == moves[0].amount {
       holders.push(move.number)
       bookers.push(move.number)
-    } else {
-      holders.retain(holder => holder != move.number and bookers.has(move.number))
+    } else if not bookers.has(move.number) {
+      holders.clear()
+    } else if holders.find(move.number) is some(at) {
+      _ = holders.remove(at)
     }
   }
 
-  not holders.is_empty()
+  holders
 }
+
+fn stands(moves: [Move]) -> Bool { not holders_after(moves).is_empty() }
 
 // `unseen` has the payments that stood when the estimate was made, and that its number has yet to
 // copy.
@@ -93,9 +97,8 @@ fn states_of(steps: [Step]) -> List<State> {
         if is_late_copy or not stands(moves) { guess.unseen.retain(id => id != move.id) }
       }
 
-      seen.retain(each => each != (step.number, move.id))
-      if is_booking { seen.push((step.number, move.id)) }
-      if not stands(moves) { seen.retain(each => each.1 != move.id) }
+      seen.retain(each => each.1 != move.id)
+      for holder in holders_after(moves) { seen.push((holder, move.id)) }
       standing = Set.of(seen.map(each => each.1)).keys()
     }
 

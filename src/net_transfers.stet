@@ -27,14 +27,23 @@ pub spec fn stands(rows: [Transaction], id: TransferId) -> Bool {
   any number: ClaimNumber { holds(rows, id, number) }
 }
 
-// A claim number holds a transfer from when it books it, until it reverses it, or a number that has
-// never booked it does.
 pub spec fn holds(rows: [Transaction], id: TransferId, number: ClaimNumber) -> Bool {
-  last = rows.last() else return false
-  earlier = rows[..rows.size - 1]
-  if amount_for(last, id) is none { return holds(earlier, id, number) }
-  if last.number == number { return amount_for(last, id) == first_amount(rows, id) }
-  holds(earlier, id, number) and has_booked(rows, id, last.number)
+  bookings_left(rows, id, number) > 0
+}
+
+// A number's reversal takes back one of its own bookings, if it has any left. A reversal by a
+// number that has never booked the transfer takes back everyone's.
+pub spec fn bookings_left(rows: [Transaction], id: TransferId, number: ClaimNumber) -> Int {
+  claim result >= 0
+
+  last = rows.last() else return 0
+  before = bookings_left(rows[..rows.size - 1], id, number)
+  if amount_for(last, id) is none { return before }
+  if last.number != number {
+    return if has_booked(rows, id, last.number) { before } else { 0 }
+  }
+
+  if amount_for(last, id) == first_amount(rows, id) { before + 1 } else { max(before - 1, 0) }
 }
 
 pub spec fn has_booked(rows: [Transaction], id: TransferId, number: ClaimNumber) -> Bool {
@@ -121,6 +130,44 @@ pub proof fn is_never_lost(rows: [Transaction], id: TransferId, amount: Money, s
         and not is_voided_by_other(rows, start, id, amount, number) {
       cents_due(rows, id) == amount.units
     }
+  }
+
+  prove every number: ClaimNumber {
+    is_voided_by_other(rows, start, id, amount, number)
+      or bookings_left(rows, id, number) >= net_bookings(rows[start..], id, amount, number)
+  } by {
+    net_bookings_are_left(rows, start, id, amount, number)
+  }
+}
+
+proof fn net_bookings_are_left(
+  rows: [Transaction],
+  start: Size,
+  id: TransferId,
+  amount: Money,
+  number: ClaimNumber,
+) {
+  require (first_amount(rows, id) else amount) == amount, start <= rows.size
+  claim is_voided_by_other(rows, start, id, amount, number)
+    or bookings_left(rows, id, number) >= net_bookings(rows[start..], id, amount, number)
+
+  if start == rows.size { return }
+  net_bookings_are_left(rows[..rows.size - 1], start, id, amount, number)
+  booking_is_remembered(rows, id, amount, rows[rows.size - 1].number)
+}
+
+proof fn booking_is_remembered(
+  rows: [Transaction],
+  id: TransferId,
+  amount: Money,
+  number: ClaimNumber,
+) {
+  require (first_amount(rows, id) else amount) == amount
+  claim has_booked(rows, id, number)
+    or every row in rows { row.number != number or amount_for(row, id) != some(amount) }
+
+  if not rows.is_empty() {
+    booking_is_remembered(rows[..rows.size - 1], id, amount, number)
   }
 }
 

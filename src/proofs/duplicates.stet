@@ -26,7 +26,7 @@ spec fn agrees(bookings: Map<TransferId, Booking>, rows: [Transaction], id: Tran
   if bookings.get(id) is some(booking) {
     net_transfers.first_amount(rows, id) == some(booking.amount) and every number: ClaimNumber {
       booking.was_booked_by(number) == net_transfers.has_booked(rows, id, number)
-        and (booking.holdings.get(number) == some(:held)) == net_transfers.holds(rows, id, number)
+        and booking.bookings_left(number) == net_transfers.bookings_left(rows, id, number)
     }
   } else {
     net_transfers.first_amount(rows, id) is none and every number: ClaimNumber {
