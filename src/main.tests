@@ -269,3 +269,39 @@ test "it takes back only its own number's, unless that number never booked it" w
     expect csv_of("paid", rows).stdout == "Year,12,24,36\n2021,140.00,140.00,100.00\n"
   })
 }
+
+test "installments under one reference count once, with a warning for each repeat" with scenarios {
+  log = log_text([
+    "2021-03-01,A,injury,open,,,2021-03-01",
+    "2021-03-02,A,injury,payment,500.00,EFT",
+    "2021-04-02,A,injury,payment,500.00,EFT",
+    "2021-05-02,A,injury,payment,500.00,EFT",
+  ])
+  warnings = [4, 5]
+    .map(
+      line => "claims: warning: line {line}: A has already booked payment EFT, so it counts once\n"
+    )
+    .join("")
+  command = each("report -", "table -", "reopenings -", "show - A")
+  with_tool(() => {
+    expect run_command("table - --csv --measure paid --as-of 2021-12-31", input: log)
+      == CommandResult { stdout: "Year,12\n2021,500.00\n", stderr: warnings }
+    expect run_command(command, input: log).stderr == warnings
+  })
+}
+
+test "there's none for a first copy, a booking after a void, or a later row" with scenarios {
+  rows: List<Str> = [
+    "2021-03-01,A,glass,open,,,2021-03-01",
+    "2021-03-02,A,glass,recovery,5,R1",
+    "2021-03-03,A,glass,recovery,-5,R1",
+    "2021-03-04,A,glass,recovery,5,R1",
+    "2021-03-05,B,glass,recovery,5,R1,,A",
+    "2021-03-06,B,glass,recovery,5,R1",
+    "2024-01-01,A,glass,recovery,5,R1",
+  ]
+  with_tool(() => {
+    expect csv_of("recovered", rows).stderr
+      == "claims: warning: line 7: B has already booked recovery R1, so it counts once\n"
+  })
+}
