@@ -1,3 +1,4 @@
+import ./generated { Kind, Pick }
 import ./helpers { book_of, day, problems_in }
 
 test "a later link holds at every date, but later transactions are left out" {
@@ -31,4 +32,19 @@ test "each accident's first problem is reported" {
   ]
   expect problems_in(() => { _ = book_of(rows, "2021-12-31") })
     == ["2: A hasn't opened glass yet", "4: B hasn't opened glass yet"]
+}
+
+test "a lone claim's money is either counted or warned of, whatever references it uses" (
+  transfers: List<(Kind, Pick)>,
+) {
+  amounts = transfers.map(((_, pick)) => 10 + pick)
+  var rows: List<Text> = ["2021-01-01,A,glass,open,,,2021-01-01"]
+  for at, (kind, pick) in transfers {
+    rows.push("2021-01-02,A,glass,{kind.name},{amounts[at]},P{pick}")
+  }
+
+  rebuilt = book_of(rows.map(row => row[..]), "2021-12-31")
+  balance = rebuilt.years[0].balance_at(rebuilt.as_of)
+  warned_of = rebuilt.warnings.sum(warning => amounts[warning.line - 3])
+  expect (balance.paid + balance.recovered).units == 100 * (amounts.sum() - warned_of)
 }

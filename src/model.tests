@@ -58,13 +58,20 @@ fn stands(moves: [Move]) -> Bool { not holders_after(moves).is_empty() }
 data Guess { number: Claim, left: Int, unseen: List<Id>, closed_on: Int? = none }
 
 // One coverage of one accident, after a step.
-pub data State { step: Step, figures: Figures, is_open: Bool, is_duplicate_row: Bool }
+// `is_repeat` says that its number booked something that it still had a booking of.
+pub data State {
+  step: Step,
+  figures: Figures,
+  is_open: Bool,
+  is_duplicate_row: Bool,
+  is_repeat: Bool,
+}
 
 fn states_of(steps: [Step]) -> List<State> {
   var states = List<State>(), guesses = List<Guess>(), figures = Figures {}
   var standing = List<Id>(), seen = List<(Claim, Id)>()  // who holds what now stands
   for at, step in steps {
-    var is_duplicate_row = false
+    var is_duplicate_row = false, is_repeat = false
     has_open = generated.is_open(steps[..at + 1].filter(each => each.number == step.number))
     guesses.retain(guess => guess.closed_on is none or guess.closed_on == some(step.day))
     for edit guess in guesses {
@@ -85,6 +92,7 @@ fn states_of(steps: [Step]) -> List<State> {
       moves = steps[..at + 1].filter_map(each => each.move()).filter(each => each.id == move.id)
       is_booking = move.amount == moves[0].amount
       is_duplicate_row = stands(moves) == standing.has(move.id)
+      is_repeat = is_booking and seen.has((step.number, move.id))
       change = if is_duplicate_row { 0 } else { move.amount }
       if move.id.0 is :payment { figures.paid += change } else { figures.recovered += change }
       for edit guess in guesses {
@@ -106,7 +114,7 @@ fn states_of(steps: [Step]) -> List<State> {
     is_open = Claim.all.any(
       number => generated.is_open(steps[..at + 1].filter(each => each.number == number))
     )
-    states.push(State { step, figures, is_open, is_duplicate_row })
+    states.push(State { step, figures, is_open, is_duplicate_row, is_repeat })
   }
 
   states
@@ -192,6 +200,31 @@ test "every cell of a long log matches the model" {
 
 test "so does one payment that's copied, reversed and booked again, between estimates" {
   for seed in 0..1000 { expect_cells(generated.one_payment_draft(seed), as_of: 7) }
+}
+
+fn model_warnings(cases: [Case]) -> List<Text> {
+  var warnings = List<Text>()
+  for state in cases.flat_map(case => case.covers.flat_map(states => states)) {
+    step = state.step
+    if state.is_repeat and step.move() is some(Move { id: (kind, pick), .. }) {
+      (number, reference) =
+        (step.number.name.upper_ascii(), "{step.cover.name}{pick}".upper_ascii())
+      warnings.push("{number} has already booked {kind.name} {reference}, so it counts once")
+    }
+  }
+
+  warnings.sorted()
+}
+
+test "each row that repeats its number's own booking gets a warning, and no other row does" {
+  for seed in 0..400 {
+    for draft in [generated.long_draft(seed), generated.one_payment_draft(seed)] {
+      (history, as_of) = (draft.history(), 7 - seed % 5)
+      warnings = book_for(history, as_of).warnings.map(warning => warning.message)
+      expect warnings.filter(message => message.contains("booked")).sorted()
+        == model_warnings(cases_of(history, as_of))
+    }
+  }
 }
 
 test "the named claims and the others add up to each movement" (draft: Draft, top: Pick) {
