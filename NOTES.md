@@ -7,8 +7,6 @@ each one changes the figures.
 - **Is an estimate the money still to be paid, or the whole cost?** Taken as still to be paid.
 - **What makes two rows the same payment?** The same reference within one accident. Dates and
   amounts can't tell a copy from a second installment, so a payment with no reference is refused.
-- **Can one reference be used for equal installments, as a filler such as `EFT` would be?** Taken as
-  no, so they count once, and show only under "Duplicate rows". The alternative is to refuse them.
 - **Does an estimate allow for a payment that only a linked number has booked?** Taken as no, so its
   own copy comes off it. But until that copy, or a void, the cost has the money as paid and as
   reserved, even over a year's end. The alternative is to take such payments off at once.
@@ -59,6 +57,7 @@ each one changes the figures.
   A refund, which is a negative payment with its own reference, goes back too.
 - A reversal from a number that once booked the payment, and has no booking left, changes nothing.
   It isn't set against a later booking.
+- The warning of a repeated booking stays even if a later row reverses the repeat.
 - A number is a duplicate in the period where it first opens a coverage, if it does so with an `open`
   row and not a `reopen`. A reopening is listed under the number and date that began its period,
   whichever number did the work.

@@ -51,7 +51,8 @@ sorted by date, but those of one day happen in the order of their lines.
 - **Duplicates.** Within an accident, payments with one reference count once, and so do recoveries.
   The same reference with the opposite amount is a reversal, which takes back one of its own claim
   number's bookings. A payment or a recovery counts while any number has a booking left. A reversal
-  from a number that never booked it voids it outright.
+  from a number that never booked it voids it outright. A number that books what it still has a
+  booking of gets a warning, since the row may be an installment.
 - **A reopening is real** if it pays out more, after reversals. It's also real if a claim number
   sets a reserve, unless that number closes on the day that it opened, or has just turned up as a
   duplicate. Any other is clerical, such as one for a recovery. So is undoing a closing on the same
@@ -68,9 +69,9 @@ hold for any log that's accepted, and any as-of date.
   is in exactly one ledger: its own coverage's, in its accident, under that accident's year.
 - **Payments and recoveries.** In every cell, each one that stands at the cell's date counts once
   within its accident, for exactly its amount, and one that has been voided counts for nothing.
-  src/net_transfers.stet says when one stands, and which rows are copies. Whatever that definition
-  says, one never counts for more than its amount. It counts in full while any number has booked it
-  more often than it has reversed it, unless another number has voided it outright.
+  src/net_transfers.stet says when one stands, and which rows are copies or repeats. Whatever that
+  definition says, one never counts for more than its amount. It counts in full while any number has
+  booked it more often than it has reversed it, unless another number has voided it outright.
 - **Reserves.** After each row and at every date, a reserve is exactly what's left of the latest
   estimate that's in force, as src/reserves.stet defines it. It's never negative, and a closed
   coverage has none.

@@ -60,7 +60,7 @@ pub fn rebuild(log: LogFile, as_of: Date) -> Book {
       }
     }
 
-    accident = rebuild_accident(linked, as_of) catch problem {
+    accident = rebuild_accident(linked, as_of, edit warnings) catch problem {
       problems.push(problem)
       continue
     }
@@ -72,7 +72,7 @@ pub fn rebuild(log: LogFile, as_of: Date) -> Book {
   Book { as_of, years: by_year(accidents), warnings }
 }
 
-fn rebuild_accident(linked: LinkedClaims, as_of: Date) -> Accident {
+fn rebuild_accident(linked: LinkedClaims, as_of: Date, edit warnings: List<Remark>) -> Accident {
   proved require transactions.is_oldest_first(linked.transactions)
   claim if succeeds {
     result.numbers == linked.numbers
@@ -89,6 +89,7 @@ fn rebuild_accident(linked: LinkedClaims, as_of: Date) -> Accident {
   end = linked.transactions.partition_point(row => row.stamp.date <= as_of)
   proof prefix_is_all_up_to(linked.transactions, end, as_of)
   entries = duplicates.mark(linked.transactions[..end])
+  warnings.append(entries.filter_map(entry => entry.warning()))
 
   coverages = by_coverage(entries)
   Accident {

@@ -66,7 +66,7 @@ fn why_not_counted(standing: Standing) -> Text {
   match standing {
     :counted | :voids(_, _) => ""
     :copy_of(original, _) => " (copy of line {original.line})"
-    :redundant => " (not counted)"
+    :repeat | :redundant => " (not counted)"
   }
 }
 

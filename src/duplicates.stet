@@ -18,7 +18,8 @@ pub type Standing =
   | counted
   | copy_of(original: Stamp, missing_since: Stamp)  // a booking by a number that lacked it
   | voids(original: Stamp, copies: List<MapEntry<ClaimNumber, Holding>>)
-  | redundant  // a repeated row, or a reversal of one booking among several
+  | repeat     // a booking by a number that still has one, which may be a lost installment
+  | redundant  // a reversal that leaves the transfer standing, or finds it void
 
 pub fn Standing.counts(self) -> Bool { self is :counted | :voids(_, _) }
 
@@ -49,6 +50,14 @@ pub fn Entry.amount_counted(self, direction: Direction) -> Money {
   if @standing.counts() and transfer.direction == direction { transfer.amount } else { 0 }
 }
 
+pub fn Entry.warning(self) -> Remark? {
+  if @standing is not :repeat { return none }
+  :transfer(transfer) = @row.action else panic("only a transfer is a repeat")
+  @row.remark(
+    "{@row.number} has already booked {transfer.direction.name} {transfer.reference}, so it counts once"
+  )
+}
+
 pub spec fn Entry.cents_moved(self, direction: Direction) -> Int {
   :transfer(transfer) = @row.action else return 0
   if @standing is :counted | :voids(_, _) and transfer.direction == direction {
@@ -62,10 +71,14 @@ pub spec fn Entry.cents_moved_by(self, date: Date, direction: Direction) -> Int 
   if @row.stamp.date <= date { @cents_moved(direction) } else { 0 }
 }
 
-// A copy names its original, and a row says which numbers lacked its transfer until then, since a
-// reserve depends on that. `rows` ends with the entry's own.
+// A repeat is marked as one, and a copy names its original. A row says which numbers lacked its
+// transfer until then, since a reserve depends on that. `rows` ends with the entry's own.
 pub spec fn Entry.tells_copies(self, rows: [Transaction]) -> Bool {
   :transfer(transfer) = @row.action else return true
+  if (@standing is :repeat) != net_transfers.ends_with_repeat(rows, id_of(transfer)) {
+    return false
+  }
+
   if @standing is :copy_of(original, _)
       and net_transfers.standing_since(rows, id_of(transfer)) != some(original) {
     return false
@@ -225,6 +238,7 @@ fn Booking.record(edit self, number: Str, stamp: Stamp, is_reversal: Bool) -> St
       }
   }
 
+  claim (result is :repeat) == (not is_reversal and (old self).bookings_left(number) > 0)
   claim result.counts() == (@stands() != (old self).stands())
   claim if is_reversal { (old self).stands() or not @stands() } else { @stands() }
 
@@ -237,7 +251,7 @@ fn Booking.record(edit self, number: Str, stamp: Stamp, is_reversal: Bool) -> St
       return :counted
     }
 
-    since = lacked_since(holding, original) else return :redundant
+    since = lacked_since(holding, original) else return :repeat
     return :copy_of(original, since)
   }
 

@@ -10,6 +10,7 @@ fn standings(rows: [Str]) -> Text {
     .map(entry => match entry.standing {
       :counted | :voids(_, _) => "counted"
       :copy_of(original, _) => "copy of {original.line}"
+      :repeat => "repeat"
       :redundant => "redundant"
     })
     .join(", ")
@@ -21,7 +22,7 @@ const a_reverses = "A,glass,payment,-100,P1"
 const b_reverses = "B,glass,payment,-100,P1"
 
 test "a payment counts once, under however many numbers" {
-  expect standings([a_pays, b_pays, a_pays, b_pays]) == "counted, copy of 2, redundant, redundant"
+  expect standings([a_pays, b_pays, a_pays, b_pays]) == "counted, copy of 2, repeat, repeat"
 }
 
 test "nor does a copy count because of how its reference was typed" {
@@ -60,6 +61,7 @@ test "a reference can't stand for two things" {
 }
 
 test "correcting a double entry doesn't lose the payment, and a second reversal voids it" {
-  expect standings([a_pays, a_pays, a_reverses]).ends_with(", redundant")
-  expect standings([a_pays, a_pays, a_reverses, a_reverses]).ends_with(", redundant, counted")
+  expect standings([a_pays, a_pays, a_reverses]) == "counted, repeat, redundant"
+  expect standings([a_pays, a_pays, a_reverses, a_reverses])
+    == "counted, repeat, redundant, counted"
 }

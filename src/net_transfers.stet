@@ -54,6 +54,12 @@ pub spec fn has_booked(rows: [Transaction], id: TransferId, number: ClaimNumber)
       and first_amount(rows, id) == some(amount))
 }
 
+// The last row books the transfer under a number that still holds it.
+pub spec fn ends_with_repeat(rows: [Transaction], id: TransferId) -> Bool {
+  last = rows.last() else return false
+  amount_for(last, id) == first_amount(rows, id) and holds(rows[..rows.size - 1], id, last.number)
+}
+
 pub spec fn standing_since(rows: [Transaction], id: TransferId) -> Stamp? {
   last = rows.last() else return none
   if stands(rows, id) { standing_since(rows[..rows.size - 1], id) else last.stamp } else { none }
