@@ -305,3 +305,56 @@ test "there's none for a first copy, a booking after a void, or a later row" wit
       == "claims: warning: line 7: B has already booked recovery R1, so it counts once\n"
   })
 }
+
+test "a reopening that recovers and closes without paying is clerical" with scenarios {
+  log = log_text([
+    "2021-03-01,A,collision,open,,,2021-03-01",
+    "2021-03-02,A,collision,payment,800.00,P1",
+    "2021-03-03,A,collision,close",
+    "2021-06-01,A,collision,reopen",
+    "2021-06-01,A,collision,estimate,1.00",
+    "2021-06-01,A,collision,recovery,500.00,R1",
+    "2021-06-02,A,collision,close",
+    "2021-03-01,C,collision,open,,,2021-03-01",
+    "2021-03-02,C,collision,payment,800.00,P1",
+    "2021-03-03,C,collision,close",
+    "2021-07-01,C,collision,reopen",
+    "2021-07-01,C,collision,estimate,300.00",
+    "2021-07-02,C,collision,recovery,500.00,R1",
+    "2021-07-03,C,collision,payment,0.01,P2",
+    "2021-07-04,C,collision,close",
+    "2021-03-01,D,collision,open,,,2021-03-01",
+    "2021-03-02,D,collision,payment,800.00,P1",
+    "2021-03-03,D,collision,close",
+    "2021-08-01,D,collision,reopen",
+    "2021-08-01,D,collision,estimate,4000.00",
+    "2021-08-02,D,collision,recovery,500.00,R1",
+    "2022-01-03,D,collision,close",
+    "2021-03-01,E,collision,open,,,2021-03-01",
+    "2021-03-02,E,collision,payment,800.00,P1",
+    "2021-03-03,E,collision,close",
+    "2021-09-01,E,collision,reopen",
+    "2021-09-01,E,collision,estimate,1.00",
+    "2021-09-02,E,collision,close",
+    "2021-03-01,F,collision,open,,,2021-03-01",
+    "2021-03-02,F,collision,payment,800.00,P1",
+    "2021-03-03,F,collision,close",
+    "2021-10-01,F,collision,reopen",
+    "2021-10-01,F,collision,estimate,4000.00",
+    "2021-10-02,G,collision,open,,,,F",
+    "2021-10-03,F,collision,recovery,500.00,R1",
+    "2021-10-04,F,collision,close",
+  ])
+  expected = """
+    Reopened    Claim  Coverage   Year  Verdict
+    2021-06-01  A      collision  2021  clerical: recovery only
+    2021-07-01  C      collision  2021  real: renewed work
+    2021-08-01  D      collision  2021  real: renewed work
+    2021-09-01  E      collision  2021  real: renewed work
+    2021-10-01  F      collision  2021  clerical: recovery only
+    """
+  with_tool(() => {
+    expect run_command("reopenings - --as-of 2021-12-31", input: log)
+      == CommandResult { stdout: "{expected}\n" }
+  })
+}

@@ -31,6 +31,17 @@ test "a recovery alone is not" {
   expect causes(steps) == [:recovery_only]
 }
 
+test "nor is a recovery with a reserve of any size, once its number has closed" {
+  amount = each(1, 40000)
+  steps = each(
+    "A reopen, A estimate {amount}, A recovery 50 R1; A close",
+    "A reopen; A recovery 50 R1; A estimate {amount}; A close, A reopen; A close",
+    "A reopen; A estimate {amount}; B open; A recovery 50 R1; A close",
+    "A reopen; A estimate {amount}; B open; A close; A recovery 50 R1",
+  )
+  expect causes(steps) == [:recovery_only]
+}
+
 test "nor is a reissued check, or nothing at all" {
   steps =
     each("A reopen; A payment -80 P1; A payment 80 P2; A close", "A reopen; A close", "A reopen")
@@ -52,6 +63,21 @@ test "a duplicate doesn't turn a reopening for a recovery into renewed work" {
 
 test "nor does it hide a real reopening" {
   expect causes("B open; A reopen; A estimate 40000; B close") == [:renewed_work]
+}
+
+test "a reserve is real despite a recovery while its number is open, or if that isn't its own" {
+  steps = each(
+    "A reopen; A estimate 1; A recovery 50 R1",
+    "A reopen; A estimate 1; A recovery 50 R1; A close, A reopen",
+    "A reopen; A estimate 1; A recovery 50 R1; B open; B close",
+    "A reopen; A estimate 1; B recovery 50 R1; A close",
+    "A recovery 50 R1; A reopen; A estimate 1; A close; A recovery 5 R2",
+  )
+  expect causes(steps) == [:renewed_work]
+}
+
+test "a recovery row excuses a reserve even if it's a copy" {
+  expect causes("B recovery 50 R1; A reopen; A estimate 1; A recovery 50 R1; A close") == [:no_work]
 }
 
 test "a number that has had the coverage open is no duplicate, however it first appeared" {
