@@ -61,6 +61,12 @@ pub fn find(ledger: [Posting]) -> List<Period> {
     }
   }
 
+  // Nor is one number's reopening that has a recovery and closes without paying, whatever it
+  // reserved.
+  claim every period in result {
+    if period.recovers_alone_and_closes(ledger) { period.cause != :renewed_work }
+  }
+
   // A reopening that paid out new money is never dismissed as clerical.
   claim every period in result {
     if ledger[period.start..period.end].sum(posting => posting.entry.cents_moved(:payment)) > 0 {
@@ -234,6 +240,17 @@ spec fn is_paperwork(posting: Posting, ledger: [Posting], start: Int) -> Bool {
     :estimate(amount) => amount == 0 or is_duplicate_from(ledger, start, row.number)
     :transfer(_) => posting.entry.cents_moved(:payment) == 0
   }
+}
+
+spec fn Period.recovers_alone_and_closes(self, ledger: [Posting]) -> Bool {
+  if not (@start < @end <= ledger.size) { return false }
+  (last, postings) = (ledger[@end - 1].entry.row, ledger[@start..@end])
+  last.action is :close
+    and (every posting in postings { posting.entry.row.number == last.number })
+    and (any posting in postings {
+      posting.entry.row.action is :transfer(transfer) and transfer.direction is :recovery
+    })
+    and postings.sum(posting => posting.entry.cents_moved(:payment)) <= 0
 }
 
 // A period begins when a closed coverage is opened, unless it was closed that very day.
