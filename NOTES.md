@@ -18,9 +18,6 @@ each one changes the figures.
 - **Do the reserves of linked claims add up?** Not on one coverage, where they're taken to estimate
   the same loss. Two injured people need two coverage names, such as `injury-1` and `injury-2`.
   The latest estimate wins even if it's a duplicate's zero, until that duplicate closes.
-- **Is a reopening real if it holds a reserve and then pays nothing?** Taken as real, unless the
-  number that set the reserve closes on the day that it opened, or is a duplicate. So a token
-  reserve of 1.00 makes a two-day reopening for a recovery real. The alternative is to need a payment.
 - **Is it renewed work to reissue a check that was voided while the coverage was closed?** Taken as
   yes, since only the period's own reversals are set against its payments.
 - **Which accident date is right when rows disagree?** The earliest is used, with a warning. No date
@@ -32,7 +29,9 @@ each one changes the figures.
 1. At every date, cost is payments minus recoveries plus remaining reserves, to the cent.
 2. A payment never counts twice, and merging duplicate claims never loses one. It counts while any
    number has booked it more often than it has reversed it, unless another number voids it outright.
-3. A claim reopened only to record a recovery isn't counted as renewed work.
+3. A claim reopened only to record a recovery isn't counted as renewed work. With no linked number
+   at work, reopening, recording a recovery and closing without paying never is, whatever was
+   reserved.
 4. A reserve is never negative, and a closed coverage has none.
 5. Every transaction belongs to exactly one accident, and so to one row of the table.
 6. The claims listed behind a movement add up to that movement.
@@ -63,7 +62,10 @@ each one changes the figures.
   whichever number did the work.
 - Only the number that closed a coverage gets its reserve back by opening it that day. Another
   number's opening just continues the period.
-- A reopening that's still open is judged by what has happened so far.
+- A reopening that's still open is judged by what has happened so far. So a real one can turn
+  clerical at a later as-of date, and a movement names no event for a clerical one.
+- Any recovery row excuses the reserve of a number that has closed again, even a copy or a reversal.
+  The verdict is "recovery only" just if a recovery row in the period changed the figures.
 - Links and accident dates hold at every date, even those booked after `--as-of`.
 - A link to a number that isn't in the log gets a warning. It's refused if several claims link to
   that number, since it may be a filler such as N/A.

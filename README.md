@@ -54,9 +54,9 @@ sorted by date, but those of one day happen in the order of their lines.
   from a number that never booked it voids it outright. A number that books what it still has a
   booking of gets a warning, since the row may be an installment.
 - **A reopening is real** if it pays out more, after reversals. It's also real if a claim number
-  sets a reserve, unless that number closes on the day that it opened, or has just turned up as a
-  duplicate. Any other is clerical, such as one for a recovery. So is undoing a closing on the same
-  day, which continues the period and restores its reserve.
+  sets a reserve, unless that number closes on the day that it opened, has a recovery row in the
+  period and has closed again, or has just turned up as a duplicate. Any other is clerical. So is
+  undoing a closing on the same day, which continues the period and restores its reserve.
 
 NOTES.md has the finer rules, and the guesses behind these.
 
@@ -81,8 +81,10 @@ hold for any log that's accepted, and any as-of date.
 - **Reopenings.** A period begins when a closed coverage is opened, unless it was closed that day,
   and every row that leaves the coverage open is in exactly one. Its dates, amounts and verdict
   come from its own rows, by the rule above. A period is never renewed work if no payment counts in
-  it and only duplicates estimate above zero. A reopening that pays out more always is. A coverage's
-  list of reopenings has as many real ones as it has periods of renewed work.
+  it and only duplicates estimate above zero. Nor is it if its rows are all one number's, include a
+  recovery, pay out no more and end with a closing, whatever they reserve. A reopening that pays out
+  more always is. A coverage's list of reopenings has as many real ones as it has periods of renewed
+  work.
 - **Movements.** Every large movement is found, and no other. Each accident that changed is listed
   once, with its own change, largest first. The named ones and the others add up to the movement in
   payments, recoveries, reserve and cost. No accident that's large by itself is among the others,

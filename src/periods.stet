@@ -184,7 +184,9 @@ fn judge_reopening(ledger: [Posting], span: Span, arrivals: Map<ClaimNumber, Siz
   cause_of(
     has_paid: postings.sum(posting => posting.entry.amount_counted(:payment)) > 0,
     has_reserved: numbers.any(
-      number => not span.has_duplicate(number, ledger, arrivals) and has_reserved(postings, number)
+      number => not span.has_duplicate(number, ledger, arrivals)
+        and has_reserved(postings, number)
+        and not has_recovered_and_closed(postings, number)
     ),
     is_new_number: span.has_duplicate(postings[0].entry.row.number, ledger, arrivals),
     has_recovery: postings.any(posting => posting.change.recovered != 0),
@@ -217,6 +219,18 @@ fn has_reserved(postings: [Posting], number: ClaimNumber) -> Bool {
   closed_that_day =
     postings[latest..].any(each => each.action_by(number) is some(:close) and each.date() == day)
   has_estimate and (opened_earlier or not closed_that_day)
+}
+
+fn has_recovered_and_closed(postings: [Posting], number: ClaimNumber) -> Bool {
+  claim result == (books_recovery(postings, number) and ends_closed(postings, number))
+
+  closing =
+    postings.find_last_where(each => each.action_by(number) is some(:close)) else return false
+  not postings[closing..].any(each => each.action_by(number) is some(:open | :reopen))
+    and postings.any(
+      each => each.action_by(number) is some(:transfer(transfer))
+        and transfer.direction is :recovery
+    )
 }
 
 table cause_of(
@@ -312,6 +326,24 @@ spec fn sets_reserve(postings: [Posting], number: ClaimNumber) -> Bool {
   }
 }
 
+// Any recovery row will do, even one that doesn't count.
+spec fn books_recovery(postings: [Posting], number: ClaimNumber) -> Bool {
+  any posting in postings {
+    posting.entry.row.number == number
+      and posting.entry.row.action is :transfer(transfer)
+      and transfer.direction is :recovery
+  }
+}
+
+// A closing by the number follows every opening of its own.
+spec fn ends_closed(postings: [Posting], number: ClaimNumber) -> Bool {
+  any end, closing in postings {
+    reserves.closes(closing.entry, number) and every at, posting in postings {
+      if reserves.opens(posting.entry, number) { at < end }
+    }
+  }
+}
+
 // The number opens the coverage, and one closing of its own follows every opening on the same day.
 spec fn is_brief(postings: [Posting], number: ClaimNumber) -> Bool {
   any end, closing in postings {
@@ -330,6 +362,7 @@ spec fn is_verdict(cause: Cause, ledger: [Posting], start: Int, end: Int) -> Boo
   is_real = pays_more or any number: ClaimNumber {
     sets_reserve(postings, number)
       and not is_brief(postings, number)
+      and not (books_recovery(postings, number) and ends_closed(postings, number))
       and not is_duplicate_from(ledger, start, number)
   }
 

@@ -33,6 +33,12 @@ fn lasts(steps: [Step]) -> Bool {
     or steps.any(step => step.day > first.day and step.act is :open | :reopen)
 }
 
+// Takes one number's steps in a period.
+fn recovered_and_closed(steps: [Step]) -> Bool {
+  steps.any(step => step.act is :plus(:recovery, _) | :minus(:recovery, _))
+    and not generated.is_open(steps)
+}
+
 fn stretches_of(states: [State]) -> List<Stretch> {
   var found = List<Stretch>()
   for start, first in states {
@@ -47,11 +53,14 @@ fn stretches_of(states: [State]) -> List<Stretch> {
     inside = states[start..last + 1]
     change = states[last].figures.plus(first.figures, -1)
     is_new_number = is_new(first.step.number, states, start)
-    has_reserved = inside.any(
-      state => state.step.act is :estimate(1 | 2)
-        and not is_new(state.step.number, states, start)
-        and lasts(inside.map(each => each.step).filter(step => step.number == state.step.number))
-    )
+    has_reserved = Claim.all.any(number => {
+      own = inside.map(each => each.step).filter(step => step.number == number)
+      own.any(step => step.act is :estimate(1 | 2))
+        and not is_new(number, states, start)
+        and lasts(own)
+        and not recovered_and_closed(own)
+    })
+
     verdict: Text = if start == 0 {
       first_report
     } else if change.paid > 0 or has_reserved {
