@@ -41,6 +41,26 @@ test "duplicates share one reserve, and closing one leaves the other's estimate"
   ) == [0, 100, 100, 120, 90, 70, 0]
 }
 
+test "a zero withdraws only its own number's estimate" {
+  expect reserves("A open; A estimate 500; B open; B estimate 0; B close")
+    == [0, 500, 500, 500, 500]
+  expect reserves("A open, B open; A estimate 500; B estimate 200; B estimate 0; A estimate 0")
+    == [0, 0, 500, 200, 500, 0]
+  expect reserves("A open, B open; A estimate 500; B close; B estimate 0") == [0, 0, 500, 500, 500]
+}
+
+test "an estimate that payments have used up is still the one that's followed" {
+  expect reserves("A open, B open; A estimate 90; B estimate 40; B payment 40 P1")
+    == [0, 0, 90, 40, 0]
+}
+
+test "a void goes back into a zero estimate only if there's none above zero" {
+  expect reserves("A open; A payment 30 P1; A estimate 0; A payment -30 P1") == [0, 0, 0, 30]
+  expect reserves(
+    "A open, B open; B estimate 10; A payment 30 P1; A estimate 0; A payment -30 P1; B close"
+  ) == [0, 0, 10, 0, 0, 10, 30]
+}
+
 test "a copied payment comes off the reserve once, whenever the duplicate estimated" {
   expect reserves("A open; B open; B estimate 100; A payment 30 P1; B payment 30 P1")
     == [0, 0, 100, 70, 70]

@@ -358,3 +358,27 @@ test "a reopening that recovers and closes without paying is clerical" with scen
       == CommandResult { stdout: "{expected}\n" }
   })
 }
+
+test "a duplicate's zero leaves the real reserve in the table" with scenarios {
+  rows: List<Str> = [
+    "2021-03-01,A,injury,open,,,2021-03-01",
+    "2021-03-02,A,injury,estimate,50000.00",
+    "2021-12-20,B,injury,open,,,,A",
+    "2021-12-20,B,injury,estimate,20000.00",
+    "2021-12-30,B,injury,estimate,0.00",
+    "2022-01-06,B,injury,close",
+    "2022-06-01,A,injury,payment,12000.00,P1",
+    "2023-06-01,A,injury,estimate,0.00",
+    "2022-03-01,C,injury,open,,,2022-03-01",
+    "2022-03-01,C,injury,estimate,9000.00",
+    "2022-03-05,D,injury,open,,,,C",
+    "2022-03-05,D,injury,estimate,4000.00",
+    "2022-04-01,D,injury,payment,4000.00,P2",
+    "2023-02-01,D,injury,estimate,0.00",
+  ]
+  with_tool(() => {
+    expect csv_of("reserve", rows) == CommandResult {
+      stdout: "Year,12,24,36\n2021,50000.00,38000.00,0.00\n2022,0.00,5000.00,\n",
+    }
+  })
+}
