@@ -49,6 +49,16 @@ test "a link changes nothing for a claim that has the latest estimate and every 
   }
 }
 
+test "a duplicate whose last word is zero leaves another's estimate as if it had made none" {
+  for seed in 0..2000 {
+    steps = draw_steps(seed)
+    others = steps.filter(step => step.number != "B" or not step.what.starts_with("estimate"))
+    own = others.last_where(step => step.number == "A" and step.what.starts_with("estimate"))
+    if own is none or own?.what == some("estimate 0") { continue }
+    expect together(steps + [Step { number: "B", what: "estimate 0" }]) == together(others)
+  }
+}
+
 // A step of a reopening, and how many days after the claim was settled it comes.
 data Event { day: Int, step: Text }
 

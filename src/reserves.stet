@@ -77,3 +77,21 @@ pub spec fn opens(entry: Entry, number: ClaimNumber) -> Bool {
 pub spec fn closes(entry: Entry, number: ClaimNumber) -> Bool {
   entry.row.number == number and entry.row.action is :close
 }
+
+pub spec fn is_above_zero(entry: Entry) -> Bool {
+  entry.row.action is :estimate(amount) and amount > 0
+}
+
+// A zero estimate leaves the reserve alone if another number has an estimate above zero in force,
+// at `at`, and the zero's own number has no later one.
+pub proof fn zero_spares_other_numbers(entries: [Entry], at: Size, zero: Entry) {
+  require zero.row.action is :estimate(amount) and amount == 0
+  require at < entries.size, is_in_force(entries, at), is_above_zero(entries[at])
+  require every own in at..entries.size {
+    if entries[own].row.number == zero.row.number {
+      not (is_in_force(entries, own) and is_above_zero(entries[own]))
+    }
+  }
+
+  claim cents_after(entries + [zero]) == cents_after(entries)
+}
