@@ -17,7 +17,6 @@ each one changes the figures.
   open, which hides the other number's reopenings, and keeps its estimate in force.
 - **Do the reserves of linked claims add up?** Not on one coverage, where they're taken to estimate
   the same loss. Two injured people need two coverage names, such as `injury-1` and `injury-2`.
-  The latest estimate wins even if it's a duplicate's zero, until that duplicate closes.
 - **Is it renewed work to reissue a check that was voided while the coverage was closed?** Taken as
   yes, since only the period's own reversals are set against its payments.
 - **Which accident date is right when rows disagree?** The earliest is used, with a warning. No date
@@ -32,7 +31,8 @@ each one changes the figures.
 3. A claim reopened only to record a recovery isn't counted as renewed work. With no linked number
    at work, reopening, recording a recovery and closing without paying never is, whatever was
    reserved.
-4. A reserve is never negative, and a closed coverage has none.
+4. A reserve is never negative, and a closed coverage has none. A zero estimate never lowers a
+   reserve that follows another number's estimate above zero.
 5. Every transaction belongs to exactly one accident, and so to one row of the table.
 6. The claims listed behind a movement add up to that movement.
 
@@ -51,9 +51,9 @@ each one changes the figures.
 - A payment counts from its first booking, and comes off each estimate once. An estimate made while
   a payment is on a linked number's books, and not on its own, is taken to include that payment. Its
   own number's copy then takes it off, and a void before that copy adds nothing.
-- Any other void on an open coverage goes back into the latest estimate. If the payment came after
-  that estimate, the part that went beyond it is left out. If it came before, all of it goes back.
-  A refund, which is a negative payment with its own reference, goes back too.
+- Any other void on an open coverage goes back into each estimate in force, even a zero. If the
+  payment came after that estimate, the part that went beyond it is left out. If it came before, all
+  of it goes back. A refund, which is a negative payment with its own reference, goes back too.
 - A reversal from a number that once booked the payment, and has no booking left, changes nothing.
   It isn't set against a later booking.
 - The warning of a repeated booking stays even if a later row reverses the repeat.

@@ -47,7 +47,9 @@ sorted by date, but those of one day happen in the order of their lines.
 ## How claims are rebuilt
 - **Reserves.** An estimate sets what's still to be paid. Payments use it up, and closing releases it.
 - **Linked claims** share their coverages. A coverage is open while any of its claim numbers has it
-  open, and its reserve follows the latest estimate among those numbers.
+  open. Its reserve follows the latest estimate among those numbers that was made above zero, even
+  if payments have used it up. So a zero withdraws only its own number's estimate. If they're all
+  zero, it follows the latest.
 - **Duplicates.** Within an accident, payments with one reference count once, and so do recoveries.
   The same reference with the opposite amount is a reversal, which takes back one of its own claim
   number's bookings. A payment or a recovery counts while any number has a booking left. A reversal
@@ -72,9 +74,9 @@ hold for any log that's accepted, and any as-of date.
   src/net_transfers.stet says when one stands, and which rows are copies or repeats. Whatever that
   definition says, one never counts for more than its amount. It counts in full while any number has
   booked it more often than it has reversed it, unless another number has voided it outright.
-- **Reserves.** After each row and at every date, a reserve is exactly what's left of the latest
-  estimate that's in force, as src/reserves.stet defines it. It's never negative, and a closed
-  coverage has none.
+- **Reserves.** After each row and at every date, a reserve is exactly what's left of the estimate
+  that it follows, as src/reserves.stet defines it. It's never negative, and a closed coverage has
+  none. A zero estimate doesn't change a reserve that follows another number's estimate above zero.
 - **Cost.** At every date, an accident year's cost is those payments, minus those recoveries, plus
   those reserves, to the cent. Its cells are valued on each December 31 from its own year on, and
   the last on the as-of date.

@@ -21,6 +21,7 @@ pub fn Posting.action_by(self, number: Str) -> read Action? {
 type Estimate {
   number: ClaimNumber,
   made: Stamp,
+  is_above_zero: Bool,  // as it was made, whatever has been paid since
   total: Money,
   released: Date? = none,  // when its claim closed, which can be undone until that day ends
 }
@@ -198,7 +199,12 @@ fn ClaimFiles.apply(edit self, entry: Entry, paid: Money, earlier: ProofOnly<Lis
     :estimate(amount) => {
       @estimates.retain(estimate => estimate.number != number)
       if @open.has(number) {
-        @estimates.push(Estimate { number, made: entry.row.stamp, total: paid + amount })
+        @estimates.push(Estimate {
+          number,
+          made: entry.row.stamp,
+          is_above_zero: amount > 0,
+          total: paid + amount,
+        })
       }
     }
     :transfer(_) => for edit estimate in @estimates { estimate.total -= estimate.overlooked(entry) }
@@ -215,8 +221,14 @@ fn Estimate.overlooked(self, entry: Entry) -> Money {
   if entry.standing is :voids(_, _) { -transfer.amount } else { transfer.amount }
 }
 
-// Linked claims estimate the same loss, so only the latest estimate counts.
 fn ClaimFiles.reserve(self, paid: Money) -> Money {
-  latest = @estimates.last_where(estimate => estimate.released is none) else return 0
+  latest = @followed() else return 0
   if latest.total > paid { latest.total - paid } else { 0 }
+}
+
+// Linked claims estimate the same loss, so only the latest estimate counts. A zero says nothing of
+// another number's. It's followed when there's no other, since a void still goes back into it.
+fn ClaimFiles.followed(self) -> read Estimate? {
+  @estimates.last_where(estimate => estimate.released is none and estimate.is_above_zero)
+    else @estimates.last_where(estimate => estimate.released is none)
 }

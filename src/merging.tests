@@ -40,11 +40,19 @@ test "linked claims never cost more than they do apart" {
   }
 }
 
-test "a link changes nothing for a claim that has the latest estimate and every payment" {
+test "a link changes nothing for a claim that has the leading estimate and every payment" {
   for seed in 0..2000 {
     steps = draw_steps(seed)
-    latest = steps.last_where(step => step.what.starts_with("estimate")) else continue
-    (linked, own) = (together(steps), alone(steps, latest.number))
+    var in_force = List<Step>()
+    for step in steps {
+      if not step.what.starts_with("estimate") { continue }
+      in_force.retain(each => each.number != step.number)
+      in_force.push(step)
+    }
+
+    leading =
+      (in_force.last_where(step => step.what != "estimate 0") else in_force.last()) else continue
+    (linked, own) = (together(steps), alone(steps, leading.number))
     if own.paid == linked.paid { expect linked == own }
   }
 }

@@ -55,7 +55,7 @@ fn stands(moves: [Move]) -> Bool { not holders_after(moves).is_empty() }
 
 // `unseen` has the payments that stood when the estimate was made, and that its number has yet to
 // copy.
-data Guess { number: Claim, left: Int, unseen: List<Id>, closed_on: Int? = none }
+data Guess { number: Claim, first: Int, left: Int, unseen: List<Id>, closed_on: Int? = none }
 
 // One coverage of one accident, after a step.
 // `is_repeat` says that its number booked something that it still had a booking of.
@@ -84,7 +84,7 @@ fn states_of(steps: [Step]) -> List<State> {
       guesses.retain(guess => guess.number != step.number)
       unseen = standing.filter(id => id.0 is :payment and not seen.has((step.number, id)))
       if has_open {
-        guesses.push(Guess { number: step.number, left: cents[pick], unseen })
+        guesses.push(Guess { number: step.number, first: cents[pick], left: cents[pick], unseen })
       }
     }
 
@@ -110,7 +110,9 @@ fn states_of(steps: [Step]) -> List<State> {
       standing = Set.of(seen.map(each => each.1)).keys()
     }
 
-    figures.reserve = max(guesses.last_where(guess => guess.closed_on is none)?.left else 0, 0)
+    in_force = guesses.filter(guess => guess.closed_on is none)
+    followed = in_force.last_where(guess => guess.first > 0) else in_force.last()
+    figures.reserve = max(followed?.left else 0, 0)
     is_open = Claim.all.any(
       number => generated.is_open(steps[..at + 1].filter(each => each.number == number))
     )

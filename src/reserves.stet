@@ -3,18 +3,34 @@
 import ./duplicates { Entry }
 import ./transactions { ClaimNumber }
 
-// The reserve is what's left of the latest estimate that's in force.
+// The reserve is what's left of the latest estimate in force that was made above zero, or if
+// there's none, of the latest zero.
 pub spec fn cents_after(entries: [Entry]) -> Int {
-  at = latest_in_force(entries, end: entries.size) else return 0
+  above_zero = latest_in_force(entries, end: entries.size, above_zero: true)
+  at = (above_zero else latest_in_force(entries, end: entries.size, above_zero: false))
+    else return 0
   max(cents_left(entries, at), 0)
 }
 
-pub spec fn latest_in_force(entries: [Entry], end: Int) -> Int? {
-  claim if result is some(at) { 0 <= at < end and is_in_force(entries, at) }
-  claim every at in (result else -1) + 1..end { not is_in_force(entries, at) }
+pub spec fn latest_in_force(entries: [Entry], end: Int, above_zero: Bool) -> Int? {
+  claim if result is some(at) {
+    0 <= at < end and is_in_force(entries, at) and is_above_zero(entries[at]) == above_zero
+  }
+
+  claim every at in (result else -1) + 1..end {
+    not (is_in_force(entries, at) and is_above_zero(entries[at]) == above_zero)
+  }
 
   if end <= 0 { return none }
-  if is_in_force(entries, end - 1) { end - 1 } else { latest_in_force(entries, end - 1) }
+  if is_in_force(entries, end - 1) and is_above_zero(entries[end - 1]) == above_zero {
+    return end - 1
+  }
+
+  latest_in_force(entries, end - 1, above_zero)
+}
+
+pub spec fn is_above_zero(entry: Entry) -> Bool {
+  entry.row.action is :estimate(amount) and amount > 0
 }
 
 // An estimate is in force if its number had the coverage open, hasn't estimated again, and has
@@ -76,10 +92,6 @@ pub spec fn opens(entry: Entry, number: ClaimNumber) -> Bool {
 
 pub spec fn closes(entry: Entry, number: ClaimNumber) -> Bool {
   entry.row.number == number and entry.row.action is :close
-}
-
-pub spec fn is_above_zero(entry: Entry) -> Bool {
-  entry.row.action is :estimate(amount) and amount > 0
 }
 
 // A zero estimate leaves the reserve alone if another number has an estimate above zero in force,

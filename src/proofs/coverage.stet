@@ -26,6 +26,7 @@ spec fn kept_at(entries: [Entry], number: ClaimNumber) -> Int? {
 spec fn Estimate.follows(self, entries: [Entry], paid: Int) -> Bool {
   at = kept_at(entries, @number) else return false
   @made == entries[at].row.stamp
+    and @is_above_zero == reserves.is_above_zero(entries[at])
     and @total.units - paid == reserves.cents_left(entries, at)
     and @released
       == if reserves.has_open(entries, @number) {
@@ -126,11 +127,7 @@ proof fn in_force_is_kept_and_open(entries: [Entry], at: Int) {
 proof fn latest_gives_reserve(files: ClaimFiles, entries: [Entry], paid: Int) {
   require is_in_date_order(entries), files.follow(entries, paid)
   claim reserves.cents_after(entries)
-    == if files.estimates.last_where(estimate => estimate.released is none) is some(latest) {
-      max(latest.total.units - paid, 0)
-    } else {
-      0
-    }
+    == if files.followed() is some(latest) { max(latest.total.units - paid, 0) } else { 0 }
 
   prove every at in 0..entries.size {
     reserves.is_in_force(entries, at)
