@@ -51,6 +51,20 @@ test "every bad row is reported with its line" {
     ]
 }
 
+test "an accident date before 1950 is listed with the other bad rows" {
+  expect problems(log_text([
+    "2021-03-01,A,glass,open,,,0221-03-01",
+    "2021-03-01,,glass,open",
+    "2021-03-01,B,glass,open,,,1950-01-01",
+    "2021-03-01,B,,link,,,1949-12-31,A",
+  ]))
+    == [
+      "2: accident_date must be 1950-01-01 or later",
+      "3: claim is missing",
+      "5: accident_date must be 1950-01-01 or later",
+    ]
+}
+
 test "a misspelled column is refused, since its links would be lost" {
   expect problems(header.replace("linked_claim", "linked")) == ["1: the header lacks linked_claim"]
 }

@@ -382,3 +382,27 @@ test "a duplicate's zero leaves the real reserve in the table" with scenarios {
     }
   })
 }
+
+test "an accident date before 1950 is refused, on whichever row it's given" with scenarios {
+  log = log_text([
+    "2021-03-01,A,collision,open,,,2021-03-01",
+    "2021-03-02,A,collision,payment,100.00,P1,1949-12-31",
+  ])
+  with_tool(() => {
+    expect run_command("table -", input: log) == CommandResult {
+      exit_code: 1,
+      stderr: "claims: line 3: accident_date must be 1950-01-01 or later\n",
+    }
+  })
+}
+
+test "an as-of date after 2099 is a wrong option" with scenarios {
+  log = log_text(["2021-03-01,A,collision,open,,,2021-03-01"])
+  command = each("report -", "table -", "reopenings -", "show - A")
+  with_tool(() => {
+    expect run_command("{command} --as-of 2099-12-31", input: log).exit_code == 0
+    refused = run_command("{command} --as-of 2100-01-01", input: log)
+    expect refused.exit_code == 2 and refused.stdout == ""
+    expect refused.stderr.contains("2099-12-31")
+  })
+}
