@@ -406,3 +406,18 @@ test "an as-of date after 2099 is a wrong option" with scenarios {
     expect refused.stderr.contains("2099-12-31")
   })
 }
+
+type AnyYear = Int where 0 <= it <= 9999
+
+test "no year in the log or the options gives a table of more than 150 ages" (
+  accident: AnyYear,
+  booked: AnyYear,
+  as_of: AnyYear?,
+) with scenarios {
+  log = log_text(["{booked.zero_pad(4)}-03-01,A,glass,open,,,{accident.zero_pad(4)}-03-01"])
+  option = as_of.map(year => " --as-of {year.zero_pad(4)}-12-31") else ""
+  with_tool(() => {
+    (heading, _) = run_command("table - --csv{option}", input: log).stdout.cut('\n')
+    expect heading.count(",") <= 150
+  })
+}
