@@ -19,9 +19,7 @@ each one changes the figures.
   the same loss. Two injured people need two coverage names, such as `injury-1` and `injury-2`.
 - **Is it renewed work to reissue a check that was voided while the coverage was closed?** Taken as
   yes, since only the period's own reversals are set against its payments.
-- **Which accident date is right when rows disagree?** The earliest is used, with a warning. No date
-  is too old, so a placeholder such as 0001-01-01 gives thousands of ages, as `--as-of 9999-12-31`
-  does. That takes a minute or more if it applies to 100,000 accidents. Should there be a limit?
+- **Which accident date is right when rows disagree?** The earliest is used, with a warning.
 - **How large is a large movement?** 10% of the year's cost at the age before, unless the user says.
 
 ## Rules that must always hold

@@ -26,8 +26,8 @@ The report includes:
 Age 12 is the end of the accident year. A movement is large if the year's change, or any one
 accident's, reaches `--large`: an amount, or a share of the cost at the age before (10% by default).
 
-The log may be `-`, for standard input. The exit code is 1 for a bad log or an unknown claim, 2 for
-a wrong option or an unreadable file, and 3 if output was lost.
+The log may be `-`, for standard input, and `--as-of` may be up to 2099-12-31. The exit code is 1 for
+a bad log or an unknown claim, 2 for a wrong option or an unreadable file, and 3 if output was lost.
 
 ## The log
 A CSV file with these eight columns, in any order. Other columns are ignored. Rows needn't be
@@ -41,7 +41,7 @@ sorted by date, but those of one day happen in the order of their lines.
 | `type` | `open`, `estimate`, `payment`, `recovery`, `close`, `reopen` or `link` |
 | `amount` | for an estimate, a payment or a recovery, as 1250.75 |
 | `reference` | for a payment or a recovery: its own id, such as a check number |
-| `accident_date` | on at least one row of each accident |
+| `accident_date` | on at least one row of each accident: 1950-01-01 or later |
 | `linked_claim` | another number for the same accident, on a link or any other row |
 
 ## How claims are rebuilt

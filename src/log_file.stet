@@ -10,6 +10,9 @@ import ./transactions {
 // While the amounts add up to no more than this, ignoring signs, no total or difference overflows.
 const max_turnover: Money = 1_000_000_000_000_000
 
+// An earlier one is a typo, which would stretch the table by an age for every year since.
+const first_accident_year = 1950
+
 const required_columns: List<Text> = [
   "date", "claim", "coverage", "type", "amount", "reference", "accident_date", "linked_claim",
 ]
@@ -85,7 +88,12 @@ fn LogFile.add_row(edit self, row: Row, edit turnover: Money) {
   }
 
   if optional(row, "accident_date") is not none {
-    @accident_dates.push(AccidentDate { line, number, date: date_in(row, "accident_date") })
+    accident_date = date_in(row, "accident_date")
+    if accident_date.year < first_accident_year {
+      fail BadRow { message: "accident_date must be {first_accident_year}-01-01 or later" }
+    }
+
+    @accident_dates.push(AccidentDate { line, number, date: accident_date })
   }
 }
 

@@ -14,9 +14,11 @@ import ./triangle_view
 
 // Rebuilds auto claims from a transaction log, and shows how each accident year's cost developed.
 data Options {
-  as_of: Date?,  // leave out later transactions (default: the log's last date, up to today)
+  as_of: AsOf?,  // leave out later transactions (default: the log's last date, up to today)
   command: Command,
 }
+
+type AsOf = Date where it.year <= 2099, "must be 2099-12-31 or earlier"
 
 type Command =
   | report(log: cli.FileOrDash, ReportOptions)  // print the table, and explain large movements
