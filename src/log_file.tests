@@ -65,6 +65,22 @@ test "an accident date before 1950 is listed with the other bad rows" {
     ]
 }
 
+test "an amount with an exponent is refused, since a spreadsheet may have rounded it" {
+  amount = each("1.23457E+5", "1e3", "5E-1", "0e0")
+  expect problems(log_text([
+    "2021-01-01,A,glass,estimate,{amount}",
+    "2021-01-01,A,glass,payment,{amount},P1",
+    "2021-01-01,A,glass,recovery,-{amount},R1",
+    "2021-01-01,A,glass,close,{amount}",
+  ]))
+    == [
+      "2: amount must be a number in whole cents, such as 1250.75",
+      "3: amount must be a number in whole cents, such as 1250.75",
+      "4: amount must be a number in whole cents, such as 1250.75",
+      "5: a row of type close can't have an amount",
+    ]
+}
+
 test "a misspelled column is refused, since its links would be lost" {
   expect problems(header.replace("linked_claim", "linked")) == ["1: the header lacks linked_claim"]
 }

@@ -421,3 +421,16 @@ test "no year in the log or the options gives a table of more than 150 ages" (
     expect heading.count(",") <= 150
   })
 }
+
+test "a spreadsheet's rounded amount gives no figures" with scenarios {
+  log = log_text([
+    "2021-03-01,A,collision,open,,,2021-03-01",
+    "2021-03-02,A,collision,payment,1.23457E+5,P1",
+  ])
+  with_tool(() => {
+    expect run_command("table -", input: log) == CommandResult {
+      exit_code: 1,
+      stderr: "claims: line 3: amount must be a number in whole cents, such as 1250.75\n",
+    }
+  })
+}
