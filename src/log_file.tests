@@ -81,6 +81,31 @@ test "an amount with an exponent is refused, since a spreadsheet may have rounde
     ]
 }
 
+// The cents in an amount that's written out in full: a sign, digits and a point. It has up to five
+// decimals.
+fn cents_written(cell: Str) -> Int? {
+  unsigned = cell.strip_prefix("-") else cell.trim_prefix("+")
+  (whole, after) = unsigned.cut('.')
+  fraction = after else ""
+  scaled = try "{whole}{fraction.pad_end(5, '0')}".parse_digits(10)
+  if (whole.is_empty() and fraction.is_empty()) or scaled % 1000 != 0 { return none }
+  Int(scaled / 1000) * if cell.starts_with("-") { -1 } else { 1 }
+}
+
+test "an amount is accepted just if every digit is written, and is read as written" {
+  pieces: List<Text> = ["", "0", "7", ".", "-", "+", "e", "E", "_", "x"]
+  for code in 0..100_000 {
+    cell = List.filled_by(5, at => pieces[code / 10.pow(at) % 10]).join("")
+    log = parse(log_text(["2021-01-01,A,glass,payment,{cell},P1"])) catch _ {
+      expect (cell, cents_written(cell)) == (cell, none)
+      continue
+    }
+
+    :transfer(transfer) = log.transactions[0].action else panic("the row is a payment")
+    expect (cell, some(transfer.amount.units)) == (cell, cents_written(cell))
+  }
+}
+
 test "a misspelled column is refused, since its links would be lost" {
   expect problems(header.replace("linked_claim", "linked")) == ["1: the header lacks linked_claim"]
 }
