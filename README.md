@@ -39,7 +39,7 @@ sorted by date, but those of one day happen in the order of their lines.
 | `claim` | the claim number |
 | `coverage` | any name, such as collision. A link needs none |
 | `type` | `open`, `estimate`, `payment`, `recovery`, `close`, `reopen` or `link` |
-| `amount` | for an estimate, a payment or a recovery, as 1250.75 |
+| `amount` | for an estimate, a payment or a recovery, as 1250.75, with no exponent |
 | `reference` | for a payment or a recovery: its own id, such as a check number |
 | `accident_date` | on at least one row of each accident: 1950-01-01 or later |
 | `linked_claim` | another number for the same accident, on a link or any other row |

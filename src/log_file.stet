@@ -125,13 +125,13 @@ fn action_in(row: Row, kind: Str, edit turnover: Money) -> Action {
 
 // Money on a row that moves none would silently go missing. Some exports fill such cells with 0.
 fn refuse_amount(row: Row, kind: Str) {
-  if optional(row, "amount") is some(cell) and Money.read(cell) != some(0) {
+  if optional(row, "amount") is some(cell) and exact_amount(cell) != some(0) {
     fail BadRow { message: "a row of type {kind} can't have an amount" }
   }
 }
 
 fn amount_in(row: Row, edit turnover: Money) -> Money {
-  amount = Money.read(required(row, "amount"))
+  amount = exact_amount(required(row, "amount"))
     else fail BadRow { message: "amount must be a number in whole cents, such as 1250.75" }
   room = max_turnover - turnover
   if amount > room or amount < -room {
@@ -140,6 +140,11 @@ fn amount_in(row: Row, edit turnover: Money) -> Money {
 
   turnover += amount.abs()
   amount
+}
+
+// A spreadsheet rounds what it writes with an exponent, as in 1.23457E+5.
+fn exact_amount(cell: Str) -> Money? {
+  if cell.has('e') or cell.has('E') { none } else { Money.read(cell) }
 }
 
 fn date_in(row: Row, column: Str) -> Date {
