@@ -1,27 +1,5 @@
 # Notes
 
-## Open questions
-SPEC.md gives no format for the log and defines few of its terms. These answers are guesses, and
-each one changes the figures.
-
-- **Is an estimate the money still to be paid, or the whole cost?** Taken as still to be paid.
-- **What makes two rows the same payment?** The same reference within one accident. Dates and
-  amounts can't tell a copy from a second installment, so a payment with no reference is refused.
-- **Does an estimate allow for a payment that only a linked number has booked?** Taken as no, so its
-  own copy comes off it. But until that copy, or a void, the cost has the money as paid and as
-  reserved, even over a year's end. The alternative is to take such payments off at once.
-- **Should a void or a refund raise a reserve above its estimate?** Taken as yes, since the check may
-  be reissued. So a payment of 900, an estimate of 50 and a void leave a reserve of 950, even if the
-  900 was a typo. The alternative is to stop at the estimate, which loses the 50 after a reissue.
-- **Should a link close the duplicate?** Taken as no. One that's never closed keeps its coverage
-  open, which hides the other number's reopenings, and keeps its estimate in force.
-- **Do the reserves of linked claims add up?** Not on one coverage, where they're taken to estimate
-  the same loss. Two injured people need two coverage names, such as `injury-1` and `injury-2`.
-- **Is it renewed work to reissue a check that was voided while the coverage was closed?** Taken as
-  yes, since only the period's own reversals are set against its payments.
-- **Which accident date is right when rows disagree?** The earliest is used, with a warning.
-- **How large is a large movement?** 10% of the year's cost at the age before, unless the user says.
-
 ## Rules that must always hold
 1. At every date, cost is payments minus recoveries plus remaining reserves, to the cent.
 2. A payment never counts twice, and merging duplicate claims never loses one. It counts while any
@@ -44,6 +22,11 @@ each one changes the figures.
   closed claim; and one reference with two amounts or two coverages in an accident. So a check that
   pays two coverages, or a partial refund, needs a reference for each part.
 - The amounts in a log, ignoring signs, may add up to 10^15, so that no total overflows.
+- When an accident's rows give different accident dates, the earliest is used, with a warning.
+- Only its reference makes two rows the same payment or recovery. Dates and amounts can't tell a
+  copy from an installment, so one with no reference is refused.
+- The estimates of linked claims on one coverage are of the same loss, and never add up. Two injured
+  people need two coverage names, such as `injury-1` and `injury-2`.
 - Opening what's open, or closing what's closed, changes nothing.
 - A payment or a recovery on a closed coverage counts, and doesn't reopen it.
 - A payment counts from its first booking, and comes off each estimate once. An estimate made while
@@ -60,6 +43,7 @@ each one changes the figures.
   whichever number did the work.
 - Only the number that closed a coverage gets its reserve back by opening it that day. Another
   number's opening just continues the period.
+- Only a period's own reversals are set against its payments.
 - A reopening that's still open is judged by what has happened so far. So a real one can turn
   clerical at a later as-of date, and a movement names no event for a clerical one.
 - Any recovery row excuses the reserve of a number that has closed again, even a copy or a reversal.
@@ -71,4 +55,5 @@ each one changes the figures.
   is then the last one left, and a `link` row doesn't count.
 - The table has no row for a year without accidents. If the as-of date isn't December 31, each
   row's last cell is valued early. It has a star in text, and CSV comes with a warning.
+- Unlike an amount in the log, `--large` may have an exponent, as in `1e6`.
 - A movement names its `--top` largest accidents, and any more that are large by themselves.

@@ -26,8 +26,9 @@ The report includes:
 Age 12 is the end of the accident year. A movement is large if the year's change, or any one
 accident's, reaches `--large`: an amount, or a share of the cost at the age before (10% by default).
 
-The log may be `-`, for standard input, and `--as-of` may be up to 2099-12-31. The exit code is 1 for
-a bad log or an unknown claim, 2 for a wrong option or an unreadable file, and 3 if output was lost.
+The log may be `-`, for standard input, and `--as-of` may be up to 2099-12-31. The exit code is 1
+for a bad log or an unknown claim, 2 for a wrong option or an unreadable file, and 3 if output was
+lost.
 
 ## The log
 A CSV file with these eight columns, in any order. Other columns are ignored. Rows needn't be
@@ -53,14 +54,35 @@ sorted by date, but those of one day happen in the order of their lines.
 - **Duplicates.** Within an accident, payments with one reference count once, and so do recoveries.
   The same reference with the opposite amount is a reversal, which takes back one of its own claim
   number's bookings. A payment or a recovery counts while any number has a booking left. A reversal
-  from a number that never booked it voids it outright. A number that books what it still has a
-  booking of gets a warning, since the row may be an installment.
+  from a number that never booked it voids it outright. A number that books a reference while it
+  still has its own booking gets a warning, since the row may be an installment.
 - **A reopening is real** if it pays out more, after reversals. It's also real if a claim number
   sets a reserve, unless that number closes on the day that it opened, has a recovery row in the
   period and has closed again, or has just turned up as a duplicate. Any other is clerical. So is
   undoing a closing on the same day, which continues the period and restores its reserve.
 
-NOTES.md has the finer rules, and the guesses behind these.
+NOTES.md has the finer rules.
+
+## Limits
+The log can't settle these, so each is up to whoever prepares it.
+
+- **Installments need references of their own.** Equal payments under one reference, such as `EFT`,
+  count once, with a warning. Number them, as `EFT-1` and `EFT-2`.
+- **A row that an export repeats needs its reversal repeated too,** or the payment still counts.
+  Repeat the reversal, or delete the repeated row, whose line is in the warning.
+- **A duplicate's estimate is reserved in full** until it copies the other number's payments or
+  closes. Until then, money that was paid before the estimate may be in the cost twice. Book those
+  payments under the duplicate too, with the same references, or close it.
+- **A link closes nothing,** so an unclosed duplicate keeps its estimate and hides reopenings. Add
+  a `close` row for each of its coverages, dated when it was merged.
+- **A void can lift a reserve above its estimate,** since the check may be reissued. A payment of
+  900, an estimate of 50 and a void leave 950. If it won't be reissued, estimate again after the
+  void.
+- **Reissuing a check that was voided while the coverage was closed counts as renewed work.** Book
+  the void after the `reopen` row, or book the new check without reopening.
+- **A reopening that recovers money and closes without paying is clerical,** however much that
+  number reserved. `show` lists its estimates. If the work was real, book the recovery after the
+  closing, where it still counts.
 
 ## What's proved
 The proofs begin with the rows that were read, and end with the figures before they're printed. They
@@ -95,6 +117,7 @@ hold for any log that's accepted, and any as-of date.
 ## What's only tested
 - Reading the log and the options, choosing the default as-of date, and the warnings.
 - That a good log is accepted, and that a bad one is refused.
+- The remedies under Limits, by an example of each.
 - That linking claims never raises their cost, if they have no refunds or recoveries, and that a
   duplicate that pays nothing new doesn't change whether the reopening that it overlaps is real.
 - All printing, including the choice of a measure, the totals, the counts, the line of "others", the

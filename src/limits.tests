@@ -1,0 +1,55 @@
+// Each of README.md's limits, and then what it says to do about it.
+import ./helpers { replay }
+import ./money { Money }
+import ./periods { Cause }
+
+fn cost(steps: Str) -> Money { replay(steps).balance.cost() }
+
+fn verdicts(steps: Str) -> List<Cause> {
+  periods.reopenings(replay(steps).ledger).map(reopening => reopening.cause)
+}
+
+const settled = "A open; A payment 80 P1; A close"
+
+test "installments need references of their own" {
+  expect cost("A open; A payment 5 EFT; A payment 5 EFT") == 5
+  expect cost("A open; A payment 5 EFT-1; A payment 5 EFT-2") == 10
+}
+
+test "a repeated row needs its reversal repeated" {
+  steps = "A open; A payment 5 P1, A payment 5 P1; A payment -5 P1"
+  expect cost(steps) == 5
+  expect cost("{steps}, A payment -5 P1") == 0
+}
+
+test "a duplicate's estimate is reserved in full until it copies the payments or closes" {
+  steps = "{settled}; B open; B estimate 80"
+  expect cost(steps) == 160
+  expect cost("{steps}; {each("B payment 80 P1", "B close")}") == 80
+}
+
+test "an unclosed duplicate keeps its estimate and hides reopenings" {
+  (duplicate, work) =
+    ("A open; B open; B estimate 90", "A close; A reopen; A payment 5 P1; A close")
+  expect cost("{duplicate}; {work}") == 90 and verdicts("{duplicate}; {work}") == []
+  expect cost("{duplicate}; B close; {work}") == 5
+  expect verdicts("{duplicate}; B close; {work}") == [:renewed_work]
+}
+
+test "a void lifts a reserve above its estimate, until the next one" {
+  steps = "A open; A payment 900 P1; A estimate 50; A payment -900 P1"
+  expect cost(steps) == 950
+  expect cost("{steps}; A estimate 50") == 50
+}
+
+test "reissuing a check that was voided while the coverage was closed is renewed work" {
+  expect verdicts("{settled}; A payment -80 P1; A reopen; A payment 80 P2") == [:renewed_work]
+  expect verdicts("{settled}; A reopen; A payment -80 P1; A payment 80 P2") == [:no_work]
+  expect verdicts("{settled}; A payment -80 P1; A payment 80 P2") == []
+}
+
+test "a recovery makes an unpaid reopening clerical, unless it's booked after the closing" {
+  steps = "{settled}; A reopen; A estimate 40000"
+  expect verdicts("{steps}; A recovery 5 R1; A close") == [:recovery_only]
+  expect verdicts("{steps}; A close, A recovery 5 R1") == [:renewed_work]
+}
