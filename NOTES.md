@@ -11,6 +11,11 @@
    reserve that follows another number's estimate above zero.
 5. Every transaction belongs to exactly one accident, and so to one row of the table.
 6. The claims listed behind a movement add up to that movement.
+7. On every line of the projection, ultimate is net paid plus reserve plus IBNR, to the cent, and
+   Total adds up the years.
+8. The projection's net paid, reserve and cost agree with the report's for the same date and
+   coverages.
+9. Each cell of `table` is the sum of that cell over the coverages, picked one at a time.
 
 ## Other rules
 - Spaces and invisible characters around a cell, the case of letters, and how an accent is encoded
@@ -55,5 +60,14 @@
   is then the last one left, and a `link` row doesn't count.
 - The table has no row for a year without accidents. If the as-of date isn't December 31, each
   row's last cell is valued early. It has a star in text, and CSV comes with a warning.
-- Unlike an amount in the log, `--large` may have an exponent, as in `1e6`.
+- Unlike an amount in the log, `--large` and `--tail` may have an exponent, as in `1e6`. Zeros at
+  the end don't count toward the tail's four decimals.
 - A movement names its `--top` largest accidents, and any more that are large by themselves.
+- In `--coverage`, only a final `*` is special, and a space before it is part of the name. So a
+  coverage that's called `glass*` is picked without `glass` by `glass**`. An empty name matches
+  nothing.
+- Every `--coverage` that matches nothing is named, after the log's warnings. A bad log is refused
+  first.
+- A year with only one age has no row of factors. A factor is printed in full, with no commas.
+- A missing factor is warned of even if no year is young enough to need it, and with `--csv` too.
+- The limit of 10^15 is on the ultimates after they're rounded.
