@@ -79,7 +79,7 @@ fn LogFile.add_row(edit self, row: Row, edit turnover: Money) {
     _ = required(row, "linked_claim")
   } else {
     action = action_in(row, kind, edit turnover)
-    coverage = unicode.name_key(required(row, "coverage"))
+    coverage = coverage_name(required(row, "coverage"))
     @transactions.push(Transaction { stamp: Stamp { date, line }, number, coverage, action })
   }
 
@@ -164,6 +164,9 @@ fn optional(row: Row, column: Str) -> Str? {
 
 // The one spelling of a claim number or a reference, so that a copy is known however it was typed.
 pub fn identifier(typed: Str) -> Text { unicode.upper(unicode.name_key(trim(typed))) }
+
+// The one spelling of a coverage, in the log or in an option.
+pub fn coverage_name(typed: Str) -> Text { unicode.name_key(trim(typed)) }
 
 // Pasted text often brings a no-break or zero-width space with it.
 fn trim(cell: Str) -> Str {
