@@ -8,6 +8,7 @@ import ./claim_view
 import ./log_file
 import ./movements { Threshold }
 import ./report_view
+import ./selection { UnknownCoverages }
 import ./transactions { BadLog, Remark }
 import ./triangle { Measure }
 import ./triangle_view
@@ -23,41 +24,54 @@ type AsOf = Date where it.year <= 2099, "must be 2099-12-31 or earlier"
 type Command =
   | report(log: cli.FileOrDash, ReportOptions)  // print the table, and explain large movements
   | table(log: cli.FileOrDash, TableOptions)  // print just the table by accident year and age
-  | reopenings(log: cli.FileOrDash)  // list the reopenings, real and clerical
+  | reopenings(log: cli.FileOrDash, ReopeningsOptions)  // list the reopenings, real and clerical
   | show(log: cli.FileOrDash, number: Text)  // print the history of a claim and those linked to it
 
 data ReportOptions {
   large: Threshold = :share(10),  // the smallest large movement, as a percentage or an amount
-  top: Size = 5,                  // how many claims to name for each movement
+  top: Size = 5,  // how many claims to name for each movement
+  coverage: List<Text>,  // use only the named coverages, where a final * matches any ending
 }
 
 data TableOptions {
   measure: Measure = :cost,  // what to show
   csv: Bool,                 // print CSV
+  coverage: List<Text>,      // use only the named coverages, where a final * matches any ending
+}
+
+data ReopeningsOptions {
+  coverage: List<Text>,  // use only the named coverages, where a final * matches any ending
 }
 
 Options is cli.Cli { as_of as "--as-of DATE", command as "COMMAND" }
-ReportOptions is cli.Cli { large as "--large SIZE" }
-TableOptions is cli.Cli { measure as "--measure" }
+ReportOptions is cli.Cli { large as "--large SIZE", coverage as "--coverage NAME" }
+TableOptions is cli.Cli { measure as "--measure", coverage as "--coverage NAME" }
+ReopeningsOptions is cli.Cli { coverage as "--coverage NAME" }
 
 type NotText {}
 type UnknownClaim { number: Text, as_of: Date }
 
 fn run(options: Options) -> Text {
   match options.command {
-    :report(log, wanted) => report_view.report(load(log, options.as_of), wanted.large, wanted.top)
+    :report(log, wanted) => {
+      (rebuilt, heading) = load(log, options.as_of, wanted.coverage)
+      heading + report_view.report(rebuilt, wanted.large, wanted.top)
+    }
     :table(log, wanted) => {
-      rebuilt = load(log, options.as_of)
+      (rebuilt, heading) = load(log, options.as_of, wanted.coverage)
       if wanted.csv {
         warn_of_part_year(rebuilt.as_of)
         triangle_view.as_csv(rebuilt, wanted.measure)
       } else {
-        triangle_view.as_text(rebuilt, wanted.measure)
+        heading + triangle_view.as_text(rebuilt, wanted.measure)
       }
     }
-    :reopenings(log) => claim_view.reopenings(load(log, options.as_of))
+    :reopenings(log, wanted) => {
+      (rebuilt, heading) = load(log, options.as_of, wanted.coverage)
+      heading + claim_view.reopenings(rebuilt)
+    }
     :show(log, number) => {
-      rebuilt = load(log, options.as_of)
+      (rebuilt, _) = load(log, options.as_of, patterns: [])
       accident = rebuilt.find(log_file.identifier(number))
         else fail UnknownClaim { number, as_of: rebuilt.as_of }
       claim_view.history(accident)
@@ -65,12 +79,18 @@ fn run(options: Options) -> Text {
   }
 }
 
-fn load(file: cli.FileOrDash, as_of: Date?) -> Book {
+// Returns the book of the picked coverages, and a line that names them. With no patterns, it has
+// every coverage, and there's no line.
+fn load(file: cli.FileOrDash, as_of: Date?, patterns: [Text]) -> (Book, Text) {
   text = io.reader_or_stdin(file.path()).read_all().into_text() else fail NotText {}
   log = log_file.parse(text)
-  rebuilt = book.rebuild(log, as_of else last_date(log))
+  var rebuilt = book.rebuild(log, as_of else last_date(log))
   print_remarks("warning: ", rebuilt.warnings)
-  rebuilt
+  if patterns.is_empty() { return (rebuilt, "") }
+
+  picked = selection.pick(log, patterns)
+  selection.narrow(edit rebuilt, picked)
+  (rebuilt, "Coverages: {printf.replace_control_chars(picked.keys().sorted().join(", "))}\n")
 }
 
 // One mistyped or placeholder year, such as 9999, mustn't stretch the table by thousands of ages.
@@ -110,6 +130,13 @@ fn main() -> u8 {
       }
       NotText(_) => io.report(1, "claims: the log isn't UTF-8 text")
       UnknownClaim(e) => io.report(1, "claims: {e.number} has no transactions as of {e.as_of}")
+      UnknownCoverages(e) => {
+        for pattern in e.patterns {
+          io.print_error("claims: no coverage matches \"{printf.replace_control_chars(pattern)}\"")
+        }
+
+        1
+      }
       io.Error(e) => io.report(2, "claims: {e}")
     }
   }
