@@ -4,8 +4,10 @@ import ./book { Book }
 import ./generated { Claim, Cover, Day, Draft, History, Kind, Pick, Step, cents, days, dollars }
 import ./helpers { day }
 import ./log_file
+import ./money { Money }
 import ./movements
 import ./report_view
+import ./selection
 import ./triangle { Measure }
 import ./triangle_view
 
@@ -202,6 +204,49 @@ test "every cell of a long log matches the model" {
 
 test "so does one payment that's copied, reversed and booked again, between estimates" {
   for seed in 0..1000 { expect_cells(generated.one_payment_draft(seed), as_of: 7) }
+}
+
+// The accidents that have this coverage, without their others.
+pub fn cases_with(cover: Cover, cases: [Case]) -> List<Case> {
+  cases
+    .map(case => Case {
+      ..case,
+      covers: case.covers.filter(states => states[0].step.cover == cover),
+    })
+    .filter(case => not case.covers.is_empty())
+}
+
+pub fn book_with(cover: Cover, take rebuilt: Book) -> Book {
+  selection.narrow(edit rebuilt, Set.of([Text(cover.name)]))
+  rebuilt
+}
+
+// Adds up the printed cells of these books' tables, by year and age.
+fn summed_cells(books: [Book], measure: Measure) -> Map<Text, Money> {
+  var sums = Map<Text, Money>()
+  for rebuilt in books {
+    text = triangle_view.as_csv(rebuilt, measure)
+    rows = text.lines().map(line => line.split(',').list())
+    for row in rows[1..] {
+      for at in 1..row.size {
+        if row[at].is_empty() { continue }
+        amount = Money.read(row[at]) else panic("a cell is an amount")
+        sums.get_or_insert("{row[0]} at {rows[0][at]}", 0) += amount
+      }
+    }
+  }
+
+  sums
+}
+
+test "each cell is the sum of that cell over the coverages, picked one at a time" {
+  for seed in 0..200 {
+    rebuilt = book_for(generated.long_draft(seed).history(), as_of: seed % 7 + 1)
+    parts = Cover.all.map(cover => book_with(cover, rebuilt))
+    for measure in Measure.all {
+      expect summed_cells(parts, measure) == summed_cells([rebuilt], measure)
+    }
+  }
 }
 
 fn model_warnings(cases: [Case]) -> List<Text> {

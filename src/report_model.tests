@@ -1,6 +1,7 @@
 // Carries the slow model on to periods, verdicts, counts and movements.
+import ./book { Book }
 import ./claim_view
-import ./generated { Claim, Day, Draft, Step, days, dollars }
+import ./generated { Claim, Cover, Day, Draft, Step, days, dollars }
 import ./model { Case, Figures, State, figures_at }
 import ./movements { Threshold }
 import ./report_view
@@ -220,9 +221,17 @@ fn report_lines(cases: [Case], wanted: Wanted) -> List<Text> {
   lines + moves
 }
 
+// Checks the whole book, and then each coverage by itself.
 fn expect_output(draft: Draft, wanted: Wanted) {
   history = draft.history()
   (rebuilt, cases) = (model.book_for(history, wanted.as_of), model.cases_of(history, wanted.as_of))
+  expect_book(rebuilt, cases, wanted)
+  for cover in Cover.all {
+    expect_book(model.book_with(cover, rebuilt), model.cases_with(cover, cases), wanted)
+  }
+}
+
+fn expect_book(rebuilt: Book, cases: [Case], wanted: Wanted) {
   expect plain(claim_view.reopenings(rebuilt))[1..] == reopening_lines(cases)
 
   for case in cases {
