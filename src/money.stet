@@ -12,6 +12,8 @@ pub fn Balance.cost(self) -> Money {
   @paid - @recovered + @reserve
 }
 
+pub fn Balance.net_paid(self) -> Money { @paid - @recovered }
+
 pub fn Balance.minus(self, other: Balance) -> Balance {
   Balance {
     paid: @paid - other.paid,

@@ -1,0 +1,77 @@
+// How the accident years grew from each age to the next.
+//
+// Unlike the triangle, this values a year on the as-of date's anniversaries, so that every step is
+// twelve months long, and the last ends on the as-of date.
+import time { Date }
+import ./book { AccidentYear, Book }
+import ./factor { Factor }
+import ./money { Balance, Money }
+
+pub table Basis | title: Str {
+  cost          | "cost"
+  paid          | "net paid"
+}
+
+pub fn Basis.amount(self, balance: Balance) -> Money {
+  match self {
+    :cost => balance.cost()
+    :paid => balance.net_paid()
+  }
+}
+
+pub type YearCount = Int where it >= 1, "must be 1 or more"
+
+// What the same accidents came to at one age, and at the next.
+pub data Growth { earlier: Money, later: Money }
+
+pub fn Growth.factor(self) -> Factor? {
+  if @earlier > 0 and @later > 0 { Factor(@later.units, @earlier.units) } else { none }
+}
+
+// The twelve months from `age`. `by_year` has the years that have lived through them, which are the
+// first of the book's. `total` adds up those that are averaged.
+pub data Step { age: Int, by_year: List<Growth>, total: Growth }
+
+pub fn Step.name(self) -> Text { "{@age}-{@age + 12}" }
+
+pub fn Step.factor_used(self) -> Factor { @total.factor() else Factor(1, 1) }
+
+// A year's age in months, after this many steps.
+pub fn age_after(step_count: Int, as_of: Date) -> Int { as_of.month + 12 * step_count }
+
+// Every step up to the oldest year's age, youngest first. Each averages its latest `average` years,
+// or all of them.
+pub fn steps(rebuilt: Book, basis: Basis, average: YearCount?) -> List<Step> {
+  oldest = rebuilt.years.first() else return []
+  List.filled_by(rebuilt.as_of.year - oldest.year, at => step(rebuilt, at, basis, average))
+}
+
+fn step(rebuilt: Book, at: Int, basis: Basis, average: YearCount?) -> Step {
+  count = rebuilt.years.partition_point(year => year.year + at < rebuilt.as_of.year)
+  by_year = rebuilt.years[..count].map(year => growth(year, at, rebuilt.as_of, basis))
+  averaged = by_year.last_items(average else count)
+  total = Growth {
+    earlier: averaged.sum(each => each.earlier),
+    later: averaged.sum(each => each.later),
+  }
+
+  Step { age: age_after(at, rebuilt.as_of), by_year, total }
+}
+
+// An accident after the earlier date is in neither value, or it would pass for growth.
+fn growth(year: AccidentYear, at: Int, as_of: Date, basis: Basis) -> Growth {
+  (start, end) = (anniversary(as_of, year.year + at), anniversary(as_of, year.year + at + 1))
+  var earlier: Money = 0, later: Money = 0
+  for accident in year.accidents {
+    if accident.date > start { continue }
+    earlier += basis.amount(accident.balance_at(start))
+    later += basis.amount(accident.balance_at(end))
+  }
+
+  Growth { earlier, later }
+}
+
+// February 28 stands in for a missing 29.
+fn anniversary(as_of: Date, year: Int) -> Date {
+  as_of.plus_months(12 * (year - as_of.year)) else panic("an accident's year is in the calendar")
+}
