@@ -1,4 +1,6 @@
 // What the printed tables share.
+import csv
+import time { Date }
 import unicode { Align }
 import ./money { Balance }
 
@@ -16,3 +18,15 @@ pub fn columns(rows: [List<Text>], is_number: fn(Int) -> Bool) -> Text {
   for line in unicode.format_table(rows, alignments).lines() { text.add("{line.trim_end()}\n") }
   text
 }
+
+// A row that's shorter than the heading ends with empty cells.
+pub fn as_csv(rows: [List<Text>]) -> Text {
+  var sheet = csv.Writer.for_programs(',', line_ending: :lf)
+  for row in rows {
+    sheet.write_row(row + List.filled(rows[0].size - row.size, Text()))
+  }
+
+  sheet.take_text()
+}
+
+pub fn no_claims(as_of: Date) -> Text { "No claims as of {as_of}.\n" }

@@ -5,8 +5,11 @@ import printf
 import time { Date }
 import ./book { Book }
 import ./claim_view
+import ./development { Basis, Step, YearCount }
 import ./log_file
 import ./movements { Threshold }
+import ./projection { Tail, TooLarge }
+import ./projection_view
 import ./report_view
 import ./selection { UnknownCoverages }
 import ./transactions { BadLog, Remark }
@@ -24,6 +27,7 @@ type AsOf = Date where it.year <= 2099, "must be 2099-12-31 or earlier"
 type Command =
   | report(log: cli.FileOrDash, ReportOptions)  // print the table, and explain large movements
   | table(log: cli.FileOrDash, TableOptions)  // print just the table by accident year and age
+  | project(log: cli.FileOrDash, ProjectOptions)  // project each year's ultimate cost
   | reopenings(log: cli.FileOrDash, ReopeningsOptions)  // list the reopenings, real and clerical
   | show(log: cli.FileOrDash, number: Text)  // print the history of a claim and those linked to it
 
@@ -39,6 +43,14 @@ data TableOptions {
   coverage: List<Text>,      // use only the named coverages, where a final * matches any ending
 }
 
+data ProjectOptions {
+  basis: Basis = :cost,  // what to project, where paid is net of recoveries
+  average: YearCount?,   // use only the latest N years for each factor (default: all)
+  tail: Tail = 1,        // the factor beyond the oldest age
+  csv: Bool,             // print the projection alone, as CSV
+  coverage: List<Text>,  // use only the named coverages, where a final * matches any ending
+}
+
 data ReopeningsOptions {
   coverage: List<Text>,  // use only the named coverages, where a final * matches any ending
 }
@@ -46,6 +58,14 @@ data ReopeningsOptions {
 Options is cli.Cli { as_of as "--as-of DATE", command as "COMMAND" }
 ReportOptions is cli.Cli { large as "--large SIZE", coverage as "--coverage NAME" }
 TableOptions is cli.Cli { measure as "--measure", coverage as "--coverage NAME" }
+
+ProjectOptions is cli.Cli {
+  basis as "--basis",
+  average as "--average N",
+  tail as "--tail FACTOR",
+  coverage as "--coverage NAME"
+}
+
 ReopeningsOptions is cli.Cli { coverage as "--coverage NAME" }
 
 type NotText {}
@@ -64,6 +84,17 @@ fn run(options: Options) -> Text {
         triangle_view.as_csv(rebuilt, wanted.measure)
       } else {
         heading + triangle_view.as_text(rebuilt, wanted.measure)
+      }
+    }
+    :project(log, wanted) => {
+      (rebuilt, heading) = load(log, options.as_of, wanted.coverage)
+      steps = development.steps(rebuilt, wanted.basis, wanted.average)
+      warn_of_missing_factors(steps)
+      lines = projection.project(rebuilt, wanted.basis, steps, wanted.tail)
+      if wanted.csv {
+        projection_view.as_csv(lines)
+      } else {
+        heading + projection_view.as_text(rebuilt, wanted.basis, steps, wanted.tail, lines)
       }
     }
     :reopenings(log, wanted) => {
@@ -113,6 +144,14 @@ fn warn_of_part_year(as_of: Date) {
   )
 }
 
+fn warn_of_missing_factors(steps: [Step]) {
+  for step in steps {
+    if step.total.factor() is none {
+      io.print_error("claims: warning: no factor for {step.name()}, so 1 is used")
+    }
+  }
+}
+
 fn print_remarks(prefix: Str, remarks: [Remark]) {
   for remark in remarks.sorted_by(each => each.line) {
     message = printf.replace_control_chars(remark.message)
@@ -137,6 +176,8 @@ fn main() -> u8 {
 
         1
       }
+      TooLarge(_) =>
+        io.report(1, "claims: the projection is too large: its ultimates add up to more than 10^15")
       io.Error(e) => io.report(2, "claims: {e}")
     }
   }

@@ -1,12 +1,11 @@
 // Prints the development triangle.
-import csv
 import ./book { Book }
 import ./layout
 import ./money
 import ./triangle { Cell, Measure }
 
 pub fn as_text(rebuilt: Book, measure: Measure) -> Text {
-  if rebuilt.years.is_empty() { return "No claims as of {rebuilt.as_of}.\n" }
+  if rebuilt.years.is_empty() { return layout.no_claims(rebuilt.as_of) }
 
   // Whole years get a space where a part of one gets its star, so that their digits line up.
   rows = grid(
@@ -28,13 +27,7 @@ pub fn as_text(rebuilt: Book, measure: Measure) -> Text {
 }
 
 pub fn as_csv(rebuilt: Book, measure: Measure) -> Text {
-  rows = grid(rebuilt, age => "{age}", cell => measure.amount(cell.balance).text())
-  var sheet = csv.Writer.for_programs(',', line_ending: :lf)
-  for row in rows {
-    sheet.write_row(row + List.filled(rows[0].size - row.size, Text()))
-  }
-
-  sheet.take_text()
+  layout.as_csv(grid(rebuilt, age => "{age}", cell => measure.amount(cell.balance).text()))
 }
 
 // A heading, and then a row for each accident year.
