@@ -81,7 +81,7 @@ fn stretches_of(states: [State]) -> List<Stretch> {
 }
 
 // The output, without its blank lines, its padding or its commas.
-fn plain(text: Str) -> List<Text> {
+pub fn plain(text: Str) -> List<Text> {
   text.replace(",", "")
     .lines()
     .filter(line => not line.is_blank())
