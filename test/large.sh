@@ -32,3 +32,7 @@ grep -q '^2019,10000000.00,15000100.00,13000100.00,,' out
 
 "$PROGRAM" show log.csv B99999 > out
 grep -qF 'A99999+B99999: accident on 2019-03-01' out
+
+"$PROGRAM" project log.csv --csv --as-of 2019-06-30 --coverage 'c*' > out
+grep -q '^2019,6,0.00,10000000.00,10000000.00,1.3000,13000100.00,3000100.00$' out
+grep -q '^Total,,121000900.00,10000000.00,131000900.00,,130001000.00,-999900.00$' out
