@@ -34,7 +34,11 @@ pub data Step { age: Int, by_year: List<Growth>, total: Growth }
 
 pub fn Step.name(self) -> Text { "{@age}-{@age + 12}" }
 
-pub fn Step.factor_used(self) -> Factor { @total.factor() else Factor(1, 1) }
+pub fn Step.factor_used(self) -> Factor {
+  claim (result.numerator.value(), result.denominator.value()) == @fraction_used()
+
+  @total.factor() else Factor(1, 1)
+}
 
 // A year's age in months, after this many steps.
 pub fn age_after(step_count: Int, as_of: Date) -> Int { as_of.month + 12 * step_count }
@@ -74,4 +78,9 @@ fn growth(year: AccidentYear, at: Int, as_of: Date, basis: Basis) -> Growth {
 // February 28 stands in for a missing 29.
 fn anniversary(as_of: Date, year: Int) -> Date {
   as_of.plus_months(12 * (year - as_of.year)) else panic("an accident's year is in the calendar")
+}
+
+pub spec fn Step.fraction_used(self) -> (Int, Int) {
+  (later, earlier) = (@total.later.units, @total.earlier.units)
+  if later <= 0 or earlier <= 0 { (1, 1) } else { (later, earlier) }
 }

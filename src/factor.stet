@@ -2,6 +2,7 @@
 import big { Integer }
 
 pub type Factor { pub readonly numerator: Integer, pub readonly denominator: Integer }
+  claim @numerator.value() > 0 and @denominator.value() > 0
 
 pub fn Factor.new(numerator: Int, denominator: Int) -> Factor {
   require numerator > 0, denominator > 0
@@ -10,6 +11,9 @@ pub fn Factor.new(numerator: Int, denominator: Int) -> Factor {
 }
 
 pub fn Factor.times(self, other: Factor) -> Factor {
+  claim result.numerator.value() == @numerator.value() * other.numerator.value()
+  claim result.denominator.value() == @denominator.value() * other.denominator.value()
+
   Factor {
     numerator: @numerator.mul(other.numerator),
     denominator: @denominator.mul(other.denominator),
@@ -18,6 +22,13 @@ pub fn Factor.times(self, other: Factor) -> Factor {
 
 // The nearest whole number to the product. Halves go away from zero.
 pub fn Factor.scale(self, units: Int) -> Integer {
+  claim big.is_rounded_quotient(
+    result.value(),
+    @numerator.value() * units,
+    @denominator.value(),
+    :half_up,
+  )
+
   @numerator.mul_int(units).div_rounded(@denominator, :half_up)
     else panic("a denominator is above zero")
 }

@@ -1,5 +1,7 @@
 // Projects each accident year to its ultimate cost.
-import ./book { Book }
+import big
+import time { Date }
+import ./book { AccidentYear, Book }
 import ./development { Basis, Step }
 import ./factor { Factor }
 import ./money { Balance, Money }
@@ -16,15 +18,38 @@ pub data TooLarge {}
 pub data Outlook { balance: Balance, ultimate: Money }
 
 // IBNR is never stored, so it can't drift away from the other figures.
-pub fn Outlook.ibnr(self) -> Money { @ultimate - @balance.cost() }
+pub fn Outlook.ibnr(self) -> Money {
+  claim @ultimate == @balance.net_paid() + @balance.reserve + result
+
+  @ultimate - @balance.cost()
+}
 
 // `factor` leads from the year's age to its ultimate.
 pub data Line { year: Int, age: Int, factor: Factor, outlook: Outlook }
 
 // Returns a line for each of the book's years. `steps` are that book's, on the same basis.
 pub fn project(rebuilt: Book, basis: Basis, steps: [Step], tail: Tail) -> List<Line> {
+  claim if succeeds {
+    result.size == rebuilt.years.size and every at, line in result {
+      line.is_of(rebuilt.years[at], rebuilt.as_of)
+        and line.is_projected(rebuilt.as_of, basis, steps, tail)
+    }
+  }
+
+  claim if succeeds {
+    result.sum(line => line.outlook.ultimate.units.abs()) <= 100 * 1_000_000_000_000_000
+  }
+
   var lines = List<Line>(), room = max_ultimates.units
-  for year in rebuilt.years {
+  for at, year in rebuilt.years {
+    invariant lines.size == at and every i, line in lines {
+      line.is_of(rebuilt.years[i], rebuilt.as_of)
+        and line.is_projected(rebuilt.as_of, basis, steps, tail)
+    }
+
+    invariant room >= 0
+      and room + lines.sum(line => line.outlook.ultimate.units.abs()) == max_ultimates.units
+
     done = rebuilt.as_of.year - year.year
     to_ultimate = chain(steps[done..], tail)
     balance = year.balance_at(rebuilt.as_of)
@@ -44,14 +69,54 @@ pub fn project(rebuilt: Book, basis: Basis, steps: [Step], tail: Tail) -> List<L
 }
 
 fn chain(steps: [Step], tail: Tail) -> Factor {
+  claim (result.numerator.value(), result.denominator.value()) == exact_product(steps, tail)
+
   var product = Factor(tail.units, 10_000)
-  for step in steps { product = product.times(step.factor_used()) }
+  for at, step in steps {
+    invariant (product.numerator.value(), product.denominator.value())
+      == exact_product(steps[..at], tail)
+
+    product = product.times(step.factor_used())
+  }
+
   product
 }
 
 pub fn total(lines: [Line]) -> Outlook {
+  claim result.ultimate == lines.sum(line => line.outlook.ultimate)
+  claim result.balance.paid == lines.sum(line => line.outlook.balance.paid)
+  claim result.balance.recovered == lines.sum(line => line.outlook.balance.recovered)
+  claim result.balance.reserve == lines.sum(line => line.outlook.balance.reserve)
+
   Outlook {
     balance: money.total(lines.map(line => line.outlook.balance)),
     ultimate: lines.sum(line => line.outlook.ultimate),
   }
+}
+
+// A line has its year's figures at the as-of date, by the same definition as the report.
+spec fn Line.is_of(self, year: AccidentYear, as_of: Date) -> Bool {
+  @year == year.year
+    and @age == 12 * (as_of.year - year.year) + as_of.month
+    and year.stands_at(as_of, @outlook.balance)
+}
+
+// Its ultimate is its value, times every factor from its age on, times the tail, rounded once.
+spec fn Line.is_projected(self, as_of: Date, basis: Basis, steps: [Step], tail: Tail) -> Bool {
+  done = as_of.year - @year
+  if not 0 <= done <= steps.size { return false }
+
+  (numerator, denominator) = exact_product(steps[done..], tail)
+  Balance { paid, recovered, reserve } = @outlook.balance
+  value = paid.units - recovered.units + if basis is :cost { reserve.units } else { 0 }
+  @factor.numerator.value() == numerator
+    and @factor.denominator.value() == denominator
+    and big.is_rounded_quotient(@outlook.ultimate.units, numerator * value, denominator, :half_up)
+}
+
+// As a numerator and a denominator.
+spec fn exact_product(steps: [Step], tail: Tail) -> (Int, Int) {
+  last = steps.last() else return (tail.units, 10_000)
+  (before, next) = (exact_product(steps[..steps.size - 1], tail), last.fraction_used())
+  (before.0 * next.0, before.1 * next.1)
 }
