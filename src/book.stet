@@ -29,6 +29,7 @@ pub data Accident {
 // be a duplicate was one all along.
 pub fn rebuild(log: LogFile, as_of: Date) -> Book {
   claim if succeeds { result.as_of == as_of and is_by_year(result.years) }
+  claim if succeeds { result.is_in_order() }
 
   // Every transaction belongs to exactly one accident, and so to one row of the table.
   claim if succeeds {
@@ -253,6 +254,13 @@ spec fn is_by_year(years: [AccidentYear]) -> Bool {
     year.accidents.size > 0
       and (every accident in year.accidents { accident.date.year == year.year })
       and every i in 0..at { years[i].year < year.year }
+  }
+}
+
+// Its years rise, and none is after the as-of date.
+pub spec fn Book.is_in_order(self) -> Bool {
+  every at, year in @years {
+    year.year <= @as_of.year and every i in 0..at { @years[i].year < year.year }
   }
 }
 

@@ -3,7 +3,7 @@
 // Unlike the triangle, this values a year on the as-of date's anniversaries, so that every step is
 // twelve months long, and the last ends on the as-of date.
 import time { Date }
-import ./book { AccidentYear, Book }
+import ./book { Accident, AccidentYear, Book }
 import ./factor { Factor }
 import ./money { Balance, Money }
 
@@ -46,11 +46,20 @@ pub fn age_after(step_count: Int, as_of: Date) -> Int { as_of.month + 12 * step_
 // Every step up to the oldest year's age, youngest first. Each averages its latest `average` years,
 // or all of them.
 pub fn steps(rebuilt: Book, basis: Basis, average: YearCount?) -> List<Step> {
+  proved require rebuilt.is_in_order()
+  claim result.size == rebuilt.as_of.year - (rebuilt.years.first()?.year else rebuilt.as_of.year)
+  claim every at, each in result {
+    each.is_at(at, rebuilt, basis) and each.adds_up_latest(average)
+  }
+
   oldest = rebuilt.years.first() else return []
   List.filled_by(rebuilt.as_of.year - oldest.year, at => step(rebuilt, at, basis, average))
 }
 
 fn step(rebuilt: Book, at: Int, basis: Basis, average: YearCount?) -> Step {
+  proved require rebuilt.is_in_order()
+  claim result.is_at(at, rebuilt, basis) and result.adds_up_latest(average)
+
   count = rebuilt.years.partition_point(year => year.year + at < rebuilt.as_of.year)
   by_year = rebuilt.years[..count].map(year => growth(year, at, rebuilt.as_of, basis))
   averaged = by_year.last_items(average else count)
@@ -64,9 +73,15 @@ fn step(rebuilt: Book, at: Int, basis: Basis, average: YearCount?) -> Step {
 
 // An accident after the earlier date is in neither value, or it would pass for growth.
 fn growth(year: AccidentYear, at: Int, as_of: Date, basis: Basis) -> Growth {
+  claim result.is_of(year, at, as_of, basis)
+
   (start, end) = (anniversary(as_of, year.year + at), anniversary(as_of, year.year + at + 1))
   var earlier: Money = 0, later: Money = 0
-  for accident in year.accidents {
+  for i, accident in year.accidents {
+    invariant earlier.units
+      == basis.cents_of(year.accidents[..i], dated_by: start, valued_at: start)
+    invariant later.units == basis.cents_of(year.accidents[..i], dated_by: start, valued_at: end)
+
     if accident.date > start { continue }
     earlier += basis.amount(accident.balance_at(start))
     later += basis.amount(accident.balance_at(end))
@@ -77,10 +92,65 @@ fn growth(year: AccidentYear, at: Int, as_of: Date, basis: Basis) -> Growth {
 
 // February 28 stands in for a missing 29.
 fn anniversary(as_of: Date, year: Int) -> Date {
+  claim every date: Date { is_anniversary(date, as_of, year) == (date == result) }
+
   as_of.plus_months(12 * (year - as_of.year)) else panic("an accident's year is in the calendar")
 }
 
 pub spec fn Step.fraction_used(self) -> (Int, Int) {
   (later, earlier) = (@total.later.units, @total.earlier.units)
   if later <= 0 or earlier <= 0 { (1, 1) } else { (later, earlier) }
+}
+
+// It has the growth of every year that has both ages, and of no other.
+spec fn Step.is_at(self, at: Int, rebuilt: Book, basis: Basis) -> Bool {
+  @age == rebuilt.as_of.month + 12 * at
+    and @by_year.size <= rebuilt.years.size
+    and every i, year in rebuilt.years {
+      if year.year + at + 1 <= rebuilt.as_of.year {
+        i < @by_year.size and @by_year[i].is_of(year, at, rebuilt.as_of, basis)
+      } else {
+        i >= @by_year.size
+      }
+    }
+}
+
+spec fn Step.adds_up_latest(self, average: YearCount?) -> Bool {
+  left_out = if average is some(count) { max(@by_year.size - count, 0) } else { 0 }
+  @total.earlier.units == @by_year[left_out..].sum(each => each.earlier.units)
+    and @total.later.units == @by_year[left_out..].sum(each => each.later.units)
+}
+
+spec fn Growth.is_of(self, year: AccidentYear, at: Int, as_of: Date, basis: Basis) -> Bool {
+  every start: Date {
+    every end: Date {
+      if is_anniversary(start, as_of, year.year + at)
+          and is_anniversary(end, as_of, year.year + at + 1) {
+        @earlier.units == basis.cents_of(year.accidents, dated_by: start, valued_at: start)
+          and @later.units == basis.cents_of(year.accidents, dated_by: start, valued_at: end)
+      }
+    }
+  }
+}
+
+spec fn is_anniversary(date: Date, as_of: Date, year: Int) -> Bool {
+  is_missing = as_of.month == 2 and as_of.day == 29 and time.days_in_month(date.year, 2) == 28
+  date.year == year
+    and date.month == as_of.month
+    and date.day == if is_missing { 28 } else { as_of.day }
+}
+
+spec fn Basis.cents_of(self, accidents: [Accident], dated_by: Date, valued_at: Date) -> Int {
+  accidents.sum(accident => if accident.date <= dated_by {
+    @cents_at(accident, valued_at)
+  } else {
+    0
+  })
+}
+
+spec fn Basis.cents_at(self, accident: Accident, date: Date) -> Int {
+  match self {
+    :cost => accident.cents_of_cost_at(date)
+    :paid => accident.cents_moved_by(date, :payment) - accident.cents_moved_by(date, :recovery)
+  }
 }

@@ -113,6 +113,8 @@ fn run(options: Options) -> Text {
 // Returns the book of the picked coverages, and a line that names them. With no patterns, it has
 // every coverage, and there's no line.
 fn load(file: cli.FileOrDash, as_of: Date?, patterns: [Text]) -> (Book, Text) {
+  claim if succeeds { result.0.is_in_order() }
+
   text = io.reader_or_stdin(file.path()).read_all().into_text() else fail NotText {}
   log = log_file.parse(text)
   var rebuilt = book.rebuild(log, as_of else last_date(log))

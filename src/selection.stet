@@ -28,6 +28,8 @@ fn matches(pattern: Str, name: Str) -> Bool {
 // The book is rebuilt from the whole log first, since a row of any coverage may give a link or an
 // accident date, or have a problem.
 pub fn narrow(edit rebuilt: Book, picked: Set<Text>) {
+  claim if (old rebuilt).is_in_order() { rebuilt.is_in_order() }
+
   for edit year in rebuilt.years { narrow_year(edit year, picked) }
   rebuilt.years.retain(year => not year.accidents.is_empty())
 }
