@@ -1,6 +1,11 @@
 // Narrows the book to the coverages that the user picked.
-import ./book { AccidentYear, Book }
+part proofs/selection
+
+import time { Date }
+import ./book { Accident, AccidentYear, Book }
+import ./coverage { Coverage }
 import ./log_file { LogFile }
+import ./money { Balance }
 
 // The patterns that match nothing, as they were typed.
 pub data UnknownCoverages { patterns: List<Text> }
@@ -29,12 +34,92 @@ fn matches(pattern: Str, name: Str) -> Bool {
 // accident date, or have a problem.
 pub fn narrow(edit rebuilt: Book, picked: Set<Text>) {
   claim if (old rebuilt).is_in_order() { rebuilt.is_in_order() }
+  claim rebuilt.as_of == (old rebuilt).as_of
+  claim identical(
+    rebuilt.years,
+    (old rebuilt).years
+      .map(year => part_of(year, picked.keys()))
+      .filter(year => year.accidents.size > 0),
+  )
 
   for edit year in rebuilt.years { narrow_year(edit year, picked) }
   rebuilt.years.retain(year => not year.accidents.is_empty())
 }
 
 fn narrow_year(edit year: AccidentYear, picked: Set<Text>) {
-  for edit accident in year.accidents { accident.coverages.retain(each => picked.has(each.name)) }
+  claim identical(year, part_of(old year, picked.keys()))
+
+  for edit accident in year.accidents { narrow_accident(edit accident, picked) }
+  prove identical(
+    year.accidents,
+    (old year).accidents.map(accident => with_only(accident, picked.keys())),
+  )
   year.accidents.retain(accident => not accident.coverages.is_empty())
+}
+
+fn narrow_accident(edit accident: Accident, picked: Set<Text>) {
+  claim identical(accident, with_only(old accident, picked.keys()))
+
+  proof filter_same(
+    accident.coverages,
+    each => picked.has(each.name),
+    each => picked.keys().has(each.name),
+  )
+  accident.coverages.retain(each => picked.has(each.name))
+}
+
+// A year with just the named coverages. An accident that has any of them keeps all else.
+spec fn part_of(year: AccidentYear, names: [Text]) -> AccidentYear {
+  AccidentYear { ..year, accidents: parts_of(year.accidents, names) }
+}
+
+spec fn parts_of(accidents: [Accident], names: [Text]) -> [Accident] {
+  accidents
+    .map(accident => with_only(accident, names))
+    .filter(accident => accident.coverages.size > 0)
+}
+
+spec fn with_only(accident: Accident, names: [Text]) -> Accident {
+  Accident { ..accident, coverages: accident.coverages.filter(each => names.has(each.name)) }
+}
+
+// Each cell of the table is the sum of that cell over the coverages, picked one at a time.
+pub proof fn coverages_add_up(
+  year: AccidentYear,
+  date: Date,
+  whole: Balance,
+  names: [Text],
+  parts: [Balance],
+) {
+  require lists_each_once(names, year.accidents), year.stands_at(date, whole)
+  require parts.size == names.size
+  require every at, name in names { part_of(year, [name]).stands_at(date, parts[at]) }
+  claim parts.sum(part => part.paid.units) == whole.paid.units
+  claim parts.sum(part => part.recovered.units) == whole.recovered.units
+  claim parts.sum(part => part.reserve.units) == whole.reserve.units
+
+  parts_add_up(
+    year.accidents,
+    names,
+    parts.map(part => part.paid.units),
+    each => each.cents_moved_by(date, :payment),
+  )
+  parts_add_up(
+    year.accidents,
+    names,
+    parts.map(part => part.recovered.units),
+    each => each.cents_moved_by(date, :recovery),
+  )
+  parts_add_up(
+    year.accidents,
+    names,
+    parts.map(part => part.reserve.units),
+    each => each.cents_reserved_at(date),
+  )
+}
+
+spec fn lists_each_once(names: [Text], accidents: [Accident]) -> Bool {
+  every accident in accidents {
+    every each in accident.coverages { names.count_of(each.name) == 1 }
+  }
 }
