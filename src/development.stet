@@ -148,7 +148,7 @@ spec fn Basis.cents_of(self, accidents: [Accident], dated_by: Date, valued_at: D
   })
 }
 
-spec fn Basis.cents_at(self, accident: Accident, date: Date) -> Int {
+pub spec fn Basis.cents_at(self, accident: Accident, date: Date) -> Int {
   match self {
     :cost => accident.cents_of_cost_at(date)
     :paid => accident.cents_moved_by(date, :payment) - accident.cents_moved_by(date, :recovery)

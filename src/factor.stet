@@ -28,6 +28,8 @@ pub fn Factor.scale(self, units: Int) -> Integer {
     @denominator.value(),
     :half_up,
   )
+  claim result.value().abs()
+    == (2 * (@numerator.value() * units).abs() + @denominator.value()) / (2 * @denominator.value())
 
   @numerator.mul_int(units).div_rounded(@denominator, :half_up)
     else panic("a denominator is above zero")

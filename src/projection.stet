@@ -36,9 +36,10 @@ pub fn project(rebuilt: Book, basis: Basis, steps: [Step], tail: Tail) -> List<L
     }
   }
 
-  claim if succeeds {
-    result.sum(line => line.outlook.ultimate.units.abs()) <= 100 * 1_000_000_000_000_000
-  }
+  // It's refused just if the ultimates, ignoring signs, add up to more than 10^15.
+  claim fails
+    == (rebuilt.years.sum(year => size_in_cents(year, rebuilt.as_of, basis, steps, tail))
+      > 100 * 1_000_000_000_000_000)
 
   var lines = List<Line>(), room = max_ultimates.units
   for at, year in rebuilt.years {
@@ -48,12 +49,21 @@ pub fn project(rebuilt: Book, basis: Basis, steps: [Step], tail: Tail) -> List<L
     }
 
     invariant room >= 0
-      and room + lines.sum(line => line.outlook.ultimate.units.abs()) == max_ultimates.units
+      and room
+          + rebuilt.years[..at].sum(each => size_in_cents(each, rebuilt.as_of, basis, steps, tail))
+        == max_ultimates.units
 
     done = rebuilt.as_of.year - year.year
     to_ultimate = chain(steps[done..], tail)
     balance = year.balance_at(rebuilt.as_of)
-    cents = to_ultimate.scale(basis.amount(balance).units).to_int() else fail TooLarge {}
+    ultimate = to_ultimate.scale(basis.amount(balance).units)
+    prove basis.amount(balance).units
+        == year.accidents.sum(accident => basis.cents_at(accident, rebuilt.as_of)) by {
+      cases basis
+    }
+
+    prove ultimate.value().abs() == size_in_cents(year, rebuilt.as_of, basis, steps, tail)
+    cents = ultimate.to_int() else fail TooLarge {}
     if cents > room or cents < -room { fail TooLarge {} }
 
     room -= cents.abs()
@@ -114,8 +124,28 @@ spec fn Line.is_projected(self, as_of: Date, basis: Basis, steps: [Step], tail: 
     and big.is_rounded_quotient(@outlook.ultimate.units, numerator * value, denominator, :half_up)
 }
 
+// A year's ultimate, without its sign.
+spec fn size_in_cents(
+  year: AccidentYear,
+  as_of: Date,
+  basis: Basis,
+  steps: [Step],
+  tail: Tail,
+) -> Int {
+  claim result >= 0
+
+  done = as_of.year - year.year
+  if not 0 <= done <= steps.size { return 0 }
+
+  (numerator, denominator) = exact_product(steps[done..], tail)
+  value = year.accidents.sum(accident => basis.cents_at(accident, as_of))
+  (2 * (numerator * value).abs() + denominator) / (2 * denominator)
+}
+
 // As a numerator and a denominator.
 spec fn exact_product(steps: [Step], tail: Tail) -> (Int, Int) {
+  claim result.1 > 0
+
   last = steps.last() else return (tail.units, 10_000)
   (before, next) = (exact_product(steps[..steps.size - 1], tail), last.fraction_used())
   (before.0 * next.0, before.1 * next.1)
