@@ -1,7 +1,7 @@
 # Claims Through the Years
 
 Rebuilds auto claims from a transaction log, shows how each accident year's cost developed as it
-aged, and names the claims behind each large movement.
+aged, names the claims behind each large movement, and projects each year's ultimate cost.
 
     stet build                                # writes the program to tmp/main
     tmp/main report examples/log.csv          # the table, totals, counts and large movements
@@ -9,6 +9,8 @@ aged, and names the claims behind each large movement.
     tmp/main table examples/log.csv --measure paid --csv
     tmp/main reopenings examples/log.csv      # each reopening, real or clerical
     tmp/main show examples/log.csv A-107      # one accident's open periods and running balance
+    tmp/main project examples/coverages.csv   # age-to-age factors, and each year's ultimate cost
+    tmp/main project examples/coverages.csv --coverage 'injury*' --average 3 --tail 1.05 --csv
 
 The report includes:
 
@@ -27,8 +29,56 @@ Age 12 is the end of the accident year. A movement is large if the year's change
 accident's, reaches `--large`: an amount, or a share of the cost at the age before (10% by default).
 
 The log may be `-`, for standard input, and `--as-of` may be up to 2099-12-31. The exit code is 1
-for a bad log or an unknown claim, 2 for a wrong option or an unreadable file, and 3 if output was
-lost.
+for a bad log, an unknown claim or coverage, or a projection that's too large, 2 for a wrong option
+or an unreadable file, and 3 if output was lost.
+
+## The projection
+`project` prints these two tables, or with `--csv` just the second.
+
+    Development of cost, as of 2023-12-31
+    Year   12-24   24-36    Tail
+    2021  1.3333  1.1000
+    2022  1.5000
+    Used  1.4286  1.1000  1.0000
+
+    Year   Age   Net paid   Reserve       Cost  Factor   Ultimate      IBNR
+    2021    36   4,400.00      0.00   4,400.00  1.0000   4,400.00      0.00
+    2022    24   4,200.00  1,800.00   6,000.00  1.1000   6,600.00    600.00
+    2023    12   2,000.00  3,000.00   5,000.00  1.5714   7,857.14  2,857.14
+    Total       10,600.00  4,800.00  15,400.00          18,857.14  3,457.14
+
+- **A year's value** is its cost, or with `--basis paid` its net paid: payments minus recoveries.
+  It's taken on the as-of date's month and day in every year from its own on, so June gives the ages
+  6, 18 and 30. February 28 stands in for a missing 29.
+- **A year's factor** is its later value over its earlier one, or `-` unless both are above zero.
+  Both count only accidents dated on or before the earlier date, however late they were reported. So
+  nothing is projected for accidents yet to happen.
+- **The factor used** is the sum of the later values over the sum of the earlier ones, among the
+  years that have both ages, including those shown as `-`. `--average N` takes only the latest N of
+  them. Unless both sums are above zero, 1 is used, with a warning.
+- **The tail** is the factor beyond the oldest age. `--tail` is above 0 and at most 10, with up to
+  four decimals, and is 1 by default.
+- **The ultimate** is the year's value at the as-of date, times every factor used from its age on,
+  times the tail. Factors are exact, though they're printed to four decimals. Each ultimate is
+  rounded once, to the cent, with halves going away from zero. A projection is too large if its
+  ultimates, ignoring signs, add up to more than 10^15.
+- **IBNR** (incurred but not reported) is ultimate minus cost, on either basis, and may be negative.
+
+A year with nothing booked projects to nothing. On the paid basis, so does one with only reserves.
+
+A log that begins partway through its claims' lives distorts the factors. Their early values are
+missing or too low, and what's booked afterwards passes for growth.
+
+## Picking coverages
+`project`, `report`, `table` and `reopenings` take `--coverage NAME`, which may be repeated. Names
+compare as they do in the log, against rows of any date except links, and one that matches nothing
+is an error. A final `*` matches any ending or none, so `'injury*'` picks `injury` and `injury-2`.
+Quote it, or the shell may expand it.
+
+Output, except CSV, then begins with the picked coverages, and every figure, count, event and
+reopening comes from them alone. An accident with none of them by the as-of date drops out, as does
+a year left without accidents. The others keep all their claim numbers. The whole log is still
+checked, and still gives the links, the accident dates, its warnings and the default as-of date.
 
 ## The log
 A CSV file with these eight columns, in any order. Other columns are ignored. Rows needn't be
@@ -113,20 +163,32 @@ hold for any log that's accepted, and any as-of date.
   once, with its own change, largest first. The named ones and the others add up to the movement in
   payments, recoveries, reserve and cost. No accident that's large by itself is among the others,
   and nor is one of the `--top` largest, if its cost moved.
+- **Factors.** Each year's two values are those of the right accidents on the right dates, and the
+  factor used comes from the sums over the right years, or is 1, by the rules above.
+- **The projection.** Each year has one line, with its payments, recoveries and reserve at the as-of
+  date, which are the report's. Given the factors, its ultimate is the exact product, rounded once.
+  Ultimate is net paid plus reserve plus IBNR, to the cent, and Total adds up the years. It's
+  refused just if it's too large.
+- **Picked coverages.** Given the picked names, just those coverages are kept, unchanged, and just
+  the accidents and years that are left empty drop out. At every date, a year's payments, recoveries
+  and reserve are the sums of those over its coverages, picked one at a time.
 
 ## What's only tested
 - Reading the log and the options, choosing the default as-of date, and the warnings.
+- Which names a `--coverage` matches, and that each command passes the right names, factors and
+  options from one proved part to the next.
 - That a good log is accepted, and that a bad one is refused.
 - The remedies under Limits, by an example of each.
 - That linking claims never raises their cost, if they have no refunds or recoveries, and that a
   duplicate that pays nothing new doesn't change whether the reopening that it overlaps is real.
-- All printing, including the choice of a measure, the totals, the counts, the line of "others", the
-  events beside a named claim, and the dates and numbers in the list of reopenings.
+- All printing, including the choice of a measure, the report's totals, the counts, the line of
+  "others", the events beside a named claim, and the dates and numbers in the list of reopenings.
 - The list of undone closings, the claim numbers in an accident's name, finding an accident by
   number, and that a movement names no more claims than it has to.
 
 Examples test these, and so does a log of a million rows. A slow model also works out every cell,
 period, verdict, count and movement of generated logs, which have any links and every kind of row.
+Another works out the factors and the projection, for simple claims over five accident years.
 
 That no total overflows isn't proved. A log with too much money is refused, and arithmetic that
 could overflow is checked at run time.
