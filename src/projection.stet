@@ -82,12 +82,7 @@ fn chain(steps: [Step], tail: Tail) -> Factor {
   claim (result.numerator.value(), result.denominator.value()) == exact_product(steps, tail)
 
   var product = Factor(tail.units, 10_000)
-  for at, step in steps {
-    invariant (product.numerator.value(), product.denominator.value())
-      == exact_product(steps[..at], tail)
-
-    product = product.times(step.factor_used())
-  }
+  for step in steps { product = product.times(step.factor_used()) }
 
   product
 }

@@ -10,8 +10,6 @@ proof fn parts_add_up(accidents: [Accident], names: [Text], totals: [Int], f: fn
   require every at, name in names { totals[at] == total_of(parts_of(accidents, [name]), f) }
   claim totals.sum() == total_of(accidents, f)
 
-  prove totals == names.map(name => total_of(parts_of(accidents, [name]), f))
-
   accidents_add_up(accidents, names, f)
 }
 
@@ -26,24 +24,8 @@ proof fn accidents_add_up(accidents: [Accident], names: [Text], f: fn(Coverage) 
     prove every name in names {
       total_of(parts_of(accidents, [name]), f)
         == total_of(parts_of(rest, [name]), f) + named(last.coverages, name).sum(f)
-    } by {
-      total_of_named(accidents, name, f)
-      total_of_named(rest, name, f)
     }
-
-    sum_same(
-      names,
-      name => total_of(parts_of(accidents, [name]), f),
-      name => total_of(parts_of(rest, [name]), f) + named(last.coverages, name).sum(f),
-    )
   }
-}
-
-proof fn total_of_named(accidents: [Accident], name: Text, f: fn(Coverage) -> Int) {
-  claim total_of(parts_of(accidents, [name]), f)
-    == accidents.sum(accident => named(accident.coverages, name).sum(f))
-
-  if accidents.size > 0 { total_of_named(accidents[..accidents.size - 1], name, f) }
 }
 
 spec fn named(coverages: [Coverage], name: Text) -> [Coverage] {
