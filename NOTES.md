@@ -1,5 +1,14 @@
 # Notes
 
+## Open question
+**What should `--cap` do when `--coverage` picks only part of an accident?** The cap is across all of
+an accident's coverages, yet picked coverages' figures are meant to come from them alone. Giving
+the picked part a cap of its own would break rule 9: under a cap of 50,000, injury of 60,000 and
+collision of 40,000 would show as 50,000 and 40,000 apart, but as 50,000 together. So the whole
+accident is capped, and its coverages share the capped figures in proportion, here as 30,000 and
+20,000. Is that the sharing that analysts want? If the picked part should have the whole cap, rule 9
+has to be limited to tables without `--cap`.
+
 ## Rules that must always hold
 1. At every date, cost is payments minus recoveries plus remaining reserves, to the cent.
 2. A payment never counts twice, and merging duplicate claims never loses one. It counts while any
@@ -13,9 +22,12 @@
 6. The claims listed behind a movement add up to that movement.
 7. On every line of the projection, ultimate is net paid plus reserve plus IBNR, to the cent, and
    Total adds up the years.
-8. The projection's net paid, reserve and cost agree with the report's for the same date and
-   coverages.
+8. The projection's net paid, reserve and cost agree with the report's for the same date,
+   coverages and cap.
 9. Each cell of `table` is the sum of that cell over the coverages, picked one at a time.
+10. With `--cap`, an accident's cost counts as the smaller of its own cost and the cap, at every
+    date, to the cent.
+11. A cap above all of an accident's figures changes none of them.
 
 ## Other rules
 - Spaces and invisible characters around a cell, the case of letters, and how an accent is encoded
@@ -60,8 +72,8 @@
   is then the last one left, and a `link` row doesn't count.
 - The table has no row for a year without accidents. If the as-of date isn't December 31, each
   row's last cell is valued early. It has a star in text, and CSV comes with a warning.
-- Unlike an amount in the log, `--large` and `--tail` may have an exponent, as in `1e6`. Zeros at
-  the end don't count toward the tail's four decimals.
+- Unlike an amount in the log, `--large`, `--cap` and `--tail` may have an exponent, as in `1e6`.
+  Zeros at the end don't count toward their decimals.
 - A movement names its `--top` largest accidents, and any more that are large by themselves.
 - In `--coverage`, only a final `*` is special, and a space before it is part of the name. So a
   coverage that's called `glass*` is picked without `glass` by `glass**`. An empty name matches
@@ -71,3 +83,7 @@
 - A year with only one age has no row of factors. A factor is printed in full, with no commas.
 - A missing factor is warned of even if no year is young enough to need it, and with `--csv` too.
 - The limit of 10^15 is on the ultimates after they're rounded.
+- A movement leaves out an accident whose capped figures didn't change, even from its "others", and
+  so shows none of its events.
+- When coverages share a cap, each figure is cut only in those where it has the accident's sign. The
+  running total of the cuts is rounded toward zero, in the order that the coverages were opened.
