@@ -2,6 +2,7 @@
 part proofs/book
 
 import time { Date }
+import ./capping { Cap }
 import ./coverage { Coverage }
 import ./duplicates { Entry }
 import ./linking { LinkedClaims }
@@ -22,12 +23,13 @@ pub data Accident {
   numbers: List<ClaimNumber>,
   date: Date,
   coverages: List<Coverage>,
+  cap: Cap?,
   history: ProofOnly<List<Transaction>>,  // its rows in the log, even those after the as-of date
 }
 
 // Transactions after `as_of` are left out. Later links still hold, since a payment that's known to
 // be a duplicate was one all along.
-pub fn rebuild(log: LogFile, as_of: Date) -> Book {
+pub fn rebuild(log: LogFile, as_of: Date, cap: Cap? = none) -> Book {
   claim if succeeds { result.as_of == as_of and is_by_year(result.years) }
   claim if succeeds { result.is_in_order() }
 
@@ -61,7 +63,7 @@ pub fn rebuild(log: LogFile, as_of: Date) -> Book {
       }
     }
 
-    accident = rebuild_accident(linked, as_of, edit warnings) catch problem {
+    accident = rebuild_accident(linked, as_of, cap, edit warnings) catch problem {
       problems.push(problem)
       continue
     }
@@ -73,7 +75,12 @@ pub fn rebuild(log: LogFile, as_of: Date) -> Book {
   Book { as_of, years: by_year(accidents), warnings }
 }
 
-fn rebuild_accident(linked: LinkedClaims, as_of: Date, edit warnings: List<Remark>) -> Accident {
+fn rebuild_accident(
+  linked: LinkedClaims,
+  as_of: Date,
+  cap: Cap?,
+  edit warnings: List<Remark>,
+) -> Accident {
   proved require transactions.is_oldest_first(linked.transactions)
   claim if succeeds {
     result.numbers == linked.numbers
@@ -97,6 +104,7 @@ fn rebuild_accident(linked: LinkedClaims, as_of: Date, edit warnings: List<Remar
     numbers: linked.numbers,
     date: linked.accident_date,
     coverages,
+    cap,
     history: proof_only(linked.transactions),
   }
 }
@@ -164,11 +172,14 @@ pub fn Book.find(self, number: Str) -> read Accident? {
 // Such as "A-1+A-7", for an accident with two claim numbers.
 pub fn Accident.name(self) -> Text { @numbers.join("+") }
 
+// What counts of the accident at the end of a day. Every cell, movement and factor comes from this.
 pub fn Accident.balance_at(self, date: Date) -> Balance {
   claim result.paid.units - result.recovered.units + result.reserve.units == @cents_of_cost_at(date)
   claim @stands_at(date, result)
 
-  money.total(@coverages.map(each => each.balance_at(date)))
+  own = money.total(@coverages.map(each => each.balance_at(date)))
+  cap = @cap else return own
+  capping.capped(own, cap)
 }
 
 pub fn AccidentYear.balance_at(self, date: Date) -> Balance {

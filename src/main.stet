@@ -4,9 +4,11 @@ import io
 import printf
 import time { Date }
 import ./book { Book }
+import ./capping { Cap }
 import ./claim_view
 import ./development { Basis, Step, YearCount }
 import ./log_file
+import ./money
 import ./movements { Threshold }
 import ./projection { Tail, TooLarge }
 import ./projection_view
@@ -34,12 +36,14 @@ type Command =
 data ReportOptions {
   large: Threshold = :share(10),  // the smallest large movement, as a percentage or an amount
   top: Size = 5,  // how many claims to name for each movement
+  cap: Cap?,  // count each accident only up to this amount
   coverage: List<Text>,  // use only the named coverages, where a final * matches any ending
 }
 
 data TableOptions {
   measure: Measure = :cost,  // what to show
   csv: Bool,                 // print CSV
+  cap: Cap?,                 // count each accident only up to this amount
   coverage: List<Text>,      // use only the named coverages, where a final * matches any ending
 }
 
@@ -48,6 +52,7 @@ data ProjectOptions {
   average: YearCount?,   // use only the latest N years for each factor (default: all)
   tail: Tail = 1,        // the factor beyond the oldest age
   csv: Bool,             // print the projection alone, as CSV
+  cap: Cap?,             // count each accident only up to this amount
   coverage: List<Text>,  // use only the named coverages, where a final * matches any ending
 }
 
@@ -56,13 +61,20 @@ data ReopeningsOptions {
 }
 
 Options is cli.Cli { as_of as "--as-of DATE", command as "COMMAND" }
-ReportOptions is cli.Cli { large as "--large SIZE", coverage as "--coverage NAME" }
-TableOptions is cli.Cli { measure as "--measure", coverage as "--coverage NAME" }
+
+ReportOptions is cli.Cli {
+  large as "--large SIZE", cap as "--cap AMOUNT", coverage as "--coverage NAME"
+}
+
+TableOptions is cli.Cli {
+  measure as "--measure", cap as "--cap AMOUNT", coverage as "--coverage NAME"
+}
 
 ProjectOptions is cli.Cli {
   basis as "--basis",
   average as "--average N",
   tail as "--tail FACTOR",
+  cap as "--cap AMOUNT",
   coverage as "--coverage NAME"
 }
 
@@ -74,11 +86,11 @@ type UnknownClaim { number: Text, as_of: Date }
 fn run(options: Options) -> Text {
   match options.command {
     :report(log, wanted) => {
-      (rebuilt, heading) = load(log, options.as_of, wanted.coverage)
+      (rebuilt, heading) = load(log, options.as_of, wanted.coverage, wanted.cap)
       heading + report_view.report(rebuilt, wanted.large, wanted.top)
     }
     :table(log, wanted) => {
-      (rebuilt, heading) = load(log, options.as_of, wanted.coverage)
+      (rebuilt, heading) = load(log, options.as_of, wanted.coverage, wanted.cap)
       if wanted.csv {
         warn_of_part_year(rebuilt.as_of)
         triangle_view.as_csv(rebuilt, wanted.measure)
@@ -87,7 +99,7 @@ fn run(options: Options) -> Text {
       }
     }
     :project(log, wanted) => {
-      (rebuilt, heading) = load(log, options.as_of, wanted.coverage)
+      (rebuilt, heading) = load(log, options.as_of, wanted.coverage, wanted.cap)
       steps = development.steps(rebuilt, wanted.basis, wanted.average)
       warn_of_missing_factors(steps)
       lines = projection.project(rebuilt, wanted.basis, steps, wanted.tail)
@@ -98,11 +110,11 @@ fn run(options: Options) -> Text {
       }
     }
     :reopenings(log, wanted) => {
-      (rebuilt, heading) = load(log, options.as_of, wanted.coverage)
+      (rebuilt, heading) = load(log, options.as_of, wanted.coverage, cap: none)
       heading + claim_view.reopenings(rebuilt)
     }
     :show(log, number) => {
-      (rebuilt, _) = load(log, options.as_of, patterns: [])
+      (rebuilt, _) = load(log, options.as_of, patterns: [], cap: none)
       accident = rebuilt.find(log_file.identifier(number))
         else fail UnknownClaim { number, as_of: rebuilt.as_of }
       claim_view.history(accident)
@@ -110,20 +122,25 @@ fn run(options: Options) -> Text {
   }
 }
 
-// Returns the book of the picked coverages, and a line that names them. With no patterns, it has
-// every coverage, and there's no line.
-fn load(file: cli.FileOrDash, as_of: Date?, patterns: [Text]) -> (Book, Text) {
+// Returns the book of the picked coverages, and a heading that names them and any cap. With no
+// patterns, it has every coverage, and names none.
+fn load(file: cli.FileOrDash, as_of: Date?, patterns: [Text], cap: Cap?) -> (Book, Text) {
   claim if succeeds { result.0.is_in_order() }
 
   text = io.reader_or_stdin(file.path()).read_all().into_text() else fail NotText {}
   log = log_file.parse(text)
-  var rebuilt = book.rebuild(log, as_of else last_date(log))
+  var rebuilt = book.rebuild(log, as_of else last_date(log), cap)
   print_remarks("warning: ", rebuilt.warnings)
-  if patterns.is_empty() { return (rebuilt, "") }
 
-  picked = selection.pick(log, patterns)
-  selection.narrow(edit rebuilt, picked)
-  (rebuilt, "Coverages: {printf.replace_control_chars(picked.keys().sorted().join(", "))}\n")
+  var heading = ""
+  if not patterns.is_empty() {
+    picked = selection.pick(log, patterns)
+    selection.narrow(edit rebuilt, picked)
+    heading.add("Coverages: {printf.replace_control_chars(picked.keys().sorted().join(", "))}\n")
+  }
+
+  if cap is some(amount) { heading.add("Cap per accident: {money.format(amount)}\n") }
+  (rebuilt, heading)
 }
 
 // One mistyped or placeholder year, such as 9999, mustn't stretch the table by thousands of ages.
