@@ -24,6 +24,7 @@ pub data Accident {
   date: Date,
   coverages: List<Coverage>,
   cap: Cap?,
+  sharers: List<Coverage>? = none,        // all that share its cap, if only some were picked
   history: ProofOnly<List<Transaction>>,  // its rows in the log, even those after the as-of date
 }
 
@@ -177,9 +178,19 @@ pub fn Accident.balance_at(self, date: Date) -> Balance {
   claim result.paid.units - result.recovered.units + result.reserve.units == @cents_of_cost_at(date)
   claim @stands_at(date, result)
 
-  own = money.total(@coverages.map(each => each.balance_at(date)))
-  cap = @cap else return own
-  capping.capped(own, cap)
+  cap = @cap else return money.total(balances_at(@coverages, date))
+  sharers = @sharers else return capping.capped(money.total(balances_at(@coverages, date)), cap)
+  picked = Set.of(@coverages.map(each => each.name))
+  shares = capping.shares(balances_at(sharers, date), cap)
+  money.total(List.filled_by(shares.size, at => if picked.has(sharers[at].name) {
+    shares[at]
+  } else {
+    Balance {}
+  }))
+}
+
+fn balances_at(coverages: [Coverage], date: Date) -> List<Balance> {
+  coverages.map(each => each.balance_at(date))
 }
 
 pub fn AccidentYear.balance_at(self, date: Date) -> Balance {

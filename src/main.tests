@@ -859,3 +859,27 @@ test "show and reopenings take no cap" with scenarios {
     expect ran.exit_code == 2 and ran.stdout == "" and ran.stderr.contains("--cap")
   })
 }
+
+test "picked coverages have their share of the accident's cap, so the tables add up"
+    with scenarios {
+  rows: List<Str> = [
+    "2021-03-01,A,collision,open,,,2021-03-01",
+    "2021-04-01,A,collision,payment,40000,P1",
+    "2021-04-02,A,collision,close",
+    "2022-03-01,B,injury,open,,,,A",
+    "2022-03-01,B,injury,estimate,60000",
+    "2023-12-31,B,injury,payment,60000,P2",
+  ]
+  (options, cells) = each(
+    ("", "40000.00,50000.00,50000.00"),
+    ("--coverage collision --coverage injury", "40000.00,50000.00,50000.00"),
+    ("--coverage collision", "40000.00,40000.00,20000.00"),
+    ("--coverage injury", "0.00,10000.00,30000.00"),
+    ("--coverage collision --measure reserve", "0.00,0.00,0.00"),
+  )
+  expect_output_for(
+    rows,
+    "table log.csv --cap 50000 --csv {options}",
+    "Year,12,24,36\n2021,{cells}",
+  )
+}

@@ -65,6 +65,14 @@ fn narrow_accident(edit accident: Accident, picked: Set<Text>) {
     each => picked.has(each.name),
     each => picked.keys().has(each.name),
   )
+
+  // A coverage that's left out still takes its share of the cap.
+  if accident.cap is not none
+      and accident.sharers is none
+      and 0 < accident.coverages.count(each => picked.has(each.name)) < accident.coverages.size {
+    accident.sharers = accident.coverages
+  }
+
   accident.coverages.retain(each => picked.has(each.name))
 }
 
