@@ -1,6 +1,7 @@
 // Compares the output for generated logs with a slow model, which is written from the README and
 // calls none of the program's code.
 import ./book { Book }
+import ./capping { Cap }
 import ./generated { Claim, Cover, Day, Draft, History, Kind, Pick, Step, cents, days, dollars }
 import ./helpers { day }
 import ./log_file
@@ -124,10 +125,17 @@ fn states_of(steps: [Step]) -> List<State> {
   states
 }
 
-pub data Case { numbers: List<Claim>, year: Int, covers: List<List<State>> }
+// `covers` are those of `all_covers` that were picked. `cap` is in cents.
+pub data Case {
+  numbers: List<Claim>,
+  year: Int,
+  covers: List<List<State>>,
+  all_covers: List<List<State>> = [],
+  cap: Int?,
+}
 
 // The accidents that have a step by this day, in the order of their first steps.
-pub fn cases_of(history: History, as_of: Day) -> List<Case> {
+pub fn cases_of(history: History, as_of: Day, cap: Cap? = none) -> List<Case> {
   history.steps
     .group_by(step => history.accident_of(step.number))
     .map((linked, steps) => Case {
@@ -138,18 +146,51 @@ pub fn cases_of(history: History, as_of: Day) -> List<Case> {
         .group_by(step => step.cover)
         .values()
         .map(states_of),
+      cap: cap?.units,
     })
+    .map(case => Case { ..case, all_covers: case.covers })
     .filter(case => not case.covers.is_empty())
+}
+
+fn own_figures(covers: [List<State>], year_end: Int) -> Figures {
+  var total = Figures {}
+  for states in covers {
+    latest = states.last_where(state => days[state.step.day] <= "{year_end}-12-31") else continue
+    total = total.plus(latest.figures)
+  }
+
+  total
+}
+
+// What a cap takes off.
+fn Figures.excess(self, cap: Int) -> Figures {
+  (paid, net) = (max(@paid, cap) - cap, max(@paid - @recovered, cap) - cap)
+  Figures { paid, recovered: paid - net, reserve: max(@cost(), cap) - cap - net }
+}
+
+// The part of an excess that falls on the first of two coverages.
+fn first_part(excess: Int, first: Int, second: Int) -> Int {
+  if first * excess <= 0 { return 0 }
+  if second * excess <= 0 { excess } else { excess * first / (first + second) }
+}
+
+fn Case.counted_at(self, year_end: Int) -> Figures {
+  own = own_figures(@covers, year_end)
+  excess = own_figures(@all_covers, year_end).excess(@cap else return own)
+  if @covers.size == @all_covers.size { return own.plus(excess, -1) }
+
+  (a, b) = (own_figures(@all_covers[..1], year_end), own_figures(@all_covers[1..], year_end))
+  recovered = first_part(excess.recovered, a.recovered, b.recovered)
+  net = first_part(excess.paid - excess.recovered, a.paid - a.recovered, b.paid - b.recovered)
+  reserve = first_part(excess.reserve, a.reserve, b.reserve)
+  first = Figures { paid: net + recovered, recovered, reserve }
+  is_first = @covers[0][0].step.cover == @all_covers[0][0].step.cover
+  own.plus(if is_first { first } else { excess.plus(first, -1) }, -1)
 }
 
 pub fn figures_at(cases: [Case], year_end: Int) -> Figures {
   var total = Figures {}
-  for case in cases {
-    for states in case.covers {
-      latest = states.last_where(state => days[state.step.day] <= "{year_end}-12-31") else continue
-      total = total.plus(latest.figures)
-    }
-  }
+  for case in cases { total = total.plus(case.counted_at(year_end)) }
 
   total
 }
@@ -182,8 +223,8 @@ fn model_csv(cases: [Case], as_of: Day, measure: Measure) -> Text {
   text
 }
 
-pub fn book_for(history: History, as_of: Day) -> Book {
-  book.rebuild(log_file.parse(history.log()), day(days[as_of]))
+pub fn book_for(history: History, as_of: Day, cap: Cap? = none) -> Book {
+  book.rebuild(log_file.parse(history.log()), day(days[as_of]), cap)
 }
 
 fn expect_cells(draft: Draft, as_of: Day) {
@@ -221,6 +262,35 @@ pub fn book_with(cover: Cover, take rebuilt: Book) -> Book {
   rebuilt
 }
 
+// These are at, beside and between the amounts of a generated log.
+pub const caps: List<Cap> = [0.01, 30, 30.01, 60.02, 100.49, 100.50, 130.52]
+
+fn expect_capped_cells(draft: Draft, as_of: Day, cap: Cap) {
+  history = draft.history()
+  (rebuilt, cases) = (book_for(history, as_of, cap), cases_of(history, as_of, cap))
+  for measure in Measure.all {
+    expect triangle_view.as_csv(rebuilt, measure) == model_csv(cases, as_of, measure)
+    for cover in Cover.all {
+      expect triangle_view.as_csv(book_with(cover, rebuilt), measure)
+        == model_csv(cases_with(cover, cases), as_of, measure)
+    }
+  }
+}
+
+test "every capped cell matches the model" (draft: Draft, as_of: Day, cap: Cap) {
+  expect_capped_cells(draft, as_of, cap)
+}
+
+test "every capped cell of a long log matches the model" {
+  for seed in 0..400 {
+    expect_capped_cells(
+      generated.long_draft(seed),
+      as_of: 7 - seed % 5,
+      cap: caps[seed % caps.size],
+    )
+  }
+}
+
 // Adds up the printed cells of these books' tables, by year and age.
 fn summed_cells(books: [Book], measure: Measure) -> Map<Text, Money> {
   var sums = Map<Text, Money>()
@@ -240,8 +310,9 @@ fn summed_cells(books: [Book], measure: Measure) -> Map<Text, Money> {
 }
 
 test "each cell is the sum of that cell over the coverages, picked one at a time" {
+  cap: Cap? = each(none, some(30), some(100.49))
   for seed in 0..200 {
-    rebuilt = book_for(generated.long_draft(seed).history(), as_of: seed % 7 + 1)
+    rebuilt = book_for(generated.long_draft(seed).history(), as_of: seed % 7 + 1, cap: cap)
     parts = Cover.all.map(cover => book_with(cover, rebuilt))
     for measure in Measure.all {
       expect summed_cells(parts, measure) == summed_cells([rebuilt], measure)

@@ -12,8 +12,16 @@ import ./report_model { plain }
 data Row { date: Text, kind: Text, cents: Int }
 data Loss { year: Int, date: Text, cover: Cover, reported: Text, rows: List<Row> }
 
-// `tail` is in ten-thousandths.
-data Wanted { year: Int, day: Text, is_paid: Bool, average: Int?, tail: Int, cover: Cover? }
+// `tail` is in ten-thousandths, and `cap` is in cents.
+data Wanted {
+  year: Int,
+  day: Text,
+  is_paid: Bool,
+  average: Int?,
+  tail: Int,
+  cover: Cover?,
+  cap: Int?,
+}
 
 fn draw_day(edit rng: random.Rng, year: Int) -> Text {
   days = ["01-01", "02-28", "03-01", "06-30", "07-01", "12-31", "02-29"]
@@ -37,7 +45,7 @@ fn draw_loss(edit rng: random.Rng) -> Loss {
   Loss { year, date: dates[0], cover: Cover.all[rng.below(2)], reported: dates[1], rows }
 }
 
-fn draw_wanted(edit rng: random.Rng) -> Wanted {
+fn draw_wanted(edit rng: random.Rng, is_capped: Bool) -> Wanted {
   year = 2023 + rng.below(2)
   Wanted {
     year,
@@ -46,6 +54,7 @@ fn draw_wanted(edit rng: random.Rng) -> Wanted {
     average: if rng.below(2) == 0 { none } else { 1 + rng.below(3) },
     tail: [10_000, 15_000, 1 + rng.below(100_000)][rng.below(3)],
     cover: Cover.all.get(rng.below(4)),
+    cap: if is_capped { 1 + rng.below(400) } else { none },
   }
 }
 
@@ -63,7 +72,7 @@ fn log_of(losses: [Loss]) -> Text {
   text
 }
 
-fn value(losses: [Loss], date: Str, is_paid: Bool) -> Int {
+fn value(losses: [Loss], date: Str, cap: Int?, is_paid: Bool) -> Int {
   losses.sum(loss => {
     var net = 0, reserve = 0
     for row in loss.rows.filter(each => each.date <= date) {
@@ -77,7 +86,8 @@ fn value(losses: [Loss], date: Str, is_paid: Bool) -> Int {
       }
     }
 
-    if is_paid { net } else { net + reserve }
+    own = if is_paid { net } else { net + reserve }
+    min(own, cap else own)
   })
 }
 
@@ -85,7 +95,10 @@ fn value(losses: [Loss], date: Str, is_paid: Bool) -> Int {
 fn values(losses: [Loss], year: Int, step: Int, wanted: Wanted) -> (Int, Int) {
   (start, end) = ("{year + step}-{wanted.day}", "{year + step + 1}-{wanted.day}")
   counted = losses.filter(loss => loss.year == year and loss.date <= start)
-  (value(counted, start, wanted.is_paid), value(counted, end, wanted.is_paid))
+  (
+    value(counted, start, wanted.cap, wanted.is_paid),
+    value(counted, end, wanted.cap, wanted.is_paid),
+  )
 }
 
 fn rounded(above: i128, below: i128) -> Int {
@@ -97,8 +110,9 @@ fn four_places(above: i128, below: i128) -> Text {
   "{units / 10_000}.{(units % 10_000).zero_pad(4)}"
 }
 
-fn amounts(losses: [Loss], as_of: Str, factor: Str, ultimate: Int) -> Text {
-  (net, cost) = (value(losses, as_of, is_paid: true), value(losses, as_of, is_paid: false))
+fn amounts(losses: [Loss], as_of: Str, cap: Int?, factor: Str, ultimate: Int) -> Text {
+  (net, cost) =
+    (value(losses, as_of, cap, is_paid: true), value(losses, as_of, cap, is_paid: false))
   "{[net, cost - net, cost].map(dollars).join(" ")} {factor} {dollars(ultimate)} {dollars(ultimate - cost)}"
 }
 
@@ -108,6 +122,7 @@ fn model(all: [Loss], wanted: Wanted) -> (Text, Text) {
   losses =
     all.filter(loss => loss.reported <= as_of and loss.cover == (wanted.cover else loss.cover))
   var text = wanted.cover.map(cover => "Coverages: {cover.name}\n") else "", warnings = ""
+  if wanted.cap is some(cap) { text.add("Cap per accident: {dollars(cap)}\n") }
   if losses.is_empty() { return ("{text}No claims as of {as_of}.", "") }
 
   years = Set.of(losses.map(loss => loss.year)).keys().sorted()
@@ -151,18 +166,22 @@ fn model(all: [Loss], wanted: Wanted) -> (Text, Text) {
     }
 
     own = losses.filter(loss => loss.year == year)
-    ultimate = rounded(above * value(own, as_of, wanted.is_paid), below)
+    ultimate = rounded(above * value(own, as_of, wanted.cap, wanted.is_paid), below)
     total += ultimate
     age = month + 12 * (wanted.year - year)
-    text.add("{year} {age} {amounts(own, as_of, four_places(above, below), ultimate)}\n")
+    text.add(
+      "{year} {age} {amounts(own, as_of, wanted.cap, four_places(above, below), ultimate)}\n"
+    )
   }
 
-  ("{text}Total {amounts(losses, as_of, "", total)}", warnings)
+  ("{text}Total {amounts(losses, as_of, wanted.cap, "", total)}", warnings)
 }
 
 // The options that `report` takes too.
 fn Wanted.shared_options(self) -> Text {
-  "--as-of {@year}-{@day}" + (@cover.map(cover => " --coverage {cover.name}") else "")
+  "--as-of {@year}-{@day}"
+    + (@cover.map(cover => " --coverage {cover.name}") else "")
+    + (@cap.map(cap => " --cap {dollars(cap)}") else "")
 }
 
 fn Wanted.options(self) -> Text {
@@ -172,11 +191,12 @@ fn Wanted.options(self) -> Text {
 }
 
 fn for_each_case(count: Int, check: fn([Loss], Wanted)) {
+  is_capped = each(false, true)
   scenarios.run(tool.main, autostart: false, () => {
     for seed in 0..count {
       var rng = random.new(seed)
       losses = List.filled_by(seed % 20, _ => draw_loss(edit rng))
-      check(losses, draw_wanted(edit rng))
+      check(losses, draw_wanted(edit rng, is_capped))
     }
   })
 }

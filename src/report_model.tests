@@ -1,5 +1,6 @@
 // Carries the slow model on to periods, verdicts, counts and movements.
 import ./book { Book }
+import ./capping { Cap }
 import ./claim_view
 import ./generated { Claim, Cover, Day, Draft, Step, days, dollars }
 import ./model { Case, Figures, State, figures_at }
@@ -222,9 +223,10 @@ fn report_lines(cases: [Case], wanted: Wanted) -> List<Text> {
 }
 
 // Checks the whole book, and then each coverage by itself.
-fn expect_output(draft: Draft, wanted: Wanted) {
+fn expect_output(draft: Draft, wanted: Wanted, cap: Cap? = none) {
   history = draft.history()
-  (rebuilt, cases) = (model.book_for(history, wanted.as_of), model.cases_of(history, wanted.as_of))
+  (rebuilt, cases) =
+    (model.book_for(history, wanted.as_of, cap), model.cases_of(history, wanted.as_of, cap))
   expect_book(rebuilt, cases, wanted)
   for cover in Cover.all {
     expect_book(model.book_with(cover, rebuilt), model.cases_with(cover, cases), wanted)
@@ -260,6 +262,21 @@ test "so do those of a long log" {
   for seed in 0..400 {
     wanted = Wanted { as_of: 7 - seed % 5, is_share: seed % 4 < 2, top: seed % 3 }
     expect_output(generated.long_draft(seed), wanted)
+  }
+}
+
+test "and so do they under a cap" {
+  for seed in 0..400 {
+    wanted = Wanted { as_of: 7 - seed % 5, is_share: seed % 4 < 2, top: seed % 3 }
+    expect_output(generated.long_draft(seed), wanted, model.caps[seed % model.caps.size])
+  }
+}
+
+test "a cap above every figure changes nothing" {
+  for seed in 0..100 {
+    history = generated.long_draft(seed).history()
+    expect report_view.report(model.book_for(history, as_of: 7, cap: 10_000), :share(10), 2)
+      == report_view.report(model.book_for(history, as_of: 7), :share(10), 2)
   }
 }
 
