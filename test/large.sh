@@ -36,3 +36,12 @@ grep -qF 'A99999+B99999: accident on 2019-03-01' out
 "$PROGRAM" project log.csv --csv --as-of 2019-06-30 --coverage 'c*' > out
 grep -q '^2019,6,0.00,10000000.00,10000000.00,1.3000,13000100.00,3000100.00$' out
 grep -q '^Total,,121000900.00,10000000.00,131000900.00,,130001000.00,-999900.00$' out
+
+"$PROGRAM" report log.csv --cap 1400 > out
+grep -Eq '^Total +140,000,000.00 +9,999,000.00 +0.00 +130,001,000.00$' out
+
+"$PROGRAM" table log.csv --csv --cap 1400 > out
+grep -q '^2019,10000000.00,14000000.00,13000100.00,,' out
+
+"$PROGRAM" project log.csv --csv --as-of 2019-06-30 --cap 1200 > out
+grep -q '^2019,6,0.00,10000000.00,10000000.00,1.2000,12000000.00,2000000.00$' out
