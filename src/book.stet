@@ -7,7 +7,7 @@ import ./coverage { Coverage }
 import ./duplicates { Entry }
 import ./linking { LinkedClaims }
 import ./log_file { LogFile }
-import ./money { Balance }
+import ./money { Balance, Cents }
 import ./net_transfers
 import ./transactions { BadLog, ClaimNumber, Direction, Remark, Transaction }
 
@@ -44,7 +44,9 @@ pub fn rebuild(log: LogFile, as_of: Date, cap: Cap? = none) -> Book {
 
   claim if succeeds {
     every year in result.years {
-      every accident in year.accidents { accident.is_from(log, as_of) }
+      every accident in year.accidents {
+        accident.is_from(log, as_of) and accident.is_whole_under(cap)
+      }
     }
   }
 
@@ -52,7 +54,10 @@ pub fn rebuild(log: LogFile, as_of: Date, cap: Cap? = none) -> Book {
   joined = linking.join(log, edit warnings)
   spec all = joined
   for at, linked in take joined {
-    invariant every accident in accidents { accident.is_from(log, as_of) }
+    invariant every accident in accidents {
+      accident.is_from(log, as_of) and accident.is_whole_under(cap)
+    }
+
     invariant if problems.is_empty() {
       every row: Transaction {
         times_in(accidents, row)
@@ -87,6 +92,7 @@ fn rebuild_accident(
     result.numbers == linked.numbers
       and result.date == linked.accident_date
       and result.history == linked.transactions
+      and result.is_whole_under(cap)
   }
 
   claim if succeeds { result.counts_each_transfer_once(as_of) }
@@ -175,21 +181,44 @@ pub fn Accident.name(self) -> Text { @numbers.join("+") }
 
 // What counts of the accident at the end of a day. Every cell, movement and factor comes from this.
 pub fn Accident.balance_at(self, date: Date) -> Balance {
-  claim result.paid.units - result.recovered.units + result.reserve.units == @cents_of_cost_at(date)
-  claim @stands_at(date, result)
+  claim result.cents() == @counted_at(date)
+  claim if @cap is none {
+    result.cents() == @own_at(date) and result.cents().cost() == @cents_of_cost_at(date)
+  }
+
+  // Its cost counts as the smaller of its own cost and the cap, at every date, to the cent.
+  claim if @cap is some(cap) and @sharers is none {
+    result.cents().cost() == min(@cents_of_cost_at(date), cap.units)
+      and capping.is_capped(result.cents(), @own_at(date), cap)
+  }
 
   cap = @cap else return money.total(balances_at(@coverages, date))
   sharers = @sharers else return capping.capped(money.total(balances_at(@coverages, date)), cap)
-  picked = Set.of(@coverages.map(each => each.name))
+  picked_share(@coverages.map(each => each.name), sharers, cap, date)
+}
+
+fn picked_share(names: [Text], sharers: [Coverage], cap: Cap, date: Date) -> Balance {
+  claim result.cents() == share_of(names, sharers, cap, date)
+
+  picked = Set.of(names)
   shares = capping.shares(balances_at(sharers, date), cap)
-  money.total(List.filled_by(shares.size, at => if picked.has(sharers[at].name) {
+  kept = List.filled_by(shares.size, at => if picked.has(sharers[at].name) {
     shares[at]
   } else {
     Balance {}
-  }))
+  })
+
+  spec due = capping.cent_shares(sharers.map(each => each.cents_at(date)), cap)
+  prove shares.map(share => share.cents()) == due
+  prove kept.map(share => share.cents())
+    == range_list(0, sharers.size)
+      .map(at => if names.has(sharers[at].name) { due[at] } else { Cents {} })
+  money.total(kept)
 }
 
 fn balances_at(coverages: [Coverage], date: Date) -> List<Balance> {
+  claim result.map(balance => balance.cents()) == coverages.map(each => each.cents_at(date))
+
   coverages.map(each => each.balance_at(date))
 }
 
@@ -206,7 +235,7 @@ pub spec fn Accident.cents_of_cost_at(self, date: Date) -> Int {
 }
 
 pub spec fn AccidentYear.cents_of_cost_at(self, date: Date) -> Int {
-  @accidents.sum(accident => accident.cents_of_cost_at(date))
+  @accidents.sum(accident => accident.counted_at(date).cost())
 }
 
 pub spec fn Accident.cents_moved_by(self, date: Date, direction: Direction) -> Int {
@@ -290,15 +319,34 @@ pub spec fn Accident.cents_reserved_at(self, date: Date) -> Int {
   @coverages.sum(each => each.cents_reserved_at(date))
 }
 
-pub spec fn Accident.stands_at(self, date: Date, balance: Balance) -> Bool {
-  balance.paid.units == @cents_moved_by(date, :payment)
-    and balance.recovered.units == @cents_moved_by(date, :recovery)
-    and balance.reserve.units == @cents_reserved_at(date)
+pub spec fn Accident.is_whole_under(self, cap: Cap?) -> Bool { @cap == cap and @sharers is none }
+
+// Its figures before any cap.
+pub spec fn Accident.own_at(self, date: Date) -> Cents {
+  Cents {
+    paid: @cents_moved_by(date, :payment),
+    recovered: @cents_moved_by(date, :recovery),
+    reserve: @cents_reserved_at(date),
+  }
+}
+
+pub spec fn Accident.counted_at(self, date: Date) -> Cents {
+  opaque
+
+  cap = @cap else return @own_at(date)
+  sharers = @sharers else return capping.capped_cents(@own_at(date), cap)
+  share_of(@coverages.map(each => each.name), sharers, cap, date)
+}
+
+// What the named coverages have between them, of an accident's capped figures.
+pub spec fn share_of(names: [Text], sharers: [Coverage], cap: Cap, date: Date) -> Cents {
+  shares = capping.cent_shares(sharers.map(each => each.cents_at(date)), cap)
+  money.total_cents(range_list(0, sharers.size)
+    .map(at => if names.has(sharers[at].name) { shares[at] } else { Cents {} }))
 }
 
 pub spec fn AccidentYear.stands_at(self, date: Date, balance: Balance) -> Bool {
-  balance.paid.units == @accidents.sum(accident => accident.cents_moved_by(date, :payment))
-    and balance.recovered.units
-      == @accidents.sum(accident => accident.cents_moved_by(date, :recovery))
-    and balance.reserve.units == @accidents.sum(accident => accident.cents_reserved_at(date))
+  balance.paid.units == @accidents.sum(accident => accident.counted_at(date).paid)
+    and balance.recovered.units == @accidents.sum(accident => accident.counted_at(date).recovered)
+    and balance.reserve.units == @accidents.sum(accident => accident.counted_at(date).reserve)
 }

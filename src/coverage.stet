@@ -3,7 +3,7 @@ part proofs/coverage
 
 import time { Date }
 import ./duplicates { Entry }
-import ./money { Balance, Money }
+import ./money { Balance, Cents, Money }
 import ./reserves
 import ./transactions { Action, ClaimNumber, Direction, Stamp, Transaction }
 
@@ -127,6 +127,14 @@ pub spec fn Coverage.cents_moved_by(self, date: Date, direction: Direction) -> I
 
 pub spec fn Coverage.cents_reserved_at(self, date: Date) -> Int {
   reserves.cents_after(entries_of(@ledger).filter(entry => entry.row.stamp.date <= date))
+}
+
+pub spec fn Coverage.cents_at(self, date: Date) -> Cents {
+  Cents {
+    paid: @cents_moved_by(date, :payment),
+    recovered: @cents_moved_by(date, :recovery),
+    reserve: @cents_reserved_at(date),
+  }
 }
 
 // Cost, as SPEC.md defines it.

@@ -150,7 +150,7 @@ spec fn Basis.cents_of(self, accidents: [Accident], dated_by: Date, valued_at: D
 
 pub spec fn Basis.cents_at(self, accident: Accident, date: Date) -> Int {
   match self {
-    :cost => accident.cents_of_cost_at(date)
-    :paid => accident.cents_moved_by(date, :payment) - accident.cents_moved_by(date, :recovery)
+    :cost => accident.counted_at(date).cost()
+    :paid => accident.counted_at(date).net_paid()
   }
 }

@@ -148,22 +148,22 @@ spec fn are_changes_of(parts: [Contribution], year: AccidentYear, start: Date, e
         == if is_change_of(Balance {}, accident, start, end) { 0 } else { 1 }
     })
     and parts.sum(part => part.change.paid.units)
-      == year.accidents.sum(each => each.cents_moved_by(end, :payment))
-        - year.accidents.sum(each => each.cents_moved_by(start, :payment))
+      == year.accidents.sum(each => each.counted_at(end).paid)
+        - year.accidents.sum(each => each.counted_at(start).paid)
     and parts.sum(part => part.change.recovered.units)
-      == year.accidents.sum(each => each.cents_moved_by(end, :recovery))
-        - year.accidents.sum(each => each.cents_moved_by(start, :recovery))
+      == year.accidents.sum(each => each.counted_at(end).recovered)
+        - year.accidents.sum(each => each.counted_at(start).recovered)
     and parts.sum(part => part.change.reserve.units)
-      == year.accidents.sum(each => each.cents_reserved_at(end))
-        - year.accidents.sum(each => each.cents_reserved_at(start))
+      == year.accidents.sum(each => each.counted_at(end).reserve)
+        - year.accidents.sum(each => each.counted_at(start).reserve)
 }
 
 spec fn is_change_of(change: Balance, accident: Accident, start: Date, end: Date) -> Bool {
-  change.paid.units
-      == accident.cents_moved_by(end, :payment) - accident.cents_moved_by(start, :payment)
+  change.paid.units == accident.counted_at(end).paid - accident.counted_at(start).paid
     and change.recovered.units
-      == accident.cents_moved_by(end, :recovery) - accident.cents_moved_by(start, :recovery)
-    and change.reserve.units == accident.cents_reserved_at(end) - accident.cents_reserved_at(start)
+      == accident.counted_at(end).recovered - accident.counted_at(start).recovered
+    and change.reserve.units
+      == accident.counted_at(end).reserve - accident.counted_at(start).reserve
 }
 
 // The claims listed behind a movement add up to that movement.
@@ -218,5 +218,5 @@ spec fn is_large_movement(
 }
 
 spec fn cents_of_change(accident: Accident, start: Date, end: Date) -> Int {
-  accident.cents_of_cost_at(end) - accident.cents_of_cost_at(start)
+  accident.counted_at(end).cost() - accident.counted_at(start).cost()
 }

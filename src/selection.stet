@@ -3,9 +3,10 @@ part proofs/selection
 
 import time { Date }
 import ./book { Accident, AccidentYear, Book }
+import ./capping { Cap }
 import ./coverage { Coverage }
 import ./log_file { LogFile }
-import ./money { Balance }
+import ./money { Balance, Cents }
 
 // The patterns that match nothing, as they were typed.
 pub data UnknownCoverages { patterns: List<Text> }
@@ -88,7 +89,14 @@ spec fn parts_of(accidents: [Accident], names: [Text]) -> [Accident] {
 }
 
 spec fn with_only(accident: Accident, names: [Text]) -> Accident {
-  Accident { ..accident, coverages: accident.coverages.filter(each => names.has(each.name)) }
+  coverages = accident.coverages.filter(each => names.has(each.name))
+  if accident.cap is not none
+      and accident.sharers is none
+      and 0 < coverages.size < accident.coverages.size {
+    Accident { ..accident, coverages, sharers: accident.coverages }
+  } else {
+    Accident { ..accident, coverages }
+  }
 }
 
 // Each cell of the table is the sum of that cell over the coverages, picked one at a time.
@@ -100,34 +108,35 @@ pub proof fn coverages_add_up(
   parts: [Balance],
 ) {
   require lists_each_once(names, year.accidents), year.stands_at(date, whole)
+  require have_whole_caps(year.accidents)
   require parts.size == names.size
   require every at, name in names { part_of(year, [name]).stands_at(date, parts[at]) }
   claim parts.sum(part => part.paid.units) == whole.paid.units
   claim parts.sum(part => part.recovered.units) == whole.recovered.units
   claim parts.sum(part => part.reserve.units) == whole.reserve.units
 
-  parts_add_up(
-    year.accidents,
-    names,
-    parts.map(part => part.paid.units),
-    each => each.cents_moved_by(date, :payment),
-  )
-  parts_add_up(
-    year.accidents,
-    names,
-    parts.map(part => part.recovered.units),
-    each => each.cents_moved_by(date, :recovery),
-  )
-  parts_add_up(
-    year.accidents,
-    names,
-    parts.map(part => part.reserve.units),
-    each => each.cents_reserved_at(date),
-  )
+  parts_add_up(year.accidents, names, parts.map(part => part.paid.units), :paid, date)
+  parts_add_up(year.accidents, names, parts.map(part => part.recovered.units), :recovered, date)
+  parts_add_up(year.accidents, names, parts.map(part => part.reserve.units), :reserve, date)
+}
+
+// A cap above all of an accident's figures changes none of them, whichever coverages are picked.
+pub proof fn high_cap_changes_nothing(accident: Accident, cap: Cap, names: [Text], date: Date) {
+  require accident.is_whole_under(cap), capping.is_under(accident.own_at(date), cap)
+  claim with_only(accident, names).counted_at(date) == with_only(accident, names).own_at(date)
+
+  figure_is_kept(accident, cap, names, :paid, date)
+  figure_is_kept(accident, cap, names, :recovered, date)
+  figure_is_kept(accident, cap, names, :reserve, date)
 }
 
 spec fn lists_each_once(names: [Text], accidents: [Accident]) -> Bool {
   every accident in accidents {
     every each in accident.coverages { names.count_of(each.name) == 1 }
   }
+}
+
+// None of them already shares its cap with a coverage that was left out.
+spec fn have_whole_caps(accidents: [Accident]) -> Bool {
+  every accident in accidents { accident.cap is none or accident.sharers is none }
 }

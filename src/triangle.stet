@@ -1,8 +1,9 @@
 // The development triangle: each accident year, valued at the end of each year of its life.
 import time { Date }
-import ./book { AccidentYear }
+import ./book { Accident, AccidentYear }
+import ./capping { Cap }
 import ./log_file { LogFile }
-import ./money { Balance, Money }
+import ./money { Balance, Cents, Money }
 import ./net_transfers
 
 // `age` is in months from the start of the accident year. The last cell is dated before its age is
@@ -28,18 +29,18 @@ pub fn Measure.amount(self, balance: Balance) -> Money {
 pub fn row(year: AccidentYear, as_of: Date) -> List<Cell> {
   claim result.size == max(as_of.year + 1 - year.year, 0)
   claim every at, cell in result { cell.is_at(at, year, as_of) }
-  claim if year.accidents.all(each => each.counts_each_transfer_once(as_of)) {
+  claim if year.accidents.all(each => each.cap is none and each.counts_each_transfer_once(as_of)) {
     every cell in result { cell.has_net_transfers(year) }
   } by {
     prove every cell in result { cell.has_net_transfers(year) } by {
       sum_same(
         year.accidents,
-        each => each.cents_moved_by(cell.date, :payment),
+        each => each.counted_at(cell.date).paid,
         each => net_transfers.cents_at(each.history, cell.date, :payment),
       )
       sum_same(
         year.accidents,
-        each => each.cents_moved_by(cell.date, :recovery),
+        each => each.counted_at(cell.date).recovered,
         each => net_transfers.cents_at(each.history, cell.date, :recovery),
       )
     }
@@ -89,5 +90,50 @@ pub proof fn cells_count_each_transfer_once(log: LogFile, as_of: Date, at: Size)
         cells.size > 0 and every cell in cells { cell.has_net_transfers(year) }
       }
     }
+  }
+}
+
+// With a cap, each cell has each accident's payments, net paid and cost, up to that cap.
+pub proof fn cells_cap_each_accident(log: LogFile, as_of: Date, cap: Cap, at: Size) {
+  claim if book.rebuild(log, as_of, cap) returns rebuilt {
+    if rebuilt.years.get(at) is some(year) {
+      if row(year, as_of) returns cells {
+        cells.size > 0 and every cell in cells { cell.is_capped(year, cap) }
+      }
+    }
+  }
+}
+
+proof fn cell_is_capped(cell: Cell, year: AccidentYear, cap: Cap) {
+  about cell.is_capped(year, cap)
+
+  require year.stands_at(cell.date, cell.balance)
+  require every each in year.accidents {
+    each.is_whole_under(cap) and each.own_at(cell.date) == logged_at(each, cell.date)
+  }
+
+  claim cell.is_capped(year, cap)
+
+  prove every each in year.accidents {
+    each.counted_at(cell.date) == capping.capped_cents(logged_at(each, cell.date), cap)
+  } by {
+    unfold each.counted_at(cell.date)
+  }
+
+  prove year.accidents.map(each => each.counted_at(cell.date))
+    == year.accidents.map(each => capping.capped_cents(logged_at(each, cell.date), cap))
+}
+
+spec fn Cell.is_capped(self, year: AccidentYear, cap: Cap) -> Bool {
+  @balance.cents() == money.total_cents(
+    year.accidents.map(each => capping.capped_cents(logged_at(each, @date), cap))
+  )
+}
+
+spec fn logged_at(accident: Accident, date: Date) -> Cents {
+  Cents {
+    paid: net_transfers.cents_at(accident.history, date, :payment),
+    recovered: net_transfers.cents_at(accident.history, date, :recovery),
+    reserve: accident.cents_reserved_at(date),
   }
 }

@@ -27,15 +27,6 @@ proof fn large_part_is_large_accident(
       threshold.is_large(cents_of_change(accident, start, end), base)
     }
 
-  prove every accident in year.accidents {
-    every date: Date {
-      accident.cents_of_cost_at(date)
-        == accident.cents_moved_by(date, :payment)
-          - accident.cents_moved_by(date, :recovery)
-          + accident.cents_reserved_at(date)
-    }
-  }
-
   if year.accidents.find_where(
     accident => threshold.is_large(cents_of_change(accident, start, end), base)
   ) is some(at) {
