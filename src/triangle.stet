@@ -116,12 +116,7 @@ proof fn cell_is_capped(cell: Cell, year: AccidentYear, cap: Cap) {
 
   prove every each in year.accidents {
     each.counted_at(cell.date) == capping.capped_cents(logged_at(each, cell.date), cap)
-  } by {
-    unfold each.counted_at(cell.date)
   }
-
-  prove year.accidents.map(each => each.counted_at(cell.date))
-    == year.accidents.map(each => capping.capped_cents(logged_at(each, cell.date), cap))
 }
 
 spec fn Cell.is_capped(self, year: AccidentYear, cap: Cap) -> Bool {

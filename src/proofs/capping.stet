@@ -34,20 +34,4 @@ proof fn cuts_add_up(amounts: [Int], left: [Int], weights: [Int], excess: Int, e
 proof fn cut_fits(at: Int, weights: [Int], excess: Int) {
   require 0 <= at < weights.size, excess.abs() <= weights.sum(), weights.all(weight => weight >= 0)
   claim is_up_to(cut_at(at, weights, excess), if excess > 0 { weights[at] } else { -weights[at] })
-
-  prove weights[..at + 1].sum() == weights[..at].sum() + weights[at]
-
-  if weights.sum() > 0 {
-    step_fits(excess, weights[..at].sum(), weights[at], weights.sum())
-  }
-}
-
-proof fn step_fits(excess: Int, before: Int, weight: Int, whole: Int) {
-  require excess.abs() <= whole, whole > 0, before >= 0, weight >= 0
-  claim is_up_to(
-    excess * (before + weight) / whole - excess * before / whole,
-    if excess > 0 { weight } else { -weight },
-  )
-
-  prove 0 <= excess.abs() * weight <= whole * weight
 }

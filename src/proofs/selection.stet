@@ -12,9 +12,7 @@ spec fn Figure.of(self, cents: Cents) -> Int {
 }
 
 proof fn figure_of_total(figure: Figure, parts: [Cents]) {
-  claim figure.of(money.total_cents(parts)) == parts.map(cents => figure.of(cents)).sum() by {
-    cases figure
-  }
+  claim figure.of(money.total_cents(parts)) == parts.map(cents => figure.of(cents)).sum()
 }
 
 proof fn own_is_total(accident: Accident, date: Date) {
@@ -87,12 +85,8 @@ spec fn named_sum(coverages: [Coverage], amounts: [Int], names: [Text], end: Int
 
 proof fn whole_has_every_amount(accident: Accident, figure: Figure, date: Date) {
   require accident.cap is none or accident.sharers is none
-  claim figure.of(accident.counted_at(date)) == amounts_of(accident, figure, date).sum() by {
-    cases figure
-  }
+  claim figure.of(accident.counted_at(date)) == amounts_of(accident, figure, date).sum()
 
-  unfold accident.counted_at(date)
-  unfold amounts_of(accident, figure, date)
   if accident.cap is some(cap) {
     own = accident.coverages.map(each => each.cents_at(date))
     own_is_total(accident, date)
@@ -112,18 +106,12 @@ proof fn picked_have_their_amounts(accident: Accident, names: [Text], figure: Fi
 
   (narrowed, size) = (with_only(accident, names), accident.coverages.size)
   amounts = amounts_of(accident, figure, date)
-  unfold narrowed.counted_at(date)
-  unfold amounts_of(accident, figure, date)
   if accident.cap is none {
     own_sum(accident.coverages, names, figure, date, size)
     prove figure.of(narrowed.own_at(date))
-        == narrowed.coverages.sum(each => figure.of(each.cents_at(date))) by {
-      cases figure
-    }
+      == narrowed.coverages.sum(each => figure.of(each.cents_at(date)))
   } else {
     if narrowed.coverages.size == size {
-      prove every each in accident.coverages { names.has(each.name) }
-      prove identical(narrowed, accident)
       whole_has_every_amount(accident, figure, date)
       prove range_list(0, size)
           .map(at => if names.has(accident.coverages[at].name) { amounts[at] } else { 0 })
@@ -131,7 +119,6 @@ proof fn picked_have_their_amounts(accident: Accident, names: [Text], figure: Fi
     } else {
       if narrowed.coverages.size == 0 {
         prove every each in accident.coverages { not names.has(each.name) }
-        prove named_sum(accident.coverages, amounts, names, size) == 0
       } else {
         prove every each in accident.coverages {
           narrowed.coverages.map(other => other.name).has(each.name) == names.has(each.name)
@@ -168,16 +155,9 @@ proof fn figure_is_kept(accident: Accident, cap: Cap, names: [Text], figure: Fig
   own_is_total(accident, date)
   capping.shares_are_fair(own, cap)
   uncapped = Accident { ..accident, cap: none }
-  prove amounts_of(accident, figure, date) == amounts_of(uncapped, figure, date) by {
-    unfold amounts_of(accident, figure, date)
-    unfold amounts_of(uncapped, figure, date)
-  }
 
   picked_have_their_amounts(accident, names, figure, date)
   picked_have_their_amounts(uncapped, names, figure, date)
-  prove with_only(uncapped, names).counted_at(date) == narrowed.own_at(date) by {
-    unfold with_only(uncapped, names).counted_at(date)
-  }
 }
 
 proof fn own_sum(coverages: [Coverage], names: [Text], figure: Figure, date: Date, end: Int) {
