@@ -11,6 +11,7 @@ aged, names the claims behind each large movement, and projects each year's ulti
     tmp/main show examples/log.csv A-107      # one accident's open periods and running balance
     tmp/main project examples/coverages.csv   # age-to-age factors, and each year's ultimate cost
     tmp/main project examples/coverages.csv --coverage 'injury*' --average 3 --tail 1.05 --csv
+    tmp/main project examples/log.csv --cap 20000   # count each accident only up to 20,000
 
 The report includes:
 
@@ -76,9 +77,32 @@ is an error. A final `*` matches any ending or none, so `'injury*'` picks `injur
 Quote it, or the shell may expand it.
 
 Output, except CSV, then begins with the picked coverages, and every figure, count, event and
-reopening comes from them alone. An accident with none of them by the as-of date drops out, as does
-a year left without accidents. The others keep all their claim numbers. The whole log is still
-checked, and still gives the links, the accident dates, its warnings and the default as-of date.
+reopening comes from them alone, except that they share a `--cap` with their accident's others. An
+accident with none of them by the as-of date drops out, as does a year left without accidents. The
+others keep all their claim numbers. The whole log is still checked, and still gives the links, the
+accident dates, its warnings and the default as-of date.
+
+## Capping large accidents
+`table`, `report` and `project` take `--cap AMOUNT`, so that one catastrophe doesn't distort the
+factors. The amount is above zero, and is written as for `--large`, such as `50000` or `5e4`. Output,
+except CSV, names the cap first, after any picked coverages.
+
+**A capped projection leaves out all cost above the cap, which still has to be provided for.**
+
+- **The cap is per accident,** across all its claim numbers and coverages. It applies afresh at each
+  date that's valued, so an accident can fall back under it.
+- **Payments, net paid and cost** each count only up to the cap. Recoveries are then capped payments
+  minus capped net paid, and the reserve is capped cost minus capped net paid. With a cap of 50,000,
+  paying 70,000 and recovering 30,000 shows as 50,000 paid and 10,000 recovered.
+- **Cells, totals, movements and factors** come from the capped figures. Ultimates are projected
+  from them, and aren't capped again. The counts, and the events beside a named accident, don't
+  change.
+- **With `--coverage`,** the whole accident is still capped, and the picked coverages get their
+  share, so that the coverages' tables add up to the whole. Capped net paid, recoveries and reserve
+  are each shared in proportion to the coverages' own. With a cap of 50,000, paying 60,000 for
+  injury and 40,000 for collision shows as 30,000 and 20,000. While that injury is only reserved,
+  they show as 10,000 and 40,000, since what's paid uses the cap first. So a coverage's figures can
+  move because another's did, even after it has closed.
 
 ## The log
 A CSV file with these eight columns, in any order. Other columns are ignored. Rows needn't be
@@ -136,7 +160,9 @@ The log can't settle these, so each is up to whoever prepares it.
 
 ## What's proved
 The proofs begin with the rows that were read, and end with the figures before they're printed. They
-hold for any log that's accepted, and any as-of date.
+hold for any log that's accepted, and any as-of date. With `--cap`, the payments, recoveries and
+reserves below are each accident's own, and cells, movements, factors and the projection are proved
+to come from its capped ones.
 
 - **Accidents.** An accident has the rows of just the claim numbers that a chain of links joins,
   oldest first, and the earliest accident date that any of them gives. Each row up to the as-of date
@@ -171,12 +197,20 @@ hold for any log that's accepted, and any as-of date.
   refused just if it's too large.
 - **Picked coverages.** Given the picked names, just those coverages are kept, unchanged, and just
   the accidents and years that are left empty drop out. At every date, a year's payments, recoveries
-  and reserve are the sums of those over its coverages, picked one at a time.
+  and reserve are the sums of those over its coverages, picked one at a time, with a cap or
+  without.
+- **The cap.** At every date, an accident's payments, net paid and cost each count as the smaller of
+  its own and the cap, to the cent. A cap above all three changes none of its figures, whichever
+  coverages are picked. Its coverages' shares add up to its capped figures. A coverage's share of
+  net paid, recoveries or reserve is between zero and its own, so a capped reserve is never negative,
+  and a closed coverage has none.
 
 ## What's only tested
 - Reading the log and the options, choosing the default as-of date, and the warnings.
 - Which names a `--coverage` matches, and that each command passes the right names, factors and
   options from one proved part to the next.
+- That the coverages' shares of a cap are in proportion. They're proved to follow the formula in
+  src/capping.stet.
 - That a good log is accepted, and that a bad one is refused.
 - The remedies under Limits, by an example of each.
 - That linking claims never raises their cost, if they have no refunds or recoveries, and that a
@@ -188,7 +222,8 @@ hold for any log that's accepted, and any as-of date.
 
 Examples test these, and so does a log of a million rows. A slow model also works out every cell,
 period, verdict, count and movement of generated logs, which have any links and every kind of row.
-Another works out the factors and the projection, for simple claims over five accident years.
+Another works out the factors and the projection, for simple claims over five accident years. Both
+run with a cap and without.
 
 That no total overflows isn't proved. A log with too much money is refused, and arithmetic that
 could overflow is checked at run time.
