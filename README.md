@@ -141,7 +141,8 @@ NOTES.md has the finer rules.
 The log can't settle these, so each is up to whoever prepares it.
 
 - **Installments need references of their own.** Equal payments under one reference, such as `EFT`,
-  count once, with a warning. Number them, as `EFT-1` and `EFT-2`.
+  count once, with a warning only if one claim number booked them both. Number them, as `EFT-1` and
+  `EFT-2`.
 - **A row that an export repeats needs its reversal repeated too,** or the payment still counts.
   Repeat the reversal, or delete the repeated row, whose line is in the warning.
 - **A duplicate's estimate is reserved in full** until it copies the other number's payments or
@@ -160,50 +161,56 @@ The log can't settle these, so each is up to whoever prepares it.
 
 ## What's proved
 The proofs begin with the rows that were read, and end with the figures before they're printed. They
-hold for any log that's accepted, and any as-of date. With `--cap`, the payments, recoveries and
-reserves below are each accident's own, and cells, movements, factors and the projection are proved
-to come from its capped ones.
+hold for any log that's accepted, and any as-of date. With `--cap`, the first four rules are about
+the figures before they're capped.
 
 - **Accidents.** An accident has the rows of just the claim numbers that a chain of links joins,
-  oldest first, and the earliest accident date that any of them gives. Each row up to the as-of date
-  is in exactly one ledger: its own coverage's, in its accident, under that accident's year.
-- **Payments and recoveries.** In every cell, each one that stands at the cell's date counts once
-  within its accident, for exactly its amount, and one that has been voided counts for nothing.
-  src/net_transfers.stet says when one stands, and which rows are copies or repeats. Whatever that
-  definition says, one never counts for more than its amount. It counts in full while any number has
-  booked it more often than it has reversed it, unless another number has voided it outright.
+  oldest first, and the earliest accident date that any of them gives. Each transaction up to the
+  as-of date is filed exactly once: under its own coverage, accident and accident year.
+- **Payments and recoveries.** In every cell, each one counts once within its accident, for exactly
+  its amount, or for nothing if it has been voided. It counts while any number has booked it more
+  often than it has reversed it, unless another number has voided it outright. The proof takes a
+  reference's first row to be a booking, whatever its sign. So a payment can be lost if its reversal
+  comes first (REVIEWS.md, bug 2).
 - **Reserves.** After each row and at every date, a reserve is exactly what's left of the estimate
-  that it follows, as src/reserves.stet defines it. It's never negative, and a closed coverage has
-  none. A zero estimate doesn't change a reserve that follows another number's estimate above zero.
+  that it follows, by the rules above. It's never negative, and a closed coverage has none. A zero
+  estimate doesn't change a reserve that follows another number's estimate above zero.
 - **Cost.** At every date, an accident year's cost is those payments, minus those recoveries, plus
   those reserves, to the cent. Its cells are valued on each December 31 from its own year on, and
   the last on the as-of date.
-- **Reopenings.** A period begins when a closed coverage is opened, unless it was closed that day,
-  and every row that leaves the coverage open is in exactly one. Its dates, amounts and verdict
-  come from its own rows, by the rule above. A period is never renewed work if no payment counts in
-  it and only duplicates estimate above zero. Nor is it if its rows are all one number's, include a
-  recovery, pay out no more and end with a closing, whatever they reserve. A reopening that pays out
-  more always is. A coverage's list of reopenings has as many real ones as it has periods of renewed
-  work.
-- **Movements.** Every large movement is found, and no other. Each accident that changed is listed
+- **Open periods.** A period begins when a closed coverage is opened, unless it was closed that day.
+  Every row that leaves the coverage open is in exactly one period, whose dates and amounts come
+  from its own rows.
+- **Reopenings.** Each period after the first is judged by the rule above, and the list of
+  reopenings has as many real ones as were judged real. Each coverage is judged alone, so a recovery
+  on one doesn't excuse a reserve on another. Such a period is:
+  - always real if it pays out more, after reversals;
+  - never real if its rows are all one number's, include a recovery, pay out no more and end with a
+    closing, whatever they reserve;
+  - never real if no payment counts in it and only new duplicates set a reserve.
+- **Movements.** Every large movement is found, and no other. Each accident that changed is in it
   once, with its own change, largest first. The named ones and the others add up to the movement in
-  payments, recoveries, reserve and cost. No accident that's large by itself is among the others,
-  and nor is one of the `--top` largest, if its cost moved.
-- **Factors.** Each year's two values are those of the right accidents on the right dates, and the
-  factor used comes from the sums over the right years, or is 1, by the rules above.
-- **The projection.** Each year has one line, with its payments, recoveries and reserve at the as-of
-  date, which are the report's. Given the factors, its ultimate is the exact product, rounded once.
-  Ultimate is net paid plus reserve plus IBNR, to the cent, and Total adds up the years. It's
-  refused just if it's too large.
+  payments, recoveries, reserve and cost. An accident is named if it's large by itself, or if its
+  cost moved and it's one of the `--top` largest.
+- **Factors.** Each year's earlier and later values, and the factor used, are as "The projection"
+  describes them.
+- **The projection.** Each year has one line, with the payments, recoveries and reserve of its last
+  cell in the table. Given the factors, its ultimate is the exact product, rounded once. Ultimate is
+  net paid plus reserve plus IBNR, to the cent, and Total adds up the years. A projection is refused
+  if it's too large, and only then.
 - **Picked coverages.** Given the picked names, just those coverages are kept, unchanged, and just
   the accidents and years that are left empty drop out. At every date, a year's payments, recoveries
   and reserve are the sums of those over its coverages, picked one at a time, with a cap or
   without.
-- **The cap.** At every date, an accident's payments, net paid and cost each count as the smaller of
-  its own and the cap, to the cent. A cap above all three changes none of its figures, whichever
-  coverages are picked. Its coverages' shares add up to its capped figures. A coverage's share of
-  net paid, recoveries or reserve is between zero and its own, so a capped reserve is never negative,
-  and a closed coverage has none.
+- **The cap.** At every date, a whole accident's payments, net paid and cost each count as the
+  smaller of its own and the cap, to the cent. A cap above all three changes none of its figures,
+  whichever coverages are picked. Cells, movements, factors and the projection come from the capped
+  figures.
+- **A shared cap.** The shares of an accident's coverages add up to its capped figures. A share of
+  net paid, recoveries or reserve is between zero and the coverage's own, so a capped reserve is
+  never negative, and a closed coverage has none. That doesn't hold for a share of payments, and
+  nothing keeps a share under the cap. If one coverage has recovered more than it paid, its payments
+  can show as negative, and another's payments and cost can be above the cap (REVIEWS.md, bug 1).
 
 ## What's only tested
 - Reading the log and the options, choosing the default as-of date, and the warnings.
