@@ -312,6 +312,33 @@ test "there's none for a first copy, a booking after a void, or a later row" wit
   })
 }
 
+test "a check that may be reissued gets a warning, until its copy is reversed too" with scenarios {
+  rows: List<Str> = [
+    "2023-03-02,A,collision,open,,,2023-03-01",
+    "2023-03-03,B,collision,open,,,,A",
+    "2023-04-01,A,collision,payment,900,P1",
+    "2023-04-01,B,collision,payment,900,P1",
+    "2023-04-05,B,collision,close",
+    "2023-06-01,A,collision,payment,-900,P1",
+    "2023-06-01,A,collision,payment,900,P9",
+  ]
+  later: List<Str> = [
+    "2023-06-02,B,collision,payment,-900,P1",
+    "2023-07-01,A,collision,payment,-100,RF-1",
+    "2023-07-01,A,collision,payment,100,RF-1",
+    "2023-08-01,A,collision,payment,-40,RF-2",
+  ]
+  with_tool(() => {
+    expect csv_of("paid", rows) == CommandResult {
+      stdout: "Year,12\n2023,1800.00\n",
+      stderr: "claims: warning: line 7: A reversed payment P1 and may have reissued it, "
+        + "but another number's copy still counts\n",
+    }
+
+    expect csv_of("paid", rows + later) == CommandResult { stdout: "Year,12\n2023,860.00\n" }
+  })
+}
+
 test "a reopening that recovers and closes without paying is clerical" with scenarios {
   log = log_text([
     "2021-03-01,A,collision,open,,,2021-03-01",
