@@ -13,10 +13,10 @@ pub table Claim | year: Int {
 pub type Cover = glass | injury
 pub type Kind = payment | recovery
 
-// The k-th reference always has the k-th amount.
-pub type Pick = Int where 0 <= it < 3
+// The k-th reference always has the k-th amount. Two are equal, as when a check is reissued.
+pub type Pick = Int where 0 <= it < 4
 
-pub const cents: [Int; 3] = [0, 3001, 10_050]
+pub const cents: [Int; 4] = [0, 3001, 10_050, 3001]
 
 pub type Day = Int where 0 <= it < 8
 
@@ -120,6 +120,23 @@ pub fn one_payment_draft(seed: Int) -> Draft {
     number: Claim.all[rng.below(3)],
     cover: :glass,
     act: acts[rng.below(acts.size)],
+  })
+
+  Draft { steps, links: [(:a, :b), (:c, :b)], is_crowded: false }
+}
+
+// Claims that book and reverse references of equal amounts, and others. Three of them are linked.
+pub fn reissue_draft(seed: Int) -> Draft {
+  var rng = random.new(seed)
+  steps = List.filled_by(40, _ => {
+    kind: Kind = if rng.below(4) == 0 { :recovery } else { :payment }
+    pick = [0, 1, 1, 1, 2, 3, 3, 3][rng.below(8)]
+    Step {
+      day: rng.below(days.size),
+      number: Claim.all[rng.below(4)],
+      cover: Cover.all[rng.below(1 + seed % 2)],
+      act: if rng.below(5) < 3 { :plus(kind, pick) } else { :minus(kind, pick) },
+    }
   })
 
   Draft { steps, links: [(:a, :b), (:c, :b)], is_crowded: false }

@@ -1,7 +1,7 @@
 // Compares linked claims with the same claims taken apart. That needs no rule for copies, so it
 // can't share a mistake with one.
 import random
-import ./helpers { replay }
+import ./helpers { book_of, replay }
 import ./money { Balance }
 import ./periods
 
@@ -64,6 +64,36 @@ test "a duplicate whose last word is zero leaves another's estimate as if it had
     own = others.last_where(step => step.number == "A" and step.what.starts_with("estimate"))
     if own is none or own?.what == some("estimate 0") { continue }
     expect together(steps + [Step { number: "B", what: "estimate 0" }]) == together(others)
+  }
+}
+
+test "all that a duplicate's copies add to reissued checks is warned of, at the lines of the voids" {
+  amounts = [30, 30, 7]
+  for seed in 0..500 {
+    var rng = random.new(seed), issues = [0, 0, 0]
+    var rows: List<Text> = ["A,glass,open,,,2021-01-01", "B,glass,open,,,,A"]
+    for at, amount in amounts { rows.push("A,glass,payment,{amount},P{at}-0") }
+    var voided_on = Map<Int, Int>()
+    for _ in 0..rng.below(12) {
+      at = rng.below(amounts.size)
+      check = "{amounts[at]},P{at}-{issues[at]}"
+      if rng.below(2) == 0 { rows.push("B,glass,payment,{check}") }
+      rows.push("A,glass,payment,-{check}")
+      voided_on[rows.size + 1] = amounts[at]
+      issues[at] += 1
+      rows.push("A,glass,payment,{amounts[at]},P{at}-{issues[at]}")
+      if rng.below(2) == 0 {
+        rows.push("B,glass,payment,{["", "-"][rng.below(2)]}{check}")
+      }
+    }
+
+    dated = rows.map(row => "2021-01-01,{row}")
+    rebuilt = book_of(dated.map(row => row[..]), "2021-12-31")
+    warned_of = rebuilt.warnings
+      .filter(warning => warning.message.contains("reissued"))
+      .sum(warning => voided_on[warning.line])
+    expect rebuilt.years[0].balance_at(rebuilt.as_of).paid.units
+      == 100 * (amounts.sum() + warned_of)
   }
 }
 

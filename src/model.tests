@@ -345,6 +345,51 @@ test "each row that repeats its number's own booking gets a warning, and no othe
   }
 }
 
+// Takes the moves of one reference. Whether it was a number's own reversal that left it without
+// one.
+fn has_taken_back(moves: [Move], number: Claim) -> Bool {
+  held_before = List.filled_by(moves.size, at => holders_after(moves[..at]).has(number))
+  last = held_before.find_last_where(was_held => was_held) else return false
+  moves[last].number == number and not holders_after(moves).has(number)
+}
+
+// Takes one coverage's states.
+fn reissue_warnings(states: [State]) -> List<Text> {
+  payments = states
+    .filter_map(state => state.step.move())
+    .group_by(move => move.id)
+    .values()
+    .filter(moves => moves[0].id.0 is :payment and moves[0].amount > 0 and stands(moves))
+  var warnings = List<Text>()
+  for number in Claim.all {
+    amounts =
+      payments.filter(moves => holders_after(moves).has(number)).map(moves => moves[0].amount)
+    for moves in payments {
+      if not has_taken_back(moves, number) or not amounts.has(moves[0].amount) { continue }
+      reference = "{states[0].step.cover.name}{moves[0].id.1}".upper_ascii()
+      warnings.push(
+        "{number.name.upper_ascii()} reversed payment {reference} and may have reissued it, "
+          + "but another number's copy still counts"
+      )
+    }
+  }
+
+  warnings
+}
+
+test "each payment that a number may have reissued gets one warning, and no other does" {
+  var total = 0
+  for seed in 0..1000 {
+    (history, as_of) = (generated.reissue_draft(seed).history(), 7 - seed % 3)
+    warnings = book_for(history, as_of).warnings.map(warning => warning.message)
+    due = cases_of(history, as_of).flat_map(case => case.covers.flat_map(reissue_warnings))
+    expect warnings.filter(message => message.contains("reissued")).sorted() == due.sorted()
+    total += due.size
+  }
+
+  expect total > 100
+}
+
 test "the named claims and the others add up to each movement" (draft: Draft, top: Pick) {
   rebuilt = book_for(draft.history(), as_of: 6)
   for year in rebuilt.years {

@@ -57,7 +57,7 @@ fn stretches_of(states: [State]) -> List<Stretch> {
     is_new_number = is_new(first.step.number, states, start)
     has_reserved = Claim.all.any(number => {
       own = inside.map(each => each.step).filter(step => step.number == number)
-      own.any(step => step.act is :estimate(1 | 2))
+      own.any(step => step.act is :estimate(pick) and generated.cents[pick] > 0)
         and not is_new(number, states, start)
         and lasts(own)
         and not recovered_and_closed(own)
