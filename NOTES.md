@@ -55,6 +55,8 @@ has to be limited to tables without `--cap`.
 - A reversal from a number that once booked the payment, and has no booking left, changes nothing.
   It isn't set against a later booking.
 - The warning of a repeated booking stays even if a later row reverses the repeat.
+- The warning of a reissued check doesn't ask when the copy or the other payment was booked. A number
+  gets none if its last booking was voided outright by another.
 - A number is a duplicate in the period where it first opens a coverage, if it does so with an `open`
   row and not a `reopen`. A reopening is listed under the number and date that began its period,
   whichever number did the work.

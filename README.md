@@ -145,6 +145,10 @@ The log can't settle these, so each is up to whoever prepares it.
   `EFT-2`.
 - **A row that an export repeats needs its reversal repeated too,** or the payment still counts.
   Repeat the reversal, or delete the repeated row, whose line is in the warning.
+- **A check that's voided and reissued counts twice while another number has a copy of it,** even a
+  closed one, since the void looks like the removal of a copy. There's a warning if, at the as-of
+  date, a number has reversed all its own bookings of a payment above zero that still counts, and has
+  another of that amount booked on that coverage. Reverse the copy too, which also ends the warning.
 - **A duplicate's estimate is reserved in full** until it copies the other number's payments or
   closes. Until then, money that was paid before the estimate may be in the cost twice. Book those
   payments under the duplicate too, with the same references, or close it.

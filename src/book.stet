@@ -103,8 +103,7 @@ fn rebuild_accident(
 
   end = linked.transactions.partition_point(row => row.stamp.date <= as_of)
   proof prefix_is_all_up_to(linked.transactions, end, as_of)
-  entries = duplicates.mark(linked.transactions[..end])
-  warnings.append(entries.filter_map(entry => entry.warning()))
+  entries = duplicates.mark(linked.transactions[..end], edit warnings)
 
   coverages = by_coverage(entries)
   Accident {

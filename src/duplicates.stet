@@ -50,7 +50,7 @@ pub fn Entry.amount_counted(self, direction: Direction) -> Money {
   if @standing.counts() and transfer.direction == direction { transfer.amount } else { 0 }
 }
 
-pub fn Entry.warning(self) -> Remark? {
+fn Entry.warning(self) -> Remark? {
   if @standing is not :repeat { return none }
   :transfer(transfer) = @row.action else panic("only a transfer is a repeat")
   @row.remark(
@@ -97,10 +97,11 @@ type Booking {
   amount: Money,
   holdings: Map<ClaimNumber, Holding> = Map(),  // for each number that has booked it since a void
   former_holders: Set<ClaimNumber> = Set(),     // those that booked it before one
+  taken_back: Map<ClaimNumber, Stamp> = Map(),  // where a number reversed its own last booking
 }
 
 // Takes one accident's rows, oldest first. Fails if a reference is used for different things.
-pub fn mark(rows: [Transaction]) -> List<Entry> {
+pub fn mark(rows: [Transaction], edit warnings: List<Remark>) -> List<Entry> {
   claim if succeeds { result.map(entry => entry.row) == rows }
 
   // However often a transfer is booked, at no point does it count for more than its amount.
@@ -182,8 +183,36 @@ pub fn mark(rows: [Transaction]) -> List<Entry> {
     entries.push(Entry { row, standing })
   }
 
+  warnings.append(entries.filter_map(entry => entry.warning()))
+  warnings.append(reissue_warnings(bookings))
   proof adds_up_at_every_date(entries, rows)
   entries
+}
+
+// A reversal that leaves a payment standing may have removed a copy, or voided a check that was
+// then reissued. The log can't tell which, so the figures stay, and the user is told.
+fn reissue_warnings(bookings: Map<TransferId, Booking>) -> List<Remark> {
+  if bookings.all((_, booking) => booking.taken_back.is_empty()) { return [] }
+
+  var held = Set<(ClaimNumber, Text, Money)>(), warnings = List<Remark>()
+  for (direction, _), booking in bookings {
+    if direction is :recovery { continue }
+    for number, holding in booking.holdings {
+      if holding is :held(_) { held.add((number, booking.coverage, booking.amount)) }
+    }
+  }
+
+  for (direction, reference), booking in bookings {
+    if direction is :recovery or booking.amount <= 0 or not booking.stands() { continue }
+    for number, stamp in booking.taken_back {
+      if not held.has((number, booking.coverage, booking.amount)) { continue }
+      message = "{number} reversed payment {reference} and may have reissued it, "
+        + "but another number's copy still counts"
+      warnings.push(Remark { line: stamp.line, message })
+    }
+  }
+
+  warnings
 }
 
 fn book(edit bookings: Map<TransferId, Booking>, row: Transaction, transfer: Transfer) -> Standing {
@@ -246,6 +275,7 @@ fn Booking.record(edit self, number: Str, stamp: Stamp, is_reversal: Bool) -> St
   (holding, left) = (@holdings.get(number), @bookings_left(number))
   if not is_reversal {
     @holdings[number] = :held(left + 1)
+    _ = @taken_back.swap_remove(number)
     if not stood {
       @counted_at = stamp
       return :counted
@@ -259,6 +289,8 @@ fn Booking.record(edit self, number: Str, stamp: Stamp, is_reversal: Bool) -> St
     @holdings[number] = :held(left - 1)
     return :redundant
   }
+
+  if left == 1 { @taken_back[number] = stamp }
 
   // A number that never booked the transfer has no copy to take back, so it voids them all.
   if @was_booked_by(number)

@@ -2,10 +2,17 @@ import ./helpers { log_text }
 import ./log_file
 
 // Takes rows such as "A,glass,payment,100,P1", and dates them all alike.
-fn standings(rows: [Str]) -> Text {
+fn marked(rows: [Str], edit warnings: List<Remark>) -> List<Entry> {
   dated = rows.map(row => "2021-01-01,{row}")
-  log = log_file.parse(log_text(dated.map(row => row[..])))
-  entries = mark(log.transactions) catch problem { return "{problem.line}: {problem.message}" }
+  mark(log_file.parse(log_text(dated.map(row => row[..]))).transactions, edit warnings)
+}
+
+fn standings(rows: [Str]) -> Text {
+  var warnings = List<Remark>()
+  entries = marked(rows, edit warnings) catch Remark(problem) {
+    return "{problem.line}: {problem.message}"
+  }
+
   entries
     .map(entry => match entry.standing {
       :counted | :voids(_, _) => "counted"
@@ -64,4 +71,23 @@ test "correcting a double entry doesn't lose the payment, and a second reversal 
   expect standings([a_pays, a_pays, a_reverses]) == "counted, repeat, redundant"
   expect standings([a_pays, a_pays, a_reverses, a_reverses])
     == "counted, repeat, redundant, counted"
+}
+
+const a_reissues = "A,glass,payment,100,P9"
+
+fn lines_of_reissues(rows: [Str]) -> List<Int> {
+  var warnings = List<Remark>()
+  _ = marked(rows, edit warnings)
+  warnings.filter(each => each.message.contains("reissued")).map(each => each.line)
+}
+
+test "a possible reissue is warned of once, where its number's last booking was taken back" {
+  expect lines_of_reissues([a_pays, a_pays, b_pays, a_reverses, a_reverses, a_reissues]) == [6]
+  expect lines_of_reissues([a_pays, b_pays, a_reverses, a_reverses, a_reissues]) == [4]
+  expect lines_of_reissues([a_reissues, a_pays, b_pays, a_reverses, a_pays, a_reverses]) == [7]
+  expect lines_of_reissues([a_pays, a_reverses, a_reissues, b_pays]) == [3]
+}
+
+test "a number whose booking another voided has reversed nothing" {
+  expect lines_of_reissues([a_pays, b_reverses, b_pays, a_reverses, a_reissues]) == []
 }

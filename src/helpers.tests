@@ -4,7 +4,7 @@ import ./book { Book }
 import ./coverage { Coverage }
 import ./duplicates
 import ./log_file
-import ./transactions { BadLog }
+import ./transactions { BadLog, Remark }
 
 pub const header = "date,claim,coverage,type,amount,reference,accident_date,linked_claim"
 
@@ -38,7 +38,8 @@ pub fn replay(steps: Str) -> Coverage {
   }
 
   log = log_file.parse(log_text(rows.map(row => row[..])))
-  coverage.rebuild("glass", duplicates.mark(log.transactions))
+  var warnings = List<Remark>()
+  coverage.rebuild("glass", duplicates.mark(log.transactions, edit warnings))
 }
 
 pub fn book_of(rows: [Str], as_of: Str) -> Book {

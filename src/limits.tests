@@ -22,6 +22,12 @@ test "a repeated row needs its reversal repeated" {
   expect cost("{steps}, A payment -5 P1") == 0
 }
 
+test "a reissued check counts twice until its copy is reversed too" {
+  steps = "A open, B open; A payment 9 P1, B payment 9 P1; B close; A payment -9 P1, A payment 9 P9"
+  expect cost(steps) == 18
+  expect cost("{steps}; B payment -9 P1") == 9
+}
+
 test "a duplicate's estimate is reserved in full until it copies the payments or closes" {
   steps = "{settled}; B open; B estimate 80"
   expect cost(steps) == 160

@@ -379,7 +379,7 @@ fn reissue_warnings(states: [State]) -> List<Text> {
 
 test "each payment that a number may have reissued gets one warning, and no other does" {
   var total = 0
-  for seed in 0..1000 {
+  for seed in 0..1500 {
     (history, as_of) = (generated.reissue_draft(seed).history(), 7 - seed % 3)
     warnings = book_for(history, as_of).warnings.map(warning => warning.message)
     due = cases_of(history, as_of).flat_map(case => case.covers.flat_map(reissue_warnings))
