@@ -276,6 +276,35 @@ test "it takes back only its own number's, unless that number never booked it" w
   })
 }
 
+test "a log that lists a reversal before its booking is refused" with scenarios {
+  payments: List<Str> = [
+    "2023-03-02,A,collision,open,,,2023-03-01",
+    "2023-04-01,A,collision,payment,-900,CHK-1",
+    "2023-04-01,A,collision,payment,900,CHK-1",
+    "2023-04-01,A,collision,payment,900,CHK-1",
+  ]
+  recoveries: List<Str> = [
+    "2023-03-02,A,collision,open,,,2023-03-01",
+    "2023-03-03,B,collision,open,,,,A",
+    "2023-04-01,B,collision,recovery,-300,R1",
+    "2023-04-01,B,collision,recovery,300,R1",
+    "2023-04-09,A,collision,recovery,300,R1",
+  ]
+  with_tool(() => {
+    expect csv_of("paid", payments) == CommandResult {
+      exit_code: 1,
+      stderr: "claims: line 5: payment CHK-1 is reversed on line 3 before it's booked\n",
+    }
+
+    expect csv_of("recovered", recoveries) == CommandResult {
+      exit_code: 1,
+      stderr: "claims: line 6: recovery R1 is reversed on line 4 before it's booked\n",
+    }
+
+    expect run_command("table - --as-of 2023-04-08", input: log_text(recoveries)).exit_code == 0
+  })
+}
+
 test "installments under one reference count once, with a warning for each repeat" with scenarios {
   log = log_text([
     "2021-03-01,A,injury,open,,,2021-03-01",
