@@ -48,3 +48,61 @@ test "a lone claim's money is either counted or warned of, whatever references i
   warned_of = rebuilt.warnings.sum(warning => amounts[warning.line - 3])
   expect (balance.paid + balance.recovered).units == 100 * (amounts.sum() - warned_of)
 }
+
+// A row of one reference, for 9 or -9.
+data Move { number: Text, amount: Int }
+
+// Every order of up to six such rows, under two linked numbers.
+fn every_order() -> List<List<Move>> {
+  var orders = List<List<Move>>()
+  for size in 1..=6 {
+    for code in 0..4.pow(size) {
+      digits = List.filled_by(size, at => code / 4.pow(at) % 4)
+      orders.push(digits.map(n => Move { number: ["A", "B"][n / 2], amount: [9, -9][n % 2] }))
+    }
+  }
+
+  orders
+}
+
+// What the moves count for, or why they're refused. The first is on line 4.
+fn outcome(kind: Kind, moves: [Move]) -> Text {
+  var rows: List<Text> = ["2021-01-01,A,glass,open,,,2021-01-01", "2021-01-01,B,glass,open,,,,A"]
+  for move in moves {
+    rows.push("2021-01-02,{move.number},glass,{kind.name},{move.amount},X")
+  }
+
+  rebuilt = book_of(rows.map(row => row[..]), "2021-12-31") catch bad {
+    return "{bad.problems[0].line}: {bad.problems[0].message}"
+  }
+
+  balance = rebuilt.years[0].balance_at(rebuilt.as_of)
+  "{balance.paid + balance.recovered}"
+}
+
+test "no order loses a booking, when each of the other bookings has its own number's reversal" {
+  kind = each(Kind.all)
+  for moves in every_order() {
+    of_a = moves.filter(move => move.number == "A")
+    if of_a.sum(move => move.amount) != 9 or moves.sum(move => move.amount) != 9 { continue }
+
+    // If B begins by reversing a booking of A's, that's an outright void.
+    first_of_b = moves.first_where(move => move.number == "B")
+    if moves[0].amount > 0 and first_of_b?.amount == some(-9) { continue }
+    seen = outcome(kind, moves)
+    if not seen.ends_with("before it's booked") { expect seen == "9.00" }
+  }
+}
+
+test "rows are refused just where the positive ones overtake a negative first" {
+  kind = each(Kind.all)
+  for moves in every_order() {
+    totals = List.filled_by(moves.size, at => moves[..at + 1].sum(move => move.amount))
+    seen = outcome(kind, moves)
+    if totals[0] < 0 and totals.find(9) is some(at) {
+      expect seen == "{at + 4}: {kind.name} X is reversed on line 4 before it's booked"
+    } else {
+      expect seen == "0.00" or seen == "{totals[0]}.00"
+    }
+  }
+}

@@ -131,6 +131,15 @@ pub fn mark(rows: [Transaction], edit warnings: List<Remark>) -> List<Entry> {
     }
   }
 
+  // Rows that are mostly positive are never taken for a refund, in whatever order they come.
+  claim if succeeds {
+    every id: TransferId {
+      if net_transfers.surplus(rows, id) > 0 {
+        net_transfers.first_amount(rows, id) is some(amount) and amount > 0
+      }
+    }
+  }
+
   claim if succeeds and transactions.is_oldest_first(rows) { is_net_of_duplicates(result, rows) }
 
   claim if succeeds {

@@ -87,6 +87,11 @@ pub spec fn first_amount(rows: [Transaction], id: TransferId) -> Money? {
   first_amount(rows[..rows.size - 1], id) else amount_for(last, id)
 }
 
+// How many more of a transfer's rows are positive than negative, under any numbers.
+pub spec fn surplus(rows: [Transaction], id: TransferId) -> Int {
+  rows.sum(row => if amount_for(row, id) is some(amount) { amount.units.sign() } else { 0 })
+}
+
 spec fn amount_for(row: Transaction, id: TransferId) -> Money? {
   :transfer(transfer) = row.action else return none
   if (transfer.direction, transfer.reference) == id { transfer.amount } else { none }
