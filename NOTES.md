@@ -38,6 +38,7 @@ has to be limited to tables without `--cap`.
   closing or an estimate from a claim number that hasn't opened it; an estimate above zero on a
   closed claim; and one reference with two amounts or two coverages in an accident. So a check that
   pays two coverages, or a partial refund, needs a reference for each part.
+- A reversal that's listed before its booking is refused even if a later row evens them up again.
 - The amounts in a log, ignoring signs, may add up to 10^15, so that no total overflows.
 - When an accident's rows give different accident dates, the earliest is used, with a warning.
 - Only its reference makes two rows the same payment or recovery. Dates and amounts can't tell a

@@ -108,6 +108,10 @@ except CSV, names the cap first, after any picked coverages.
 A CSV file with these eight columns, in any order. Other columns are ignored. Rows needn't be
 sorted by date, but those of one day happen in the order of their lines.
 
+**List a booking before its reversal.** A reference whose first row in an accident is negative is a
+refund. If its positive rows then outnumber its negative ones, under any numbers and up to the as-of
+date, the log is refused. That goes for recoveries as well as payments.
+
 | Column | Holds |
 |-|-|
 | `date` | when it was booked, as 2021-03-02 |
@@ -173,9 +177,8 @@ the figures before they're capped.
   as-of date is filed exactly once: under its own coverage, accident and accident year.
 - **Payments and recoveries.** In every cell, each one counts once within its accident, for exactly
   its amount, or for nothing if it has been voided. It counts while any number has booked it more
-  often than it has reversed it, unless another number has voided it outright. The proof takes a
-  reference's first row to be a booking, whatever its sign. So a payment can be lost if its reversal
-  comes first (REVIEWS.md, bug 2).
+  often than it has reversed it, unless another number has voided it outright. A reference's
+  first row is its booking, and that's above zero if more of its rows are positive than negative.
 - **Reserves.** After each row and at every date, a reserve is exactly what's left of the estimate
   that it follows, by the rules above. It's never negative, and a closed coverage has none. A zero
   estimate doesn't change a reserve that follows another number's estimate above zero.

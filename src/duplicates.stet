@@ -92,6 +92,8 @@ pub spec fn Entry.tells_copies(self, rows: [Transaction]) -> Bool {
 
 // What's known of one transfer.
 type Booking {
+  first_line: Int,
+  surplus: Int = 0,   // its positive rows, less its negative ones
   counted_at: Stamp,  // the latest row that counted
   coverage: Text,
   amount: Money,
@@ -100,7 +102,8 @@ type Booking {
   taken_back: Map<ClaimNumber, Stamp> = Map(),  // where a number reversed its own last booking
 }
 
-// Takes one accident's rows, oldest first. Fails if a reference is used for different things.
+// Takes one accident's rows, oldest first. Fails if a reference is used for different things, or is
+// reversed before it's booked.
 pub fn mark(rows: [Transaction], edit warnings: List<Remark>) -> List<Entry> {
   claim if succeeds { result.map(entry => entry.row) == rows }
 
@@ -165,6 +168,7 @@ pub fn mark(rows: [Transaction], edit warnings: List<Remark>) -> List<Entry> {
     }
 
     invariant every id: TransferId { agrees(bookings, rows[..at], id) }
+    invariant every id: TransferId { knows_surplus(bookings, rows[..at], id) }
 
     invariant every id: TransferId {
       cents_standing(bookings, id) == net_transfers.cents_due(rows[..at], id)
@@ -226,6 +230,7 @@ fn reissue_warnings(bookings: Map<TransferId, Booking>) -> List<Remark> {
 
 fn book(edit bookings: Map<TransferId, Booking>, row: Transaction, transfer: Transfer) -> Standing {
   edit booking = bookings.get_or_insert(id_of(transfer), Booking {
+    first_line: row.stamp.line,
     counted_at: row.stamp,
     coverage: row.coverage,
     amount: transfer.amount,
@@ -238,11 +243,19 @@ fn book(edit bookings: Map<TransferId, Booking>, row: Transaction, transfer: Tra
     )
   }
 
+  // This could be a refund that's reversed too often, or a booking whose reversal was listed first.
+  booking.surplus += transfer.amount.units.sign()
+  if booking.amount < 0 and booking.surplus > 0 {
+    fail row.remark(
+      "{transfer.direction.name} {transfer.reference} is reversed on line {booking.first_line} before it's booked"
+    )
+  }
+
   booking.record(row.number, row.stamp, is_reversal)
 }
 
 fn Booking.record(edit self, number: Str, stamp: Stamp, is_reversal: Bool) -> Standing {
-  claim @amount == old @amount
+  claim @amount == old @amount and @surplus == old @surplus
   claim @stands() or @holdings.is_empty()
   claim if (old self).stands() or (old @holdings).is_empty() {
     every other: ClaimNumber {

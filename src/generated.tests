@@ -36,7 +36,8 @@ pub data Draft { steps: List<Step>, links: List<(Claim, Claim)>, is_crowded: Boo
 // A valid log. Its steps are oldest first.
 pub data History { steps: List<Step>, links: List<(Claim, Claim)> }
 
-// Adds an opening only where a step needs one, so that a duplicate can turn up late.
+// Adds an opening only where a step needs one, so that a duplicate can turn up late. Leaves out a
+// step that would be refused anyway.
 pub fn Draft.history(self) -> History {
   var history = History { steps: [], links: if @is_crowded { [(:a, :b)] } else { @links } }
   for drawn in @steps.sorted_by(each => each.day) {
@@ -48,6 +49,7 @@ pub fn Draft.history(self) -> History {
     shared = history.steps.filter(
       each => each.cover == step.cover and history.accident_of(each.number).has(step.number)
     )
+    if is_reversed_first(shared + [step]) { continue }
     own = shared.filter(each => each.number == step.number)
     needs_opening = match step.act {
       :open => false
@@ -61,6 +63,16 @@ pub fn Draft.history(self) -> History {
   }
 
   history
+}
+
+// Takes one coverage's steps. Whether the last one's reference begins below zero, and adds up to
+// more.
+fn is_reversed_first(steps: [Step]) -> Bool {
+  :plus(kind, pick) = steps[steps.size - 1].act else return false
+  amounts = steps
+    .filter(step => step.act == :plus(kind, pick) or step.act == :minus(kind, pick))
+    .map(step => if step.act is :plus(_, _) { cents[pick] } else { -cents[pick] })
+  amounts[0] < 0 and amounts.sum() > 0
 }
 
 // Takes the steps of one claim number on one coverage.

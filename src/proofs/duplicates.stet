@@ -35,6 +35,16 @@ spec fn agrees(bookings: Map<TransferId, Booking>, rows: [Transaction], id: Tran
   }
 }
 
+spec fn knows_surplus(
+  bookings: Map<TransferId, Booking>,
+  rows: [Transaction],
+  id: TransferId,
+) -> Bool {
+  surplus = net_transfers.surplus(rows, id)
+  booking = bookings.get(id) else return surplus == 0
+  booking.surplus == surplus and (booking.amount > 0 or surplus <= 0)
+}
+
 spec fn Booking.missing_since(self, number: Str) -> Stamp? {
   if @stands() { lacked_since(@holdings.get(number), @counted_at) } else { none }
 }
