@@ -421,6 +421,38 @@ test "a reopening that recovers and closes without paying is clerical" with scen
   })
 }
 
+test "a duplicate that only opens and closes turns no verdict" with scenarios {
+  settled: List<Str> = ["2021-03-02,A,injury,open,,,2021-03-01", "2021-06-01,A,injury,close"]
+  late_payment = log_text(
+    settled + [
+      "2023-07-31,A,injury,reopen",
+      "2023-07-31,A,injury,recovery,500,R1",
+      "2023-07-31,B,injury,open,,,,A",
+      "2023-08-01,A,injury,close",
+      "2023-08-02,A,injury,payment,75,P1",
+      "2023-08-10,B,injury,close",
+    ]
+  )
+  late_recovery = log_text(
+    settled + [
+      "2022-02-01,A,injury,reopen",
+      "2022-02-01,A,injury,estimate,40000",
+      "2023-07-20,B,injury,open,,,,A",
+      "2023-08-01,A,injury,close",
+      "2023-08-02,A,injury,recovery,500,R1",
+      "2023-08-10,B,injury,close",
+    ]
+  )
+  with_tool(() => {
+    expect run_command("reopenings -", input: late_payment).stdout.lines()[1..]
+      == ["2023-07-31  A      injury    2021  clerical: recovery only"]
+    expect run_command("reopenings -", input: late_recovery).stdout.lines()[1..]
+      == ["2022-02-01  A      injury    2021  real: renewed work"]
+    expect run_command("show - A", input: late_payment).stdout
+      .contains("2023-07-31  2023-08-10  75.00     500.00  clerical: recovery only")
+  })
+}
+
 test "a duplicate's zero leaves the real reserve in the table" with scenarios {
   rows: List<Str> = [
     "2021-03-01,A,injury,open,,,2021-03-01",
