@@ -3,7 +3,7 @@
 import random
 import ./helpers { book_of, replay }
 import ./money { Balance }
-import ./periods
+import ./periods { Reopening }
 
 const numbers: List<Text> = ["A", "B", "C"]
 
@@ -100,13 +100,17 @@ test "all that a duplicate's copies add to reissued checks is warned of, at the 
 // A step of a reopening, and how many days after the claim was settled it comes.
 data Event { day: Int, step: Text }
 
-fn real_reopenings(events: [Event]) -> Int {
+fn reopenings_after(events: [Event]) -> List<Reopening> {
   days = events
     .sorted_by(event => event.day)
     .group_by(event => event.day)
     .map((_, one_day) => one_day.map(event => event.step).join(", "))
   ledger = replay("A open; A payment 80 P1; A close; {days.join("; ")}").ledger
-  periods.reopenings(ledger).count(reopening => reopening.cause is :renewed_work)
+  periods.reopenings(ledger).filter(reopening => reopening.cause is not :same_day)
+}
+
+fn real_reopenings(events: [Event]) -> Int {
+  reopenings_after(events).count(reopening => reopening.cause is :renewed_work)
 }
 
 // Takes the first step, and some of the others.
@@ -129,5 +133,39 @@ test "a duplicate that pays nothing new neither makes a real reopening nor hides
     other = draw_events(edit rng, ["B open", "B estimate 90", "B payment 80 P1", "B close"])
     expect real_reopenings(own + other) == real_reopenings(own)
     expect real_reopenings(other + own) == real_reopenings(own)
+  }
+}
+
+// Puts the steps anywhere among the events, in their own order.
+fn scatter(edit rng: random.Rng, edit events: List<Event>, steps: [Str]) {
+  var at = 0, day = rng.below(4)
+  for step in steps {
+    at += rng.below(events.size - at + 1)
+    events.insert(at, Event { day, step })
+    at += 1
+    day += rng.below(4)
+  }
+}
+
+test "duplicates that only open and close turn no verdict, wherever the money moves" {
+  transfers: List<Str> = [
+    "A payment 5 P2", "A payment -80 P1", "A recovery 50 R1", "D payment 7 P3", "D recovery 9 R2",
+  ]
+  for seed in 0..4000 {
+    var rng = random.new(seed), own = draw_events(edit rng, ["A reopen", "A estimate 5", "A close"])
+    day = own[own.size - 1].day
+    if rng.below(2) == 0 { own.push(Event { day, step: "A reopen" }) }
+    if rng.below(4) > 0 { own.push(Event { day: day + rng.below(2), step: "A close" }) }
+    for step in transfers {
+      if rng.below(2) == 0 { scatter(edit rng, edit own, [step]) }
+    }
+
+    var all = copy own
+    scatter(edit rng, edit all, ["B open", "B close"])
+    if rng.below(2) == 0 { scatter(edit rng, edit all, ["C open", "C close"]) }
+    expect real_reopenings(all) == real_reopenings(own)
+    for reopening in reopenings_after(all) {
+      if reopening.number == "A" { expect reopenings_after(own) == [reopening] }
+    }
   }
 }

@@ -35,11 +35,39 @@ fn lasts(steps: [Step]) -> Bool {
     or steps.any(step => step.day > first.day and step.act is :open | :reopen)
 }
 
-// Takes one number's steps in a period.
-fn recovered_and_closed(steps: [Step]) -> Bool {
-  steps.any(step => step.act is :plus(:recovery, _) | :minus(:recovery, _))
-    and not generated.is_open(steps)
+// Whether the row at `at` would be in a period if the other numbers that are new in it had never
+// opened the coverage.
+fn needs_no_duplicate(states: [State], start: Int, at: Int) -> Bool {
+  kept = Claim.all.filter(
+    number => number == states[at].step.number or not is_new(number, states, start)
+  )
+  steps = states.map(state => state.step)
+  without = List.filled_by(states.size, end => State {
+    ..states[end],
+    is_open: kept.any(
+      number => generated.is_open(steps[..end + 1].filter(step => step.number == number))
+    ),
+  })
+
+  goes_on(without, at)
 }
+
+// A payment or a recovery that counts toward a verdict.
+data Evidence { step: Step, change: Figures }
+
+fn evidence_in(states: [State], start: Int, last: Int) -> List<Evidence> {
+  var found = List<Evidence>()
+  for at in start + 1..=last {
+    step = states[at].step
+    if step.act is :plus(_, _) | :minus(_, _) and needs_no_duplicate(states, start, at) {
+      found.push(Evidence { step, change: states[at].figures.plus(states[at - 1].figures, -1) })
+    }
+  }
+
+  found
+}
+
+fn Evidence.is_recovery(self) -> Bool { @step.act is :plus(:recovery, _) | :minus(:recovery, _) }
 
 fn stretches_of(states: [State]) -> List<Stretch> {
   var found = List<Stretch>()
@@ -55,21 +83,23 @@ fn stretches_of(states: [State]) -> List<Stretch> {
     inside = states[start..last + 1]
     change = states[last].figures.plus(first.figures, -1)
     is_new_number = is_new(first.step.number, states, start)
+    evidence = evidence_in(states, start, last)
+    recoveries = evidence.filter(each => each.is_recovery())
     has_reserved = Claim.all.any(number => {
       own = inside.map(each => each.step).filter(step => step.number == number)
       own.any(step => step.act is :estimate(pick) and generated.cents[pick] > 0)
         and not is_new(number, states, start)
         and lasts(own)
-        and not recovered_and_closed(own)
+        and (generated.is_open(own) or not recoveries.any(each => each.step.number == number))
     })
 
     verdict: Text = if start == 0 {
       first_report
-    } else if change.paid > 0 or has_reserved {
+    } else if evidence.sum(each => each.change.paid) > 0 or has_reserved {
       real
     } else if is_new_number {
       "clerical: duplicate claim number"
-    } else if inside.any(state => state.figures.recovered != first.figures.recovered) {
+    } else if recoveries.any(each => each.change.recovered != 0) {
       "clerical: recovery only"
     } else {
       "clerical: no new payment or reserve"
