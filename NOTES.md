@@ -63,11 +63,13 @@ has to be limited to tables without `--cap`.
   whichever number did the work.
 - Only the number that closed a coverage gets its reserve back by opening it that day. Another
   number's opening just continues the period.
+- A row between a closing and its undoing on the same day counts toward the verdict, unless it takes
+  another number that's a duplicate to keep it in the period.
 - Only a period's own reversals are set against its payments.
 - A reopening that's still open is judged by what has happened so far. So a real one can turn
   clerical at a later as-of date, and a movement names no event for a clerical one.
-- Any recovery row excuses the reserve of a number that has closed again, even a copy or a reversal.
-  The verdict is "recovery only" just if a recovery row in the period changed the figures.
+- Any recovery row that counts toward a verdict, even a copy or a reversal, excuses its own number's
+  reserve once that has closed again. The verdict is "recovery only" just if one changed the figures.
 - Links and accident dates hold at every date, even those booked after `--as-of`.
 - A link to a number that isn't in the log gets a warning. It's refused if several claims link to
   that number, since it may be a filler such as N/A.

@@ -138,6 +138,8 @@ date, the log is refused. That goes for recoveries as well as payments.
   sets a reserve, unless that number closes on the day that it opened, has a recovery row in the
   period and has closed again, or has just turned up as a duplicate. Any other is clerical. So is
   undoing a closing on the same day, which continues the period and restores its reserve.
+- **A payment or a recovery counts toward no verdict** if it's in a period only because other
+  numbers, which are duplicates in that period, hold it open. It's still in the period's amounts.
 
 NOTES.md has the finer rules.
 
@@ -191,7 +193,8 @@ the figures before they're capped.
 - **Reopenings.** Each period after the first is judged by the rule above, and the list of
   reopenings has as many real ones as were judged real. Each coverage is judged alone, so a recovery
   on one doesn't excuse a reserve on another. Such a period is:
-  - always real if it pays out more, after reversals;
+  - always real if it pays out more, after reversals, and either has no duplicate or each number
+    that pays or reverses has the coverage open at the time;
   - never real if its rows are all one number's, include a recovery, pay out no more and end with a
     closing, whatever they reserve;
   - never real if no payment counts in it and only new duplicates set a reserve.
@@ -227,8 +230,9 @@ the figures before they're capped.
   src/capping.stet.
 - That a good log is accepted, and that a bad one is refused.
 - The remedies under Limits, by an example of each.
-- That linking claims never raises their cost, if they have no refunds or recoveries, and that a
-  duplicate that pays nothing new doesn't change whether the reopening that it overlaps is real.
+- That linking claims never raises their cost, if they have no refunds or recoveries.
+- That a duplicate that pays nothing new doesn't change whether a reopening is real, if it overlaps
+  just that one. One that's open across two joins them into a period with one verdict.
 - All printing, including the choice of a measure, the report's totals, the counts, the line of
   "others", the events beside a named claim, and the dates and numbers in the list of reopenings.
 - The list of undone closings, the claim numbers in an accident's name, finding an accident by

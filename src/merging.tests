@@ -165,7 +165,9 @@ test "duplicates that only open and close turn no verdict, wherever the money mo
     if rng.below(2) == 0 { scatter(edit rng, edit all, ["C open", "C close"]) }
     expect real_reopenings(all) == real_reopenings(own)
     for reopening in reopenings_after(all) {
-      if reopening.number == "A" { expect reopenings_after(own) == [reopening] }
+      if reopening.number == "A" {
+        expect reopenings_after(own).map(each => each.cause) == [reopening.cause]
+      }
     }
   }
 }

@@ -3,6 +3,7 @@ part proofs/periods
 
 import time { Date }
 import ./coverage { Posting }
+import ./evidence { Evidence }
 import ./money { Money }
 import ./reserves
 import ./transactions { ClaimNumber }
@@ -69,13 +70,13 @@ pub fn find(ledger: [Posting]) -> List<Period> {
 
   // A reopening that paid out new money is never dismissed as clerical.
   claim every period in result {
-    if ledger[period.start..period.end].sum(posting => posting.entry.cents_moved(:payment)) > 0 {
-      period.cause is :first_report | :renewed_work
-    }
+    if period.pays_while_open(ledger) { period.cause is :first_report | :renewed_work }
   }
 
   arrivals = arrivals_in(ledger)
-  spans(ledger).map(span => period_of(ledger, span, arrivals))
+  found = spans(ledger).map(span => period_of(ledger, span, arrivals))
+  prove every period in found { period.is_fair(ledger) } by { verdict_is_fair(period, ledger) }
+  found
 }
 
 // Where each claim number first opens the coverage.
@@ -181,16 +182,29 @@ fn judge_reopening(ledger: [Posting], span: Span, arrivals: Map<ClaimNumber, Siz
 
   postings = ledger[span.start..span.end]
   numbers = Set.of(postings.map(posting => posting.entry.row.number))
+  own = span.evidence(ledger, arrivals)
   cause_of(
-    has_paid: postings.sum(posting => posting.entry.amount_counted(:payment)) > 0,
+    has_paid: own.paid > 0,
     has_reserved: numbers.any(
       number => not span.has_duplicate(number, ledger, arrivals)
         and has_reserved(postings, number)
-        and not has_recovered_and_closed(postings, number)
+        and not (own.recoverers.has(number) and has_closed(postings, number))
     ),
     is_new_number: span.has_duplicate(postings[0].entry.row.number, ledger, arrivals),
-    has_recovery: postings.any(posting => posting.change.recovered != 0),
+    has_recovery: own.has_recovered,
   )
+}
+
+fn Span.evidence(self, ledger: [Posting], arrivals: Map<ClaimNumber, Size>) -> Evidence {
+  proved require are_arrivals_of(arrivals, ledger)
+  proved require @start < @end <= ledger.size
+  claim result.is_of(ledger[@start..@end], duplicates_in(ledger, @start, @end), @end - @start)
+
+  postings = ledger[@start..@end]
+  numbers = postings.map(posting => posting.entry.row.number)
+  duplicates = numbers.filter(number => @has_duplicate(number, ledger, arrivals))
+  prove duplicates == duplicates_in(ledger, @start, @end)
+  evidence.gather(postings, duplicates)
 }
 
 fn Span.has_duplicate(
@@ -221,16 +235,12 @@ fn has_reserved(postings: [Posting], number: ClaimNumber) -> Bool {
   has_estimate and (opened_earlier or not closed_that_day)
 }
 
-fn has_recovered_and_closed(postings: [Posting], number: ClaimNumber) -> Bool {
-  claim result == (books_recovery(postings, number) and ends_closed(postings, number))
+fn has_closed(postings: [Posting], number: ClaimNumber) -> Bool {
+  claim result == ends_closed(postings, number)
 
   closing =
     postings.find_last_where(each => each.action_by(number) is some(:close)) else return false
   not postings[closing..].any(each => each.action_by(number) is some(:open | :reopen))
-    and postings.any(
-      each => each.action_by(number) is some(:transfer(transfer))
-        and transfer.direction is :recovery
-    )
 }
 
 table cause_of(
@@ -265,6 +275,17 @@ spec fn Period.recovers_alone_and_closes(self, ledger: [Posting]) -> Bool {
       posting.entry.row.action is :transfer(transfer) and transfer.direction is :recovery
     })
     and postings.sum(posting => posting.entry.cents_moved(:payment)) <= 0
+}
+
+// It pays out more, and either has no duplicate, or each number that pays has the coverage open.
+spec fn Period.pays_while_open(self, ledger: [Posting]) -> Bool {
+  if not (@start < @end <= ledger.size) { return false }
+  postings = ledger[@start..@end]
+  postings.sum(posting => posting.entry.cents_moved(:payment)) > 0
+    and (duplicates_in(ledger, @start, @end).is_empty() or every at, posting in postings {
+      posting.entry.cents_moved(:payment) == 0
+        or evidence.has_open(postings, at, posting.entry.row.number)
+    })
 }
 
 // A period begins when a closed coverage is opened, unless it was closed that very day.
@@ -303,6 +324,14 @@ spec fn is_duplicate_from(ledger: [Posting], start: Int, number: ClaimNumber) ->
   }
 }
 
+spec fn duplicates_in(ledger: [Posting], start: Int, end: Int) -> [ClaimNumber] {
+  require 0 <= start <= end <= ledger.size
+
+  ledger[start..end]
+    .map(posting => posting.entry.row.number)
+    .filter(number => is_duplicate_from(ledger, start, number))
+}
+
 spec fn has_opened(ledger: [Posting], end: Int, number: ClaimNumber) -> Bool {
   any at, posting in ledger { at < end and reserves.opens(posting.entry, number) }
 }
@@ -323,15 +352,6 @@ spec fn sets_reserve(postings: [Posting], number: ClaimNumber) -> Bool {
     posting.entry.row.number == number
       and posting.entry.row.action is :estimate(amount)
       and amount > 0
-  }
-}
-
-// Any recovery row will do, even one that doesn't count.
-spec fn books_recovery(postings: [Posting], number: ClaimNumber) -> Bool {
-  any posting in postings {
-    posting.entry.row.number == number
-      and posting.entry.row.action is :transfer(transfer)
-      and transfer.direction is :recovery
   }
 }
 
@@ -357,17 +377,18 @@ spec fn is_brief(postings: [Posting], number: ClaimNumber) -> Bool {
 
 spec fn is_verdict(cause: Cause, ledger: [Posting], start: Int, end: Int) -> Bool {
   if not (0 <= start < end <= ledger.size) { return false }
-  postings = ledger[start..end]
-  pays_more = postings.sum(posting => posting.entry.cents_moved(:payment)) > 0
+  (postings, duplicates) = (ledger[start..end], duplicates_in(ledger, start, end))
+  pays_more = evidence.cents_paid(postings, duplicates, postings.size) > 0
   is_real = pays_more or any number: ClaimNumber {
     sets_reserve(postings, number)
       and not is_brief(postings, number)
-      and not (books_recovery(postings, number) and ends_closed(postings, number))
+      and not (evidence.books_recovery(postings, duplicates, postings.size, number)
+        and ends_closed(postings, number))
       and not is_duplicate_from(ledger, start, number)
   }
 
   is_duplicate = is_duplicate_from(ledger, start, ledger[start].entry.row.number)
-  recovers = any posting in postings { posting.change.recovered != 0 }
+  recovers = evidence.recovers(postings, duplicates, postings.size)
   match cause {
     :renewed_work => is_real
     :duplicate => not is_real and is_duplicate

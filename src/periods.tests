@@ -37,7 +37,6 @@ test "nor is a recovery with a reserve of any size, once its number has closed" 
     "A reopen, A estimate {amount}, A recovery 50 R1; A close",
     "A reopen; A recovery 50 R1; A estimate {amount}; A close, A reopen; A close",
     "A reopen; A estimate {amount}; B open; A recovery 50 R1; A close",
-    "A reopen; A estimate {amount}; B open; A close; A recovery 50 R1",
   )
   expect causes(steps) == [:recovery_only]
 }
@@ -63,6 +62,27 @@ test "a duplicate doesn't turn a reopening for a recovery into renewed work" {
 
 test "nor does it hide a real reopening" {
   expect causes("B open; A reopen; A estimate 40000; B close") == [:renewed_work]
+}
+
+test "money counts for nothing if it's in the period only because of other duplicates" {
+  expect causes("A reopen; A estimate {each(1, 40000)}; B open; A close; A recovery 50 R1")
+    == [:renewed_work]
+  expect causes("A reopen; A payment 5 P2; B open; A close; A payment -5 P2") == [:renewed_work]
+  expect causes("A reopen; B open; A close; A recovery 50 R1") == [:no_work]
+  expect causes("A reopen; A close, A payment 5 P2, B open") == [:no_work]
+  expect causes("B open; A payment 5 P2") == [:duplicate]
+  expect causes("B open, C open; B close; B payment 5 P2") == [:duplicate]
+}
+
+test "it counts if its own number or an original holds the period open, or undoes its closing" {
+  steps = each(
+    "A reopen; B open, C open; A close; B payment 5 P2",
+    "A reopen; B open, C reopen; A close; A payment 5 P2",
+    "A reopen; B open; A close, A payment 5 P2, A reopen",
+    "A reopen; B open; A close, A payment 5 P2, C reopen",
+    "B open, C open; B close, B payment 5 P2, B reopen",
+  )
+  expect causes(steps) == [:renewed_work]
 }
 
 test "a reserve is real despite a recovery while its number is open, or if that isn't its own" {

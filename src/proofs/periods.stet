@@ -1,4 +1,4 @@
-// The invariant of `spans`, and what `arrivals_in` returns.
+// The invariant of `spans`, what `arrivals_in` returns, and what follows from a verdict.
 part of periods
 
 // These are the spans of the first `done` postings.
@@ -33,5 +33,38 @@ spec fn are_arrivals_of(arrivals: Map<ClaimNumber, Size>, ledger: [Posting]) -> 
     } else {
       not has_opened(ledger, ledger.size, number)
     }
+  }
+}
+
+spec fn Period.is_fair(self, ledger: [Posting]) -> Bool {
+  (if @recovers_alone_and_closes(ledger) { @cause != :renewed_work })
+    and if @pays_while_open(ledger) { @cause is :first_report | :renewed_work }
+}
+
+proof fn verdict_is_fair(period: Period, ledger: [Posting]) {
+  require period.describes(ledger)
+  claim period.is_fair(ledger)
+
+  (postings, duplicates) =
+    (ledger[period.start..period.end], duplicates_in(ledger, period.start, period.end))
+  if period.recovers_alone_and_closes(ledger) {
+    prove every number in duplicates { number == ledger[period.end - 1].entry.row.number }
+    prove every at in 0..postings.size { evidence.counts(postings, duplicates, at) }
+    prove evidence.cents_paid(postings, duplicates, postings.size) <= 0
+    prove evidence.books_recovery(
+      postings,
+      duplicates,
+      postings.size,
+      ledger[period.end - 1].entry.row.number,
+    )
+    prove ends_closed(postings, ledger[period.end - 1].entry.row.number)
+  }
+
+  if period.pays_while_open(ledger) {
+    prove every at in 0..postings.size {
+      evidence.counts(postings, duplicates, at) or postings[at].entry.cents_moved(:payment) == 0
+    }
+
+    prove evidence.cents_paid(postings, duplicates, postings.size) > 0
   }
 }
