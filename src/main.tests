@@ -421,6 +421,35 @@ test "a reopening that recovers and closes without paying is clerical" with scen
   })
 }
 
+test "coverages that are reopened together share a recovery, whichever are picked" with scenarios {
+  names: List<Str> = ["collision", "glass", "injury", "rental"]
+  rows = names.map(name => "2021-03-02,A,{name},open,,,2021-03-01")
+    + names.map(name => "2021-06-01,A,{name},close")
+    + names[..3].map(name => "2022-02-01,A,{name},reopen")
+    + [
+      "2022-02-01,A,collision,estimate,1",
+      "2022-02-01,A,injury,estimate,1",
+      "2022-02-02,A,rental,reopen",
+      "2022-02-02,A,rental,estimate,600",
+      "2022-02-03,A,collision,recovery,500,R1",
+      "2022-02-03,A,glass,payment,200,P1",
+    ]
+    + names.map(name => "2022-02-04,A,{name},close")
+  log = log_text(rows.map(row => row[..]))
+  expected = """
+    Reopened    Claim  Coverage   Year  Verdict
+    2022-02-01  A      collision  2021  clerical: recovery only
+    2022-02-01  A      glass      2021  real: renewed work
+    2022-02-01  A      injury     2021  clerical: recovery only
+    2022-02-02  A      rental     2021  real: renewed work
+    """
+  with_tool(() => {
+    expect run_command("reopenings -", input: log) == CommandResult { stdout: "{expected}\n" }
+    expect run_command("reopenings - --coverage injury", input: log).stdout.lines()[2..]
+      == ["2022-02-01  A      injury    2021  clerical: recovery only"]
+  })
+}
+
 test "a duplicate that only opens and closes turns no verdict" with scenarios {
   settled: List<Str> = ["2021-03-02,A,injury,open,,,2021-03-01", "2021-06-01,A,injury,close"]
   late_payment = log_text(
