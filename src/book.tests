@@ -1,5 +1,9 @@
+import random
+import ./claim_view
 import ./generated { Kind, Pick }
 import ./helpers { book_of, day, problems_in }
+import ./report_view
+import ./selection
 
 test "a later link holds at every date, but later transactions are left out" {
   rebuilt = book_of(
@@ -103,6 +107,32 @@ test "rows are refused just where the positive ones overtake a negative first" {
       expect seen == "{at + 4}: {kind.name} X is reversed on line 4 before it's booked"
     } else {
       expect seen == "0.00" or seen == "{totals[0]}.00"
+    }
+  }
+}
+
+test "a claim that's reopened only for a recovery isn't renewed work, on any of its coverages" {
+  for seed in 0..300 {
+    var rng = random.new(seed), rows = List<Text>()
+    names = List.filled_by(1 + rng.below(6), at => "c{at}")
+    recovering = rng.below(names.size)
+    for at, name in names {
+      closed = "2023-01-0{1 + rng.below(3)}"
+      rows.push("2021-01-01,A,{name},open,,,2021-01-01")
+      rows.push("2021-01-0{1 + rng.below(3)},A,{name},close")
+      rows.push("2022-12-31,A,{name},{["open", "reopen"][rng.below(2)]}")
+      rows.push("2022-12-31,A,{name},estimate,{[0, 1, 40_000][rng.below(3)]}")
+      if at == recovering { rows.push("{closed},A,{name},recovery,500,R1") }
+      rows.push("{closed},A,{name},close")
+    }
+
+    var rebuilt = book_of(rows.map(row => row[..]), "2023-12-31")
+    picked = names.filter(_ => seed % 2 == 0 or rng.below(2) == 0)
+    selection.narrow(edit rebuilt, Set.of(picked))
+    expect claim_view.reopenings(rebuilt).count("clerical: recovery only") == picked.size
+    expect not report_view.report(rebuilt, :amount(0), 5).contains("reopened")
+    if rebuilt.find("A") is some(accident) {
+      expect claim_view.history(accident).count("clerical: recovery only") == picked.size
     }
   }
 }

@@ -154,6 +154,31 @@ pub fn reissue_draft(seed: Int) -> Draft {
   Draft { steps, links: [(:a, :b), (:c, :b)], is_crowded: false }
 }
 
+// Two linked claims that open and close both coverages at about the same times, and seldom pay.
+pub fn reopening_draft(seed: Int) -> Draft {
+  var rng = random.new(seed), steps = List<Step>()
+  for start in 0..7 by 2 {
+    usual = rng.below(2)
+    for cover in Cover.all {
+      kind: Kind = if rng.below(5) == 0 { :payment } else { :recovery }
+      acts: List<Act> = [
+        [Act.open, Act.reopen][rng.below(2)],
+        :estimate(1),
+        :plus(kind, rng.below(4)),
+        :close,
+      ]
+      for act in acts {
+        if act is :plus(_, _) and rng.below(2) == 0 { continue }
+        number = Claim.all[if rng.below(10) == 0 { 1 - usual } else { usual }]
+        day = if act is :close or rng.below(5) == 0 { start + 1 } else { start }
+        steps.push(Step { day, number, cover, act })
+      }
+    }
+  }
+
+  Draft { steps, links: [(:a, :b)], is_crowded: false }
+}
+
 pub fn dollars(amount: Int) -> Text {
   "{if amount < 0 { "-" } else { "" }}{amount.abs() / 100}.{(amount.abs() % 100).zero_pad(2)}"
 }

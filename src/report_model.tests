@@ -69,14 +69,45 @@ fn evidence_in(states: [State], start: Int, last: Int) -> List<Evidence> {
 
 fn Evidence.is_recovery(self) -> Bool { @step.act is :plus(:recovery, _) | :minus(:recovery, _) }
 
-fn stretches_of(states: [State]) -> List<Stretch> {
-  var found = List<Stretch>()
+// The first and the last row of each period.
+fn bounds_of(states: [State]) -> List<(Int, Int)> {
+  var found = List<(Int, Int)>()
   for start, first in states {
     if not first.is_open or (start > 0 and goes_on(states, start - 1)) { continue }
-    var last = start, undone = List<State>()
-    while last + 1 < states.size and goes_on(states, last) {
-      if not states[last].is_open and states[last + 1].is_open { undone.push(states[last + 1]) }
-      last += 1
+    var last = start
+    while last + 1 < states.size and goes_on(states, last) { last += 1 }
+    found.push((start, last))
+  }
+
+  found
+}
+
+// The recoveries of every reopening that this step's number began on its day, picked or not.
+fn recoveries_with(opening: Step, case: Case) -> List<Evidence> {
+  var found = List<Evidence>()
+  for states in case.all_covers {
+    for (start, last) in bounds_of(states) {
+      step = states[start].step
+      if start > 0 and step.number == opening.number and step.day == opening.day {
+        found.append(evidence_in(states, start, last).filter(each => each.is_recovery()))
+      }
+    }
+  }
+
+  found
+}
+
+fn stretches_of(case: Case) -> List<Stretch> {
+  case.covers.flat_map(states => stretches_in(states, case))
+}
+
+fn stretches_in(states: [State], case: Case) -> List<Stretch> {
+  var found = List<Stretch>()
+  for (start, last) in bounds_of(states) {
+    first = states[start]
+    var undone = List<State>()
+    for at in start..last {
+      if not states[at].is_open and states[at + 1].is_open { undone.push(states[at + 1]) }
     }
 
     closed = if states[last].is_open { none } else { some(states[last].step.day) }
@@ -84,7 +115,7 @@ fn stretches_of(states: [State]) -> List<Stretch> {
     change = states[last].figures.plus(first.figures, -1)
     is_new_number = is_new(first.step.number, states, start)
     evidence = evidence_in(states, start, last)
-    recoveries = evidence.filter(each => each.is_recovery())
+    recoveries = recoveries_with(first.step, case)
     has_reserved = Claim.all.any(number => {
       own = inside.map(each => each.step).filter(step => step.number == number)
       own.any(step => step.act is :estimate(pick) and generated.cents[pick] > 0)
@@ -130,7 +161,7 @@ fn cells(figures: Figures) -> Text {
 fn reopening_lines(cases: [Case]) -> List<Text> {
   var lines = List<Text>()
   for case in cases {
-    for stretch in case.covers.flat_map(stretches_of) {
+    for stretch in stretches_of(case) {
       var rows = stretch.undone.map(state => (state.step, "clerical: closing undone the same day"))
       if stretch.verdict != first_report { rows.push((stretch.first.step, stretch.verdict[..])) }
       for (step, verdict) in rows {
@@ -144,7 +175,7 @@ fn reopening_lines(cases: [Case]) -> List<Text> {
 }
 
 fn period_lines(case: Case) -> List<Text> {
-  case.covers.flat_map(stretches_of).map(stretch => {
+  stretches_of(case).map(stretch => {
     closed = stretch.closed.map(each => days[each]) else "-"
     amounts = "{dollars(stretch.change.paid)} {dollars(stretch.change.recovered)}"
     undone = stretch.undone.map(state => "; closing undone on {days[state.step.day]}").join("")
@@ -168,7 +199,7 @@ fn count_line(year: Int, cases: [Case]) -> Text {
 
 fn events_in(calendar_year: Int, case: Case) -> Text {
   var text = ""
-  for stretch in case.covers.flat_map(stretches_of) {
+  for stretch in stretches_of(case) {
     if stretch.verdict.starts_with("clerical") { continue }
     step = stretch.first.step
     if model.year_of(step.day) == calendar_year {
@@ -299,6 +330,16 @@ test "and so do they under a cap" {
   for seed in 0..400 {
     wanted = Wanted { as_of: 7 - seed % 5, is_share: seed % 4 < 2, top: seed % 3 }
     expect_output(generated.long_draft(seed), wanted, model.caps[seed % model.caps.size])
+  }
+}
+
+test "and those of linked claims that keep reopening both coverages" {
+  for seed in 0..600 {
+    expect_output(generated.reopening_draft(seed), Wanted {
+      as_of: 7 - seed % 3,
+      is_share: false,
+      top: 2,
+    })
   }
 }
 
