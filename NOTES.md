@@ -13,9 +13,9 @@ has to be limited to tables without `--cap`.
 1. At every date, cost is payments minus recoveries plus remaining reserves, to the cent.
 2. A payment never counts twice, and merging duplicate claims never loses one. It counts while any
    number has booked it more often than it has reversed it, unless another number voids it outright.
-3. A claim reopened only to record a recovery isn't counted as renewed work. With no linked number
-   at work, reopening, recording a recovery and closing without paying never is, whatever was
-   reserved.
+3. A claim reopened only to record a recovery isn't counted as renewed work, however many coverages
+   it reopened that day. With no linked number at work, reopening, recording a recovery and closing
+   without paying never is, whatever was reserved.
 4. A reserve is never negative, and a closed coverage has none. A zero estimate never lowers a
    reserve that follows another number's estimate above zero.
 5. Every transaction belongs to exactly one accident, and so to one row of the table.
@@ -70,6 +70,8 @@ has to be limited to tables without `--cap`.
   clerical at a later as-of date, and a movement names no event for a clerical one.
 - Any recovery row that counts toward a verdict, even a copy or a reversal, excuses its own number's
   reserve once that has closed again. The verdict is "recovery only" just if one changed the figures.
+- A shared recovery row keeps its own number, and may be dated after the period that it excuses has
+  closed. A first report shares none, and undoing a closing begins no period to share with.
 - Links and accident dates hold at every date, even those booked after `--as-of`.
 - A link to a number that isn't in the log gets a warning. It's refused if several claims link to
   that number, since it may be a filler such as N/A.

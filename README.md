@@ -80,7 +80,7 @@ Output, except CSV, then begins with the picked coverages, and every figure, cou
 reopening comes from them alone, except that they share a `--cap` with their accident's others. An
 accident with none of them by the as-of date drops out, as does a year left without accidents. The
 others keep all their claim numbers. The whole log is still checked, and still gives the links, the
-accident dates, its warnings and the default as-of date.
+accident dates, the verdicts, its warnings and the default as-of date.
 
 ## Capping large accidents
 `table`, `report` and `project` take `--cap AMOUNT`, so that one catastrophe doesn't distort the
@@ -138,6 +138,9 @@ date, the log is refused. That goes for recoveries as well as payments.
   sets a reserve, unless that number closes on the day that it opened, has a recovery row in the
   period and has closed again, or has just turned up as a duplicate. Any other is clerical. So is
   undoing a closing on the same day, which continues the period and restores its reserve.
+- **Coverages that are reopened together share their recovery rows.** When one number begins reopened
+  periods of several on one day, each is judged as if the others' recovery rows were its own too.
+  Nothing else is shared, so one that pays is still real.
 - **A payment or a recovery counts toward no verdict** if it's in a period only because other
   numbers, which are duplicates in that period, hold it open. It's still in the period's amounts.
 
@@ -190,13 +193,13 @@ the figures before they're capped.
 - **Open periods.** A period begins when a closed coverage is opened, unless it was closed that day.
   Every row that leaves the coverage open is in exactly one period, whose dates and amounts come
   from its own rows.
-- **Reopenings.** Each period after the first is judged by the rule above, and the list of
-  reopenings has as many real ones as were judged real. Each coverage is judged alone, so a recovery
-  on one doesn't excuse a reserve on another. Such a period is:
+- **Reopenings.** Each period after the first is judged by the rules above, and the list of
+  reopenings has as many real ones as were judged real. The recovery rows that a period shares are
+  just those of the reopened periods that its number began that day. Such a period is:
   - always real if it pays out more, after reversals, and either has no duplicate or each number
     that pays or reverses has the coverage open at the time;
-  - never real if its rows are all one number's, include a recovery, pay out no more and end with a
-    closing, whatever they reserve;
+  - never real if its rows are all one number's, include or share a recovery of that number's, pay
+    out no more and end with a closing, whatever they reserve;
   - never real if no payment counts in it and only new duplicates set a reserve.
 - **Movements.** Every large movement is found, and no other. Each accident that changed is in it
   once, with its own change, largest first. The named ones and the others add up to the movement in
@@ -224,8 +227,8 @@ the figures before they're capped.
 
 ## What's only tested
 - Reading the log and the options, choosing the default as-of date, and the warnings.
-- Which names a `--coverage` matches, and that each command passes the right names, factors and
-  options from one proved part to the next.
+- Which names a `--coverage` matches, and that each command passes the right names, factors,
+  shared recoveries and options from one proved part to the next.
 - That the coverages' shares of a cap are in proportion. They're proved to follow the formula in
   src/capping.stet.
 - That a good log is accepted, and that a bad one is refused.

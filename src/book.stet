@@ -9,6 +9,7 @@ import ./linking { LinkedClaims }
 import ./log_file { LogFile }
 import ./money { Balance, Cents }
 import ./net_transfers
+import ./periods { SharedRecoveries }
 import ./transactions { BadLog, ClaimNumber, Direction, Remark, Transaction }
 
 pub data Book {
@@ -23,6 +24,7 @@ pub data Accident {
   numbers: List<ClaimNumber>,
   date: Date,
   coverages: List<Coverage>,
+  shared_recoveries: SharedRecoveries,
   cap: Cap?,
   sharers: List<Coverage>? = none,        // all that share its cap, if only some were picked
   history: ProofOnly<List<Transaction>>,  // its rows in the log, even those after the as-of date
@@ -97,6 +99,7 @@ fn rebuild_accident(
 
   claim if succeeds { result.counts_each_transfer_once(as_of) }
   claim if succeeds { result.has_each_row_once(as_of) and result.tells_copies() }
+  claim if succeeds { result.shared_recoveries.are_of(result.coverages) }
   claim if succeeds and not result.coverages.is_empty() {
     linked.transactions.any(row => row.stamp.date <= as_of)
   }
@@ -109,6 +112,7 @@ fn rebuild_accident(
   Accident {
     numbers: linked.numbers,
     date: linked.accident_date,
+    shared_recoveries: SharedRecoveries.of(coverages),
     coverages,
     cap,
     history: proof_only(linked.transactions),
@@ -296,6 +300,7 @@ pub spec fn Accident.is_from(self, log: LogFile, as_of: Date) -> Bool {
     and @has_each_row_once(as_of)
     and @tells_copies()
     and @counts_each_transfer_once(as_of)
+    and @shared_recoveries.are_of(@coverages)
 }
 
 // Each year that has accidents appears once, in order, with just its own.

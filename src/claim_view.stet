@@ -13,15 +13,15 @@ pub fn history(accident: Accident) -> Text {
   for each in accident.coverages {
     status = if each.is_open() { "open" } else { "closed" }
     text.add("\nCoverage {printf.replace_control_chars(each.name)}, {status}\n")
-    text.add("{period_table(each)}\n{ledger_table(each)}")
+    text.add("{period_table(accident, each)}\n{ledger_table(each)}")
   }
 
   text
 }
 
-fn period_table(covered: Coverage) -> Text {
+fn period_table(accident: Accident, covered: Coverage) -> Text {
   var rows: List<List<Text>> = [["Opened", "Closed", "Paid", "Recovered", "Why"]]
-  for period in periods.find(covered.ledger) {
+  for period in periods.find(covered.ledger, accident.shared_recoveries) {
     var why = "{period.cause.label}"
     for undone in period.undone_closings { why.add("; closing undone on {undone.date}") }
     closed = period.closed.map(date => "{date}") else "-"
@@ -75,7 +75,7 @@ pub fn reopenings(rebuilt: Book) -> Text {
   for year in rebuilt.years {
     for accident in year.accidents {
       for covered in accident.coverages {
-        for each in periods.reopenings(covered.ledger) {
+        for each in periods.reopenings(covered.ledger, accident.shared_recoveries) {
           rows.push(["{each.date}", each.number, covered.name, "{year.year}", each.cause.label])
         }
       }

@@ -1,12 +1,13 @@
 // Each of README.md's limits, and then what it says to do about it.
 import ./helpers { replay }
 import ./money { Money }
-import ./periods { Cause }
+import ./periods { Cause, SharedRecoveries }
 
 fn cost(steps: Str) -> Money { replay(steps).balance.cost() }
 
 fn verdicts(steps: Str) -> List<Cause> {
-  periods.reopenings(replay(steps).ledger).map(reopening => reopening.cause)
+  periods.reopenings(replay(steps).ledger, SharedRecoveries.of([]))
+    .map(reopening => reopening.cause)
 }
 
 const settled = "A open; A payment 80 P1; A close"

@@ -3,7 +3,7 @@
 import random
 import ./helpers { book_of, replay }
 import ./money { Balance }
-import ./periods { Reopening }
+import ./periods { Reopening, SharedRecoveries }
 
 const numbers: List<Text> = ["A", "B", "C"]
 
@@ -106,7 +106,8 @@ fn reopenings_after(events: [Event]) -> List<Reopening> {
     .group_by(event => event.day)
     .map((_, one_day) => one_day.map(event => event.step).join(", "))
   ledger = replay("A open; A payment 80 P1; A close; {days.join("; ")}").ledger
-  periods.reopenings(ledger).filter(reopening => reopening.cause is not :same_day)
+  periods.reopenings(ledger, SharedRecoveries.of([]))
+    .filter(reopening => reopening.cause is not :same_day)
 }
 
 fn real_reopenings(events: [Event]) -> Int {

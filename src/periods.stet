@@ -1,8 +1,8 @@
 // Finds a coverage's open periods, and tells real reopenings from clerical ones.
-part proofs/periods
+part shared_recoveries, proofs/periods
 
 import time { Date }
-import ./coverage { Posting }
+import ./coverage { Coverage, Posting }
 import ./evidence { Evidence }
 import ./money { Money }
 import ./reserves
@@ -38,7 +38,7 @@ pub data Reopening { date: Date, number: ClaimNumber, cause: Cause }
 // Where a period lies in the ledger.
 type Span { start: Size, end: Size, undone_closings: List<UndoneClosing> = [] }
 
-pub fn find(ledger: [Posting]) -> List<Period> {
+pub fn find(ledger: [Posting], shared: SharedRecoveries) -> List<Period> {
   // The periods are in order, and have every row that leaves the coverage open.
   claim every at, period in result {
     is_period(ledger, period.start, period.end) and (at == 0 or result[at - 1].end <= period.start)
@@ -50,7 +50,7 @@ pub fn find(ledger: [Posting]) -> List<Period> {
     }
   }
 
-  claim every period in result { period.describes(ledger) }
+  claim every period in result { period.describes(ledger, shared) }
 
   // A claim reopened only to record a recovery isn't counted as renewed work, even if a duplicate
   // turns up meanwhile, with an estimate and copies of old payments.
@@ -63,9 +63,9 @@ pub fn find(ledger: [Posting]) -> List<Period> {
   }
 
   // Nor is one number's reopening that has a recovery and closes without paying, whatever it
-  // reserved.
+  // reserved, even if the recovery is on another coverage that it reopened that day.
   claim every period in result {
-    if period.recovers_alone_and_closes(ledger) { period.cause != :renewed_work }
+    if period.recovers_alone_and_closes(ledger, shared) { period.cause != :renewed_work }
   }
 
   // A reopening that paid out new money is never dismissed as clerical.
@@ -74,8 +74,11 @@ pub fn find(ledger: [Posting]) -> List<Period> {
   }
 
   arrivals = arrivals_in(ledger)
-  found = spans(ledger).map(span => period_of(ledger, span, arrivals))
-  prove every period in found { period.is_fair(ledger) } by { verdict_is_fair(period, ledger) }
+  found = spans(ledger).map(span => period_of(ledger, span, arrivals, shared))
+  prove every period in found { period.is_fair(ledger, shared) } by {
+    verdict_is_fair(period, ledger, shared)
+  }
+
   found
 }
 
@@ -92,10 +95,15 @@ fn arrivals_in(ledger: [Posting]) -> Map<ClaimNumber, Size> {
   arrivals
 }
 
-fn period_of(ledger: [Posting], span: Span, arrivals: Map<ClaimNumber, Size>) -> Period {
+fn period_of(
+  ledger: [Posting],
+  span: Span,
+  arrivals: Map<ClaimNumber, Size>,
+  shared: SharedRecoveries,
+) -> Period {
   proved require are_arrivals_of(arrivals, ledger)
   proved require span.start < span.end <= ledger.size
-  claim result.start == span.start and result.end == span.end and result.describes(ledger)
+  claim result.start == span.start and result.end == span.end and result.describes(ledger, shared)
 
   postings = ledger[span.start..span.end]
   first = ledger[span.start].entry.row
@@ -105,7 +113,11 @@ fn period_of(ledger: [Posting], span: Span, arrivals: Map<ClaimNumber, Size>) ->
     number: first.number,
     opened: first.stamp.date,
     closed,
-    cause: if span.start == 0 { :first_report } else { judge_reopening(ledger, span, arrivals) },
+    cause: if span.start == 0 {
+      :first_report
+    } else {
+      judge_reopening(ledger, span, arrivals, shared)
+    },
     paid: postings.sum(posting => posting.change.paid),
     recovered: postings.sum(posting => posting.change.recovered),
     undone_closings: span.undone_closings,
@@ -114,9 +126,9 @@ fn period_of(ledger: [Posting], span: Span, arrivals: Map<ClaimNumber, Size>) ->
   }
 }
 
-pub fn reopenings(ledger: [Posting]) -> List<Reopening> {
+pub fn reopenings(ledger: [Posting], shared: SharedRecoveries) -> List<Reopening> {
   // Each later period is listed once with its verdict, and an undone closing is never real.
-  claim if find(ledger) returns all {
+  claim if find(ledger, shared) returns all {
     every cause: Cause {
       if cause is not :first_report | :same_day {
         result.count(each => each.cause == cause) == all.count(period => period.cause == cause)
@@ -125,7 +137,7 @@ pub fn reopenings(ledger: [Posting]) -> List<Reopening> {
   }
 
   var found = List<Reopening>()
-  for period in find(ledger) {
+  for period in find(ledger, shared) {
     if period.cause != :first_report {
       found.push(Reopening { date: period.opened, number: period.number, cause: period.cause })
     }
@@ -175,23 +187,29 @@ fn spans(ledger: [Posting]) -> List<Span> {
 
 // Judges a reopening by what happened before the coverage closed again. Reserves are judged for
 // each claim number, so that a duplicate's rows can't change the verdict on another's.
-fn judge_reopening(ledger: [Posting], span: Span, arrivals: Map<ClaimNumber, Size>) -> Cause {
+fn judge_reopening(
+  ledger: [Posting],
+  span: Span,
+  arrivals: Map<ClaimNumber, Size>,
+  shared: SharedRecoveries,
+) -> Cause {
   proved require are_arrivals_of(arrivals, ledger)
   proved require span.start < span.end <= ledger.size
-  claim is_verdict(result, ledger, span.start, span.end)
+  claim is_verdict(result, ledger, span.start, span.end, shared)
 
   postings = ledger[span.start..span.end]
   numbers = Set.of(postings.map(posting => posting.entry.row.number))
-  own = span.evidence(ledger, arrivals)
+  (own, occasion) = (span.evidence(ledger, arrivals), occasion_of(postings[0]))
   cause_of(
     has_paid: own.paid > 0,
     has_reserved: numbers.any(
       number => not span.has_duplicate(number, ledger, arrivals)
         and has_reserved(postings, number)
-        and not (own.recoverers.has(number) and has_closed(postings, number))
+        and not ((own.recoverers.has(number) or shared.recoverers.has((occasion, number)))
+          and has_closed(postings, number))
     ),
     is_new_number: span.has_duplicate(postings[0].entry.row.number, ledger, arrivals),
-    has_recovery: own.has_recovered,
+    has_recovery: own.has_recovered or shared.recovered.has(occasion),
   )
 }
 
@@ -266,14 +284,19 @@ spec fn is_paperwork(posting: Posting, ledger: [Posting], start: Int) -> Bool {
   }
 }
 
-spec fn Period.recovers_alone_and_closes(self, ledger: [Posting]) -> Bool {
+spec fn Period.recovers_alone_and_closes(
+  self,
+  ledger: [Posting],
+  shared: SharedRecoveries,
+) -> Bool {
   if not (@start < @end <= ledger.size) { return false }
   (last, postings) = (ledger[@end - 1].entry.row, ledger[@start..@end])
   last.action is :close
     and (every posting in postings { posting.entry.row.number == last.number })
-    and (any posting in postings {
-      posting.entry.row.action is :transfer(transfer) and transfer.direction is :recovery
-    })
+    and (shared.recoverers.has((Occasion { number: @number, date: @opened }, @number))
+      or any posting in postings {
+        posting.entry.row.action is :transfer(transfer) and transfer.direction is :recovery
+      })
     and postings.sum(posting => posting.entry.cents_moved(:payment)) <= 0
 }
 
@@ -336,7 +359,7 @@ spec fn has_opened(ledger: [Posting], end: Int, number: ClaimNumber) -> Bool {
   any at, posting in ledger { at < end and reserves.opens(posting.entry, number) }
 }
 
-spec fn Period.describes(self, ledger: [Posting]) -> Bool {
+spec fn Period.describes(self, ledger: [Posting], shared: SharedRecoveries) -> Bool {
   if not (@start < @end <= ledger.size) { return false }
   (first, last, postings) = (ledger[@start], ledger[@end - 1], ledger[@start..@end])
   @number == first.entry.row.number
@@ -344,7 +367,11 @@ spec fn Period.describes(self, ledger: [Posting]) -> Bool {
     and @closed == (if last.leaves_open { none } else { some(last.date()) })
     and @paid.units == postings.sum(posting => posting.change.paid.units)
     and @recovered.units == postings.sum(posting => posting.change.recovered.units)
-    and if @start == 0 { @cause == :first_report } else { is_verdict(@cause, ledger, @start, @end) }
+    and if @start == 0 {
+      @cause == :first_report
+    } else {
+      is_verdict(@cause, ledger, @start, @end, shared)
+    }
 }
 
 spec fn sets_reserve(postings: [Posting], number: ClaimNumber) -> Bool {
@@ -375,20 +402,29 @@ spec fn is_brief(postings: [Posting], number: ClaimNumber) -> Bool {
   }
 }
 
-spec fn is_verdict(cause: Cause, ledger: [Posting], start: Int, end: Int) -> Bool {
+spec fn is_verdict(
+  cause: Cause,
+  ledger: [Posting],
+  start: Int,
+  end: Int,
+  shared: SharedRecoveries,
+) -> Bool {
   if not (0 <= start < end <= ledger.size) { return false }
   (postings, duplicates) = (ledger[start..end], duplicates_in(ledger, start, end))
+  occasion = Occasion { number: ledger[start].entry.row.number, date: ledger[start].date() }
   pays_more = evidence.cents_paid(postings, duplicates, postings.size) > 0
   is_real = pays_more or any number: ClaimNumber {
     sets_reserve(postings, number)
       and not is_brief(postings, number)
-      and not (evidence.books_recovery(postings, duplicates, postings.size, number)
+      and not ((evidence.books_recovery(postings, duplicates, postings.size, number)
+          or shared.recoverers.has((occasion, number)))
         and ends_closed(postings, number))
       and not is_duplicate_from(ledger, start, number)
   }
 
   is_duplicate = is_duplicate_from(ledger, start, ledger[start].entry.row.number)
-  recovers = evidence.recovers(postings, duplicates, postings.size)
+  recovers =
+    evidence.recovers(postings, duplicates, postings.size) or shared.recovered.has(occasion)
   match cause {
     :renewed_work => is_real
     :duplicate => not is_real and is_duplicate

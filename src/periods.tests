@@ -2,7 +2,10 @@ import ./helpers { day, replay }
 
 // The causes of the reopenings that follow an ordinary settled claim.
 fn causes(steps: Str) -> List<Cause> {
-  all = find(replay("A open; A estimate 90; A payment 80 P1; A close; {steps}").ledger)
+  all = find(
+    replay("A open; A estimate 90; A payment 80 P1; A close; {steps}").ledger,
+    SharedRecoveries {},
+  )
   all[1..].map(period => period.cause)
 }
 
@@ -111,7 +114,8 @@ test "work after an undone closing belongs to the period that it continues" {
 
 test "overlapping claims and undone closings make one period" {
   found = find(
-    replay("A open; B open; A close; B close, B reopen; B payment 7 P1; B close; B close").ledger
+    replay("A open; B open; A close; B close, B reopen; B payment 7 P1; B close; B close").ledger,
+    SharedRecoveries {},
   )
   expect found == [
     Period {

@@ -38,7 +38,7 @@ fn counts(rebuilt: Book) -> Text {
       for covered in accident.coverages {
         if covered.is_open() { open += 1 }
         duplicate_rows += covered.ledger.count(posting => not posting.entry.standing.counts())
-        for reopening in periods.reopenings(covered.ledger) {
+        for reopening in periods.reopenings(covered.ledger, accident.shared_recoveries) {
           if reopening.cause is :renewed_work { real += 1 } else { clerical += 1 }
         }
       }
@@ -93,7 +93,7 @@ fn movement_table(year: AccidentYear, movement: Movement) -> Text {
 fn events_between(accident: Accident, start: Date, end: Date) -> List<Text> {
   var events = List<Text>()
   for covered in accident.coverages {
-    for period in periods.find(covered.ledger) {
+    for period in periods.find(covered.ledger, accident.shared_recoveries) {
       verb = match period.cause {
         :first_report => "reported"
         :renewed_work => "reopened"

@@ -36,27 +36,21 @@ spec fn are_arrivals_of(arrivals: Map<ClaimNumber, Size>, ledger: [Posting]) -> 
   }
 }
 
-spec fn Period.is_fair(self, ledger: [Posting]) -> Bool {
-  (if @recovers_alone_and_closes(ledger) { @cause != :renewed_work })
+spec fn Period.is_fair(self, ledger: [Posting], shared: SharedRecoveries) -> Bool {
+  (if @recovers_alone_and_closes(ledger, shared) { @cause != :renewed_work })
     and if @pays_while_open(ledger) { @cause is :first_report | :renewed_work }
 }
 
-proof fn verdict_is_fair(period: Period, ledger: [Posting]) {
-  require period.describes(ledger)
-  claim period.is_fair(ledger)
+proof fn verdict_is_fair(period: Period, ledger: [Posting], shared: SharedRecoveries) {
+  require period.describes(ledger, shared)
+  claim period.is_fair(ledger, shared)
 
   (postings, duplicates) =
     (ledger[period.start..period.end], duplicates_in(ledger, period.start, period.end))
-  if period.recovers_alone_and_closes(ledger) {
+  if period.recovers_alone_and_closes(ledger, shared) {
     prove every number in duplicates { number == ledger[period.end - 1].entry.row.number }
     prove every at in 0..postings.size { evidence.counts(postings, duplicates, at) }
     prove evidence.cents_paid(postings, duplicates, postings.size) <= 0
-    prove evidence.books_recovery(
-      postings,
-      duplicates,
-      postings.size,
-      ledger[period.end - 1].entry.row.number,
-    )
     prove ends_closed(postings, ledger[period.end - 1].entry.row.number)
   }
 
