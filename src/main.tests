@@ -239,6 +239,20 @@ fn csv_of(measure: Str, rows: [Str]) -> CommandResult {
   run_command("table - --csv --measure {measure} --as-of 2023-12-31", input: log_text(rows))
 }
 
+test "a copy that's padded with control characters counts once" with scenarios {
+  rows: List<Str> = [
+    "2023-03-02,A,collision,open,,,2023-03-01",
+    "2023-03-02,A,collision,estimate,500",
+    "2023-03-03,B,collision\u{0},open,,,,A\u{7f}",
+    "2023-03-03,B,collision\u{0},estimate,500 \u{1f}",
+    "2023-04-01,A,collision,payment,900,CHK-1",
+    "2023-04-01,\u{9f}B,collision,payment,900,CHK-1\u{0}\u{0}\u{0}",
+  ]
+  with_tool(() => {
+    expect csv_of("cost", rows) == CommandResult { stdout: "Year,12\n2023,900.00\n" }
+  })
+}
+
 test "a reversal takes back one booking of a payment or a recovery" with scenarios {
   rows: List<Str> = [
     "2021-03-01,A,collision,open,,,2021-03-01",
