@@ -1,3 +1,4 @@
+import random
 import ./helpers { day, header, log_text, problems_in }
 
 fn problems(text: Str) -> List<Text> {
@@ -22,6 +23,39 @@ test "columns are found by name, and others are ignored" {
   text = "\u{feff}Type,note,Claim,date,coverage,amount,reference,linked_claim,accident_date\r\n"
     + "close,\"done, at last\",A,2021-01-01,glass,0.00,,,\r\n"
   expect parse(text).transactions.map(row => row.action) == [:close]
+}
+
+// Every control character, and some spaces and invisible characters.
+fn draw_padding(edit rng: random.Rng) -> Text {
+  codes = List.filled_by(0xa1, code => code).filter(code => code <= 0x20 or code >= 0x7f)
+    + [0xad, 0x200b, 0x3000, 0xfeff]
+  var padding = ""
+  for _ in 0..rng.below(4) {
+    padding.push_char(Char.of(u32(codes[rng.below(codes.size)])) else panic("each is a character"))
+  }
+
+  padding
+}
+
+test "unseen characters around any cell, even an empty one or a heading, change nothing" {
+  plain = log_text([
+    "2021-03-02,A,glass,open,,,2021-03-01",
+    "2021-03-02,A,glass,payment,-10.5,P 1,,B",
+    "2021-03-02,B,,link,0,,,A",
+  ])
+  for seed in 0..1000 {
+    var rng = random.new(seed), padded = ""
+    for line in plain.lines() {
+      cells = line.split(',').map(cell => "{draw_padding(edit rng)}{cell}{draw_padding(edit rng)}")
+
+      // Outside quotes, a line feed ends the row.
+      padded.add(
+        cells.map(cell => if cell.has('\n') { "\"{cell}\"" } else { cell }).join(",") + "\n"
+      )
+    }
+
+    expect parse(padded) == parse(plain)
+  }
 }
 
 test "every bad row is reported with its line" {
