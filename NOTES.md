@@ -28,10 +28,12 @@ has to be limited to tables without `--cap`.
 10. With `--cap`, an accident's cost counts as the smaller of its own cost and the cap, at every
     date, to the cent.
 11. A cap above all of an accident's figures changes none of them.
+12. Unseen characters around a cell never change an answer.
 
 ## Other rules
-- Spaces and invisible characters around a cell, the case of letters, and how an accent is encoded
-  are ignored everywhere in the log. Nothing else is: `0012` and `12` are two references.
+- Spaces, control characters and invisible characters around a cell, the case of letters, and how an
+  accent is encoded are ignored everywhere in the log. Nothing else is: `0012` and `12` are two
+  references. A quoted cell's padding has to be inside its quotes.
 - A log with a problem gives no figures. Every malformed row is listed, up to any broken quoting,
   or else each accident's first row that can't follow the others.
 - These are refused: a row before its accident date; a row on a coverage that nobody has opened; a

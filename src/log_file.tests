@@ -44,17 +44,17 @@ test "unseen characters around any cell, even an empty one or a heading, change 
     "2021-03-02,B,,link,0,,,A",
   ])
   for seed in 0..1000 {
-    var rng = random.new(seed), padded = ""
+    var rng = random.new(seed), padded = "", unpadded = ""
     for line in plain.lines() {
       cells = line.split(',').map(cell => "{draw_padding(edit rng)}{cell}{draw_padding(edit rng)}")
 
-      // Outside quotes, a line feed ends the row.
-      padded.add(
-        cells.map(cell => if cell.has('\n') { "\"{cell}\"" } else { cell }).join(",") + "\n"
-      )
+      // A line feed has to be quoted, and it moves the later rows down a line.
+      row = cells.map(cell => if cell.has('\n') { "\"{cell}\"" } else { cell }).join(",")
+      padded.add("{row}\n")
+      unpadded.add(line + "\n".repeat(1 + row.count("\n")))
     }
 
-    expect parse(padded) == parse(plain)
+    expect parse(padded) == parse(unpadded)
   }
 }
 
@@ -160,6 +160,19 @@ test "a row that's too short or too long doesn't hide later problems" {
 test "broken CSV is refused" {
   expect problems("{header}\n\"2021") == ["2: a quote isn't closed"]
   expect problems("") == ["1: the header lacks {header.replace(",", ", ")}"]
+}
+
+test "so is a lone CR that isn't padding" {
+  refused = "a CR isn't followed by an LF"
+  expect problems(log_text(["2021-01-01,A,gl\rass,open"])) == ["2: {refused}"]
+  (more, end) = (each("", ","), each("", "\r", "\r\n"))
+  expect problems("{header}{more}\r2021-01-01,A,glass,open,,,,{more}{end}") == ["1: {refused}"]
+}
+
+test "blanking a lone CR leaves quoted cells and line ends alone" {
+  text = "{header}\r\r\n2021-01-01,A\r,\"a\r,\"\"b\",open,,,,\"B\"\r\n2021-01-01,B,c,open,,,,"
+  expect parse(text).transactions.map(row => "{row.stamp.line} {row.number} {row.coverage}")
+    == ["2 A {coverage_name("a\r,\"b")}", "3 B c"]
 }
 
 test "amounts that could overflow a total are refused" {
