@@ -1,13 +1,11 @@
 # Notes
 
 ## Open question
-**What should `--cap` do when `--coverage` picks only part of an accident?** The cap is across all of
-an accident's coverages, yet picked coverages' figures are meant to come from them alone. Giving
-the picked part a cap of its own would break rule 9: under a cap of 50,000, injury of 60,000 and
-collision of 40,000 would show as 50,000 and 40,000 apart, but as 50,000 together. So the whole
-accident is capped, and its coverages share the capped figures in proportion, here as 30,000 and
-20,000. Is that the sharing that analysts want? If the picked part should have the whole cap, rule 9
-has to be limited to tables without `--cap`.
+**Should a coverage share a recovery if a duplicate began its period?** Duplicate B opens injury. The
+next day A reopens collision and injury with token estimates, recovers on collision, and closes both
+unpaid. Only periods that one number began on one day share recoveries, and B began injury's. So it's
+judged alone, and is real, though without B it's clerical. If rule 3 should reach that far, sharing
+has to go by A's `reopen` rows, and not by who began each period.
 
 ## Rules that must always hold
 1. At every date, cost is payments minus recoveries plus remaining reserves, to the cent.

@@ -147,7 +147,7 @@ date, the log is refused. That goes for recoveries as well as payments.
 NOTES.md has the finer rules.
 
 ## Limits
-The log can't settle these, so each is up to whoever prepares it.
+The log can't settle these, so each is up to whoever prepares it or reads the figures.
 
 - **Installments need references of their own.** Equal payments under one reference, such as `EFT`,
   count once, with a warning only if one claim number booked them both. Number them, as `EFT-1` and
@@ -170,7 +170,13 @@ The log can't settle these, so each is up to whoever prepares it.
   the void after the `reopen` row, or book the new check without reopening.
 - **A reopening that recovers money and closes without paying is clerical,** however much that
   number reserved. `show` lists its estimates. If the work was real, book the recovery after the
-  closing, where it still counts.
+  closing, where it still counts. That goes for all the coverages that it reopened that day.
+- **A closed coverage's share of a `--cap` can shrink,** since the coverages have to add up. Under a
+  cap of 50,000, a collision that paid 40,000 falls to 20,000 when the accident's injury pays 60,000.
+  That lowers collision's factors. Project the coverages together, or without the cap, to avoid it.
+- **A coverage that recovers more than it paid can show negative payments** under a shared cap, and
+  another's payments and cost can then be above the cap. If injury pays 80,000, and collision pays
+  9,000 and recovers 10,000, a cap of 50,000 shows them as 51,000 and -1,000 paid. They still add up.
 
 ## What's proved
 The proofs begin with the rows that were read, and end with the figures before they're printed. They
@@ -222,8 +228,7 @@ the figures before they're capped.
 - **A shared cap.** The shares of an accident's coverages add up to its capped figures. A share of
   net paid, recoveries or reserve is between zero and the coverage's own, so a capped reserve is
   never negative, and a closed coverage has none. That doesn't hold for a share of payments, and
-  nothing keeps a share under the cap. If one coverage has recovered more than it paid, its payments
-  can show as negative, and another's payments and cost can be above the cap (REVIEWS.md, bug 1).
+  nothing keeps a share under the cap (see Limits).
 
 ## What's only tested
 - Reading the log and the options, choosing the default as-of date, and the warnings.

@@ -1,7 +1,10 @@
 // Each of README.md's limits, and then what it says to do about it.
-import ./helpers { replay }
+import ./book
+import ./helpers { day, log_text, replay }
+import ./log_file
 import ./money { Money }
 import ./periods { Cause, SharedRecoveries }
+import ./selection
 
 fn cost(steps: Str) -> Money { replay(steps).balance.cost() }
 
@@ -59,4 +62,28 @@ test "a recovery makes an unpaid reopening clerical, unless it's booked after th
   steps = "{settled}; A reopen; A estimate 40000"
   expect verdicts("{steps}; A recovery 5 R1; A close") == [:recovery_only]
   expect verdicts("{steps}; A close, A recovery 5 R1") == [:renewed_work]
+}
+
+// What the picked coverages have paid under a cap of 50.
+fn capped_payments(picked: [Text], steps: [Str]) -> Money {
+  var rows = ["collision", "injury"].map(name => "2021-01-01,A,{name},open,,,2021-01-01")
+  for step in steps { rows.push("2021-01-02,A,{step}") }
+  log = log_file.parse(log_text(rows.map(row => row[..])))
+  var rebuilt = book.rebuild(log, day("2021-12-31"), cap: 50)
+  selection.narrow(edit rebuilt, Set.of(picked))
+  rebuilt.years[0].balance_at(rebuilt.as_of).paid
+}
+
+test "a closed coverage's share of a cap can shrink" {
+  closed: List<Str> = ["collision,payment,40,P1", "collision,close", "injury,estimate,60"]
+  later = closed + ["injury,payment,60,P2"]
+  expect capped_payments(["collision"], closed) == 40
+  expect capped_payments(["collision"], later) == 20
+  expect capped_payments(["collision", "injury"], later) == 50
+}
+
+test "recovering more than was paid puts one share below zero, and another above the cap" {
+  steps: List<Str> = ["injury,payment,80,P1", "collision,payment,9,P2", "collision,recovery,10,R1"]
+  expect capped_payments(["collision"], steps) == -1
+  expect capped_payments(["injury"], steps) == 51
 }
