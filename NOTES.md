@@ -1,11 +1,11 @@
 # Notes
 
 ## Open question
-**Should a coverage share a recovery if a duplicate began its period?** Duplicate B opens injury. The
-next day A reopens collision and injury with token estimates, recovers on collision, and closes both
-unpaid. Only periods that one number began on one day share recoveries, and B began injury's. So it's
-judged alone, and is real, though without B it's clerical. If rule 3 should reach that far, sharing
-has to go by A's `reopen` rows, and not by who began each period.
+**Should a coverage share a recovery if a duplicate began its period?** Duplicate B opens injury.
+The next day A reopens collision and injury with token estimates, recovers on collision, and closes
+both unpaid. Only periods that one number began on one day share recoveries, and B began injury's.
+So it's judged alone, and is real, though without B it's clerical. If rule 3 should reach that far,
+sharing has to go by A's `reopen` rows, and not by who began each period.
 
 ## Rules that must always hold
 1. At every date, cost is payments minus recoveries plus remaining reserves, to the cent.
@@ -56,8 +56,8 @@ has to go by A's `reopen` rows, and not by who began each period.
 - A reversal from a number that once booked the payment, and has no booking left, changes nothing.
   It isn't set against a later booking.
 - The warning of a repeated booking stays even if a later row reverses the repeat.
-- The warning of a reissued check doesn't ask when the copy or the other payment was booked. A number
-  gets none if its last booking was voided outright by another.
+- The warning of a reissued check doesn't ask when the copy or the other payment was booked. A
+  number gets none if its last booking was voided outright by another.
 - A number is a duplicate in the period where it first opens a coverage, if it does so with an `open`
   row and not a `reopen`. A reopening is listed under the number and date that began its period,
   whichever number did the work.
@@ -69,7 +69,8 @@ has to go by A's `reopen` rows, and not by who began each period.
 - A reopening that's still open is judged by what has happened so far. So a real one can turn
   clerical at a later as-of date, and a movement names no event for a clerical one.
 - Any recovery row that counts toward a verdict, even a copy or a reversal, excuses its own number's
-  reserve once that has closed again. The verdict is "recovery only" just if one changed the figures.
+  reserve once that has closed again. The verdict is "recovery only" just if one changed the
+  figures.
 - A shared recovery row keeps its own number, and may be dated after the period that it excuses has
   closed. A first report shares none, and undoing a closing begins no period to share with.
 - Links and accident dates hold at every date, even those booked after `--as-of`.

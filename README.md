@@ -138,9 +138,9 @@ date, the log is refused. That goes for recoveries as well as payments.
   sets a reserve, unless that number closes on the day that it opened, has a recovery row in the
   period and has closed again, or has just turned up as a duplicate. Any other is clerical. So is
   undoing a closing on the same day, which continues the period and restores its reserve.
-- **Coverages that are reopened together share their recovery rows.** When one number begins reopened
-  periods of several on one day, each is judged as if the others' recovery rows were its own too.
-  Nothing else is shared, so one that pays is still real.
+- **Coverages that are reopened together share their recovery rows.** When one number begins
+  reopened periods of several on one day, each is judged as if the others' recovery rows were its
+  own too. Nothing else is shared, so one that pays is still real.
 - **A payment or a recovery counts toward no verdict** if it's in a period only because other
   numbers, which are duplicates in that period, hold it open. It's still in the period's amounts.
 
@@ -156,8 +156,9 @@ The log can't settle these, so each is up to whoever prepares it or reads the fi
   Repeat the reversal, or delete the repeated row, whose line is in the warning.
 - **A check that's voided and reissued counts twice while another number has a copy of it,** even a
   closed one, since the void looks like the removal of a copy. There's a warning if, at the as-of
-  date, a number has reversed all its own bookings of a payment above zero that still counts, and has
-  another of that amount booked on that coverage. Reverse the copy too, which also ends the warning.
+  date, a number has reversed all its own bookings of a payment above zero that still counts, and
+  has another of that amount booked on that coverage. Reverse the copy too, which also ends the
+  warning.
 - **A duplicate's estimate is reserved in full** until it copies the other number's payments or
   closes. Until then, money that was paid before the estimate may be in the cost twice. Book those
   payments under the duplicate too, with the same references, or close it.
@@ -172,11 +173,13 @@ The log can't settle these, so each is up to whoever prepares it or reads the fi
   number reserved. `show` lists its estimates. If the work was real, book the recovery after the
   closing, where it still counts. That goes for all the coverages that it reopened that day.
 - **A closed coverage's share of a `--cap` can shrink,** since the coverages have to add up. Under a
-  cap of 50,000, a collision that paid 40,000 falls to 20,000 when the accident's injury pays 60,000.
-  That lowers collision's factors. Project the coverages together, or without the cap, to avoid it.
+  cap of 50,000, a collision that paid 40,000 falls to 20,000 when the accident's injury pays
+  60,000. That lowers collision's factors. Project the coverages together, or without the cap, to
+  avoid it.
 - **A coverage that recovers more than it paid can show negative payments** under a shared cap, and
   another's payments and cost can then be above the cap. If injury pays 80,000, and collision pays
-  9,000 and recovers 10,000, a cap of 50,000 shows them as 51,000 and -1,000 paid. They still add up.
+  9,000 and recovers 10,000, a cap of 50,000 shows them as 51,000 and -1,000 paid. They still add
+  up.
 
 ## What's proved
 The proofs begin with the rows that were read, and end with the figures before they're printed. They
@@ -240,7 +243,8 @@ the figures before they're capped.
 - The remedies under Limits, by an example of each.
 - That linking claims never raises their cost, if they have no refunds or recoveries.
 - That a duplicate that pays nothing new doesn't change whether a reopening is real, if it overlaps
-  just that one. One that's open across two joins them into a period with one verdict.
+  just that one. One that's open across two joins them into a period with one verdict, and one that
+  begins a period keeps it from sharing another number's recoveries (the open question in NOTES.md).
 - All printing, including the choice of a measure, the report's totals, the counts, the line of
   "others", the events beside a named claim, and the dates and numbers in the list of reopenings.
 - The list of undone closings, the claim numbers in an accident's name, finding an accident by
