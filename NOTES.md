@@ -1,19 +1,13 @@
 # Notes
 
-## Open question
-**Should a coverage share a recovery if a duplicate began its period?** Duplicate B opens injury.
-The next day A reopens collision and injury with token estimates, recovers on collision, and closes
-both unpaid. Only periods that one number began on one day share recoveries, and B began injury's.
-So it's judged alone, and is real, though without B it's clerical. If rule 3 should reach that far,
-sharing has to go by A's `reopen` rows, and not by who began each period.
-
 ## Rules that must always hold
 1. At every date, cost is payments minus recoveries plus remaining reserves, to the cent.
 2. A payment never counts twice, and merging duplicate claims never loses one. It counts while any
    number has booked it more often than it has reversed it, unless another number voids it outright.
 3. A claim reopened only to record a recovery isn't counted as renewed work, however many coverages
    it reopened that day. With no linked number at work, reopening, recording a recovery and closing
-   without paying never is, whatever was reserved.
+   without paying never is, whatever was reserved. The exception is under Limits in README.md: a
+   period that a duplicate began doesn't share the recoveries of periods that another number began.
 4. A reserve is never negative, and a closed coverage has none. A zero estimate never lowers a
    reserve that follows another number's estimate above zero.
 5. Every transaction belongs to exactly one accident, and so to one row of the table.

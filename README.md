@@ -172,6 +172,10 @@ The log can't settle these, so each is up to whoever prepares it or reads the fi
 - **A reopening that recovers money and closes without paying is clerical,** however much that
   number reserved. `show` lists its estimates. If the work was real, book the recovery after the
   closing, where it still counts. That goes for all the coverages that it reopened that day.
+- **A period that a duplicate began doesn't share the recoveries of periods that another number
+  began.** Say that duplicate B opens injury. A then reopens collision and injury with token
+  estimates, recovers on collision, and closes both unpaid. Injury's reopening counts as real. Leave
+  off the token estimate.
 - **A closed coverage's share of a `--cap` can shrink,** since the coverages have to add up. Under a
   cap of 50,000, a collision that paid 40,000 falls to 20,000 when the accident's injury pays
   60,000. That lowers collision's factors. Project the coverages together, or without the cap, to
@@ -244,7 +248,7 @@ the figures before they're capped.
 - That linking claims never raises their cost, if they have no refunds or recoveries.
 - That a duplicate that pays nothing new doesn't change whether a reopening is real, if it overlaps
   just that one. One that's open across two joins them into a period with one verdict, and one that
-  begins a period keeps it from sharing another number's recoveries (the open question in NOTES.md).
+  begins a period keeps it from sharing another number's recoveries (see Limits).
 - All printing, including the choice of a measure, the report's totals, the counts, the line of
   "others", the events beside a named claim, and the dates and numbers in the list of reopenings.
 - The list of undone closings, the claim numbers in an accident's name, finding an accident by

@@ -1,6 +1,7 @@
 // Each of README.md's limits, and then what it says to do about it.
 import ./book
-import ./helpers { day, log_text, replay }
+import ./claim_view
+import ./helpers { book_of, day, log_text, replay }
 import ./log_file
 import ./money { Money }
 import ./periods { Cause, SharedRecoveries }
@@ -62,6 +63,28 @@ test "a recovery makes an unpaid reopening clerical, unless it's booked after th
   steps = "{settled}; A reopen; A estimate 40000"
   expect verdicts("{steps}; A recovery 5 R1; A close") == [:recovery_only]
   expect verdicts("{steps}; A close, A recovery 5 R1") == [:renewed_work]
+}
+
+test "a period that a duplicate began shares no other number's recovery, so an estimate is work" {
+  rows: List<Str> = [
+    "2021-03-02,A,collision,open,,,2021-03-01",
+    "2021-03-02,A,injury,open",
+    "2021-06-01,A,collision,close",
+    "2021-06-01,A,injury,close",
+    "2022-01-31,B,injury,open,,,,A",
+    "2022-02-01,A,collision,reopen",
+    "2022-02-01,A,injury,reopen",
+    "2022-02-01,A,collision,estimate,1",
+    "2022-02-01,A,collision,recovery,500,R1",
+    "2022-02-02,A,collision,close",
+    "2022-02-02,A,injury,close",
+  ]
+  with_token = book_of(rows + ["2022-02-01,A,injury,estimate,1"], "2022-12-31")
+  expect claim_view.reopenings(with_token).lines()[1..] == [
+    "2022-01-31  B      injury     2021  real: renewed work",
+    "2022-02-01  A      collision  2021  clerical: recovery only",
+  ]
+  expect claim_view.reopenings(book_of(rows, "2022-12-31")).count("clerical") == 2
 }
 
 // What the picked coverages have paid under a cap of 50.
