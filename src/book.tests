@@ -1,7 +1,7 @@
 import random
 import ./claim_view
 import ./generated { Kind, Pick }
-import ./helpers { book_of, day, problems_in }
+import ./helpers { book_of, day, log_of, problems_in }
 import ./report_view
 import ./selection
 
@@ -71,12 +71,8 @@ fn every_order() -> List<List<Move>> {
 
 // What the moves count for, or why they're refused. The first is on line 4.
 fn outcome(kind: Kind, moves: [Move]) -> Text {
-  var rows: List<Text> = ["2021-01-01,A,glass,open,,,2021-01-01", "2021-01-01,B,glass,open,,,,A"]
-  for move in moves {
-    rows.push("2021-01-02,{move.number},glass,{kind.name},{move.amount},X")
-  }
-
-  rebuilt = book_of(rows.map(row => row[..]), "2021-12-31") catch bad {
+  steps = moves.map(move => "{move.number} {kind.name} {move.amount} X").join(", ")
+  rebuilt = rebuild(log_of("A open, B open; {steps}"), day("2021-12-31")) catch bad {
     return "{bad.problems[0].line}: {bad.problems[0].message}"
   }
 

@@ -1,15 +1,9 @@
-import ./helpers { log_text }
-import ./log_file
+import ./helpers { log_of }
 
-// Takes rows such as "A,glass,payment,100,P1", and dates them all alike.
-fn marked(rows: [Str], edit warnings: List<Remark>) -> List<Entry> {
-  dated = rows.map(row => "2021-01-01,{row}")
-  mark(log_file.parse(log_text(dated.map(row => row[..]))).transactions, edit warnings)
-}
-
-fn standings(rows: [Str]) -> Text {
+fn standings(steps: [Str]) -> Text {
+  rows = log_of(steps.join(", ")).transactions
   var warnings = List<Remark>()
-  entries = marked(rows, edit warnings) catch Remark(problem) {
+  entries = mark(rows, edit warnings) catch Remark(problem) {
     return "{problem.line}: {problem.message}"
   }
 
@@ -23,10 +17,10 @@ fn standings(rows: [Str]) -> Text {
     .join(", ")
 }
 
-const a_pays = "A,glass,payment,100,P1"
-const b_pays = "B,glass,payment,100,p1"
-const a_reverses = "A,glass,payment,-100,P1"
-const b_reverses = "B,glass,payment,-100,P1"
+const a_pays = "A payment 100 P1"
+const b_pays = "B payment 100 p1"
+const a_reverses = "A payment -100 P1"
+const b_reverses = "B payment -100 P1"
 
 test "a payment counts once, under however many numbers" {
   expect standings([a_pays, b_pays, a_pays, b_pays]) == "counted, copy of 2, repeat, repeat"
@@ -34,13 +28,11 @@ test "a payment counts once, under however many numbers" {
 
 test "nor does a copy count because of how its reference was typed" {
   typed = each("chèque-1\u{a0}", "\u{200b}chèque-1", "CHÈQUE-1", "che\u{300}que-1")
-  expect standings(["A,glass,payment,100,chèque-1", "B,glass,payment,100,{typed}"])
-    == "counted, copy of 2"
+  expect standings(["A payment 100 chèque-1", "B payment 100 {typed}"]) == "counted, copy of 2"
 }
 
 test "equal installments both count, and so does a recovery that quotes a payment's reference" {
-  expect standings([a_pays, "B,glass,payment,100,P2", "A,glass,recovery,100,P1"])
-    == "counted, counted, counted"
+  expect standings([a_pays, "B payment 100 P2", "A recovery 100 P1"]) == "counted, counted, counted"
 }
 
 test "moving a payment to the surviving claim doesn't lose it, in either order" {
@@ -63,7 +55,7 @@ test "reversing a copy that was already voided doesn't lose a later booking" {
 }
 
 test "a reference can't stand for two things" {
-  expect standings([a_pays, each("B,glass,payment,100.01,P1", "B,rental,payment,100,P1")])
+  expect standings([a_pays, each("B payment 100.01 P1", "B payment 100 P1 on rental")])
     == "3: payment P1 has another amount or coverage on line 2"
 }
 
@@ -73,11 +65,12 @@ test "correcting a double entry doesn't lose the payment, and a second reversal 
     == "counted, repeat, redundant, counted"
 }
 
-const a_reissues = "A,glass,payment,100,P9"
+const a_reissues = "A payment 100 P9"
 
-fn lines_of_reissues(rows: [Str]) -> List<Int> {
+fn lines_of_reissues(steps: [Str]) -> List<Int> {
+  rows = log_of(steps.join(", ")).transactions
   var warnings = List<Remark>()
-  _ = marked(rows, edit warnings)
+  _ = mark(rows, edit warnings)
   warnings.filter(each => each.message.contains("reissued")).map(each => each.line)
 }
 

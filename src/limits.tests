@@ -1,20 +1,11 @@
 // Each of README.md's limits, and then what it says to do about it.
 import ./book
 import ./claim_view
-import ./helpers { book_of, day, log_text, replay }
-import ./log_file
+import ./helpers { book_of, day, log_of, periods_in, replay, verdicts }
 import ./money { Money }
-import ./periods { Cause, SharedRecoveries }
 import ./selection
 
 fn cost(steps: Str) -> Money { replay(steps).balance.cost() }
-
-fn verdicts(steps: Str) -> List<Cause> {
-  periods.reopenings(replay(steps).ledger, SharedRecoveries.of([]))
-    .map(reopening => reopening.cause)
-}
-
-const settled = "A open; A payment 80 P1; A close"
 
 test "installments need references of their own" {
   expect cost("A open; A payment 5 EFT; A payment 5 EFT") == 5
@@ -34,7 +25,7 @@ test "a reissued check counts twice until its copy is reversed too" {
 }
 
 test "a duplicate's estimate is reserved in full until it copies the payments or closes" {
-  steps = "{settled}; B open; B estimate 80"
+  steps = "A open; A payment 80 P1; A close; B open; B estimate 80"
   expect cost(steps) == 160
   expect cost("{steps}; {each("B payment 80 P1", "B close")}") == 80
 }
@@ -42,9 +33,11 @@ test "a duplicate's estimate is reserved in full until it copies the payments or
 test "an unclosed duplicate keeps its estimate and hides reopenings" {
   (duplicate, work) =
     ("A open; B open; B estimate 90", "A close; A reopen; A payment 5 P1; A close")
-  expect cost("{duplicate}; {work}") == 90 and verdicts("{duplicate}; {work}") == []
+  expect cost("{duplicate}; {work}") == 90
+  expect periods_in("{duplicate}; {work}").map(period => period.cause) == [:first_report]
   expect cost("{duplicate}; B close; {work}") == 5
-  expect verdicts("{duplicate}; B close; {work}") == [:renewed_work]
+  expect periods_in("{duplicate}; B close; {work}").map(period => period.cause)
+    == [:first_report, :renewed_work]
 }
 
 test "a void lifts a reserve above its estimate, until the next one" {
@@ -54,13 +47,13 @@ test "a void lifts a reserve above its estimate, until the next one" {
 }
 
 test "reissuing a check that was voided while the coverage was closed is renewed work" {
-  expect verdicts("{settled}; A payment -80 P1; A reopen; A payment 80 P2") == [:renewed_work]
-  expect verdicts("{settled}; A reopen; A payment -80 P1; A payment 80 P2") == [:no_work]
-  expect verdicts("{settled}; A payment -80 P1; A payment 80 P2") == []
+  expect verdicts("A payment -80 P1; A reopen; A payment 80 P2") == [:renewed_work]
+  expect verdicts("A reopen; A payment -80 P1; A payment 80 P2") == [:no_work]
+  expect verdicts("A payment -80 P1; A payment 80 P2") == []
 }
 
 test "a recovery makes an unpaid reopening clerical, unless it's booked after the closing" {
-  steps = "{settled}; A reopen; A estimate 40000"
+  steps = "A reopen; A estimate 40000"
   expect verdicts("{steps}; A recovery 5 R1; A close") == [:recovery_only]
   expect verdicts("{steps}; A close, A recovery 5 R1") == [:renewed_work]
 }
@@ -88,25 +81,23 @@ test "a period that a duplicate began shares no other number's recovery, so an e
 }
 
 // What the picked coverages have paid under a cap of 50.
-fn capped_payments(picked: [Text], steps: [Str]) -> Money {
-  var rows = ["collision", "injury"].map(name => "2021-01-01,A,{name},open,,,2021-01-01")
-  for step in steps { rows.push("2021-01-02,A,{step}") }
-  log = log_file.parse(log_text(rows.map(row => row[..])))
+fn capped_payments(picked: [Text], steps: Str) -> Money {
+  log = log_of("A open on collision, A open on injury; {steps}")
   var rebuilt = book.rebuild(log, day("2021-12-31"), cap: 50)
   selection.narrow(edit rebuilt, Set.of(picked))
   rebuilt.years[0].balance_at(rebuilt.as_of).paid
 }
 
 test "a closed coverage's share of a cap can shrink" {
-  closed: List<Str> = ["collision,payment,40,P1", "collision,close", "injury,estimate,60"]
-  later = closed + ["injury,payment,60,P2"]
+  closed = "A payment 40 P1 on collision, A close on collision, A estimate 60 on injury"
+  later = "{closed}, A payment 60 P2 on injury"
   expect capped_payments(["collision"], closed) == 40
   expect capped_payments(["collision"], later) == 20
   expect capped_payments(["collision", "injury"], later) == 50
 }
 
 test "recovering more than was paid puts one share below zero, and another above the cap" {
-  steps: List<Str> = ["injury,payment,80,P1", "collision,payment,9,P2", "collision,recovery,10,R1"]
+  steps = "A payment 80 P1 on injury, A payment 9 P2 on collision, A recovery 10 R1 on collision"
   expect capped_payments(["collision"], steps) == -1
   expect capped_payments(["injury"], steps) == 51
 }

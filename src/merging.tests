@@ -1,9 +1,8 @@
 // Compares linked claims with the same claims taken apart. That needs no rule for copies, so it
 // can't share a mistake with one.
 import random
-import ./helpers { book_of, replay }
+import ./helpers { book_of, reopened_periods, replay, verdicts }
 import ./money { Balance }
-import ./periods { Reopening, SharedRecoveries }
 
 const numbers: List<Text> = ["A", "B", "C"]
 
@@ -100,18 +99,16 @@ test "all that a duplicate's copies add to reissued checks is warned of, at the 
 // A step of a reopening, and how many days after the claim was settled it comes.
 data Event { day: Int, step: Text }
 
-fn reopenings_after(events: [Event]) -> List<Reopening> {
-  days = events
+fn steps_of(events: [Event]) -> Text {
+  events
     .sorted_by(event => event.day)
     .group_by(event => event.day)
     .map((_, one_day) => one_day.map(event => event.step).join(", "))
-  ledger = replay("A open; A payment 80 P1; A close; {days.join("; ")}").ledger
-  periods.reopenings(ledger, SharedRecoveries.of([]))
-    .filter(reopening => reopening.cause is not :same_day)
+    .join("; ")
 }
 
 fn real_reopenings(events: [Event]) -> Int {
-  reopenings_after(events).count(reopening => reopening.cause is :renewed_work)
+  verdicts(steps_of(events)).count(cause => cause is :renewed_work)
 }
 
 // Takes the first step, and some of the others.
@@ -165,10 +162,8 @@ test "duplicates that only open and close turn no verdict, wherever the money mo
     scatter(edit rng, edit all, ["B open", "B close"])
     if rng.below(2) == 0 { scatter(edit rng, edit all, ["C open", "C close"]) }
     expect real_reopenings(all) == real_reopenings(own)
-    for reopening in reopenings_after(all) {
-      if reopening.number == "A" {
-        expect reopenings_after(own).map(each => each.cause) == [reopening.cause]
-      }
+    for period in reopened_periods(steps_of(all)) {
+      if period.number == "A" { expect verdicts(steps_of(own)) == [period.cause] }
     }
   }
 }

@@ -1,13 +1,4 @@
-import ./helpers { day, replay }
-
-// The causes of the reopenings that follow an ordinary settled claim.
-fn causes(steps: Str) -> List<Cause> {
-  all = find(
-    replay("A open; A estimate 90; A payment 80 P1; A close; {steps}").ledger,
-    SharedRecoveries {},
-  )
-  all[1..].map(period => period.cause)
-}
+import ./helpers { day, periods_in, verdicts }
 
 test "a new payment or a new reserve is renewed work" {
   steps = each(
@@ -20,7 +11,7 @@ test "a new payment or a new reserve is renewed work" {
     "B reopen; B estimate 5",
     "A open; A estimate 5",
   )
-  expect causes(steps) == [:renewed_work]
+  expect verdicts(steps) == [:renewed_work]
 }
 
 test "a recovery alone is not" {
@@ -31,7 +22,7 @@ test "a recovery alone is not" {
     "A payment 5 P2; A reopen; A recovery 50 R1; A close; A payment 5 P3",
     "A reopen; A recovery 50 R1; B payment 80 P1; A close",
   )
-  expect causes(steps) == [:recovery_only]
+  expect verdicts(steps) == [:recovery_only]
 }
 
 test "nor is a recovery with a reserve of any size, once its number has closed" {
@@ -41,17 +32,17 @@ test "nor is a recovery with a reserve of any size, once its number has closed" 
     "A reopen; A recovery 50 R1; A estimate {amount}; A close, A reopen; A close",
     "A reopen; A estimate {amount}; B open; A recovery 50 R1; A close",
   )
-  expect causes(steps) == [:recovery_only]
+  expect verdicts(steps) == [:recovery_only]
 }
 
 test "nor is a reissued check, or nothing at all" {
   steps =
     each("A reopen; A payment -80 P1; A payment 80 P2; A close", "A reopen; A close", "A reopen")
-  expect causes(steps) == [:no_work]
+  expect verdicts(steps) == [:no_work]
 }
 
 test "nor is a duplicate that turns up late" {
-  expect causes("B open; B estimate 90; B payment 80 P1; B close") == [:duplicate]
+  expect verdicts("B open; B estimate 90; B payment 80 P1; B close") == [:duplicate]
 }
 
 test "a duplicate doesn't turn a reopening for a recovery into renewed work" {
@@ -60,21 +51,21 @@ test "a duplicate doesn't turn a reopening for a recovery into renewed work" {
     "A reopen; A recovery 50 R1; A close, B open; B estimate 90; B close",
     "A reopen, A estimate 1, A recovery 50 R1, B open, A close; B close",
   )
-  expect causes(steps) == [:recovery_only]
+  expect verdicts(steps) == [:recovery_only]
 }
 
 test "nor does it hide a real reopening" {
-  expect causes("B open; A reopen; A estimate 40000; B close") == [:renewed_work]
+  expect verdicts("B open; A reopen; A estimate 40000; B close") == [:renewed_work]
 }
 
 test "money counts for nothing if it's in the period only because of other duplicates" {
-  expect causes("A reopen; A estimate {each(1, 40000)}; B open; A close; A recovery 50 R1")
+  expect verdicts("A reopen; A estimate {each(1, 40000)}; B open; A close; A recovery 50 R1")
     == [:renewed_work]
-  expect causes("A reopen; A payment 5 P2; B open; A close; A payment -5 P2") == [:renewed_work]
-  expect causes("A reopen; B open; A close; A recovery 50 R1") == [:no_work]
-  expect causes("A reopen; A close, A payment 5 P2, B open") == [:no_work]
-  expect causes("B open; A payment 5 P2") == [:duplicate]
-  expect causes("B open, C open; B close; B payment 5 P2") == [:duplicate]
+  expect verdicts("A reopen; A payment 5 P2; B open; A close; A payment -5 P2") == [:renewed_work]
+  expect verdicts("A reopen; B open; A close; A recovery 50 R1") == [:no_work]
+  expect verdicts("A reopen; A close, A payment 5 P2, B open") == [:no_work]
+  expect verdicts("B open; A payment 5 P2") == [:duplicate]
+  expect verdicts("B open, C open; B close; B payment 5 P2") == [:duplicate]
 }
 
 test "it counts if its own number or an original holds the period open, or undoes its closing" {
@@ -85,7 +76,7 @@ test "it counts if its own number or an original holds the period open, or undoe
     "A reopen; B open; A close, A payment 5 P2, C reopen",
     "B open, C open; B close, B payment 5 P2, B reopen",
   )
-  expect causes(steps) == [:renewed_work]
+  expect verdicts(steps) == [:renewed_work]
 }
 
 test "a reserve is real despite a recovery while its number is open, or if that isn't its own" {
@@ -96,27 +87,25 @@ test "a reserve is real despite a recovery while its number is open, or if that 
     "A reopen; A estimate 1; B recovery 50 R1; A close",
     "A recovery 50 R1; A reopen; A estimate 1; A close; A recovery 5 R2",
   )
-  expect causes(steps) == [:renewed_work]
+  expect verdicts(steps) == [:renewed_work]
 }
 
 test "a recovery row excuses a reserve even if it's a copy" {
-  expect causes("B recovery 50 R1; A reopen; A estimate 1; A recovery 50 R1; A close") == [:no_work]
+  expect verdicts("B recovery 50 R1; A reopen; A estimate 1; A recovery 50 R1; A close")
+    == [:no_work]
 }
 
 test "a number that has had the coverage open is no duplicate, however it first appeared" {
   first = each("open", "reopen")
-  expect causes("B {first}; B close; B open; B estimate 5").last() == some(:renewed_work)
+  expect verdicts("B {first}; B close; B open; B estimate 5").last() == some(:renewed_work)
 }
 
 test "work after an undone closing belongs to the period that it continues" {
-  expect causes("A reopen; A close, A reopen; A payment 5 P2") == [:renewed_work]
+  expect verdicts("A reopen; A close, A reopen; A payment 5 P2") == [:renewed_work]
 }
 
 test "overlapping claims and undone closings make one period" {
-  found = find(
-    replay("A open; B open; A close; B close, B reopen; B payment 7 P1; B close; B close").ledger,
-    SharedRecoveries {},
-  )
+  found = periods_in("A open; B open; A close; B close, B reopen; B payment 7 P1; B close; B close")
   expect found == [
     Period {
       number: "A",
