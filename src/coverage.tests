@@ -30,7 +30,7 @@ test "a reopening doesn't bring back the old reserve" {
   expect reserves("A open; A estimate 100; A close; A reopen") == [0, 100, 0, 0]
 }
 
-test "a closing that's undone the same day does" {
+test "undoing a closing on the same day brings back the reserve" {
   expect reserves("A open; A estimate 100; A close, A reopen") == [0, 100, 0, 100]
   expect reserves("A open; A estimate 100; A close; A close, A reopen") == [0, 100, 0, 0, 0]
 }
@@ -70,14 +70,14 @@ test "a copied payment comes off the reserve once, whenever the duplicate estima
   expect reserves("A open; A payment 30 P1; A estimate 70; B payment 30 P1") == [0, 0, 70, 70]
 }
 
-test "so does the copy of a payment that was voided and booked again" {
+test "the copy of a payment that was voided and booked again comes off the reserve once" {
   void = each("A payment -30 P1", "B payment -30 P1")
   steps =
     "A open, B open; B payment 30 P1; {void}; A payment 30 P1; B estimate 100; B payment 30 P1"
   expect replay(steps).balance == Balance { paid: 30, reserve: 70 }
 }
 
-test "but a copy that's reversed and booked again doesn't come off twice" {
+test "a copy that's reversed and booked again doesn't come off the reserve twice" {
   expect reserves(
     "A open, B open; A payment 30 P1; B estimate 100; B payment 30 P1; B payment -30 P1; B payment 30 P1"
   ) == [0, 0, 0, 100, 70, 70, 70]
@@ -99,7 +99,7 @@ test "a void adds nothing to an estimate that its payment never came off" {
     == [0, 0, 0, 100, 100]
 }
 
-test "but a claim's own check can be voided and reissued after an estimate" {
+test "a claim's own check can be voided and reissued after an estimate" {
   voider = each("A", "B")
   expect reserves(
     "A open; A payment 30 P1; A estimate 70; {voider} payment -30 P1; A payment 30 P2"

@@ -26,7 +26,7 @@ test "a payment counts once, under however many numbers" {
   expect standings([a_pays, b_pays, a_pays, b_pays]) == "counted, copy of 2, repeat, repeat"
 }
 
-test "nor does a copy count because of how its reference was typed" {
+test "a copy is known however its reference was typed" {
   typed = each("chèque-1\u{a0}", "\u{200b}chèque-1", "CHÈQUE-1", "che\u{300}que-1")
   expect standings(["A payment 100 chèque-1", "B payment 100 {typed}"]) == "counted, copy of 2"
 }

@@ -162,7 +162,7 @@ test "broken CSV is refused" {
   expect problems("") == ["1: the header lacks {header.replace(",", ", ")}"]
 }
 
-test "so is a lone CR that isn't padding" {
+test "a lone CR that isn't padding is refused" {
   refused = "a CR isn't followed by an LF"
   expect problems(log_text(["2021-01-01,A,gl\rass,open"])) == ["2: {refused}"]
   (more, end) = (each("", ","), each("", "\r", "\r\n"))

@@ -34,7 +34,7 @@ test "table shows cost by accident year and age" with scenarios {
   )
 }
 
-test "a part of a year is marked" with scenarios {
+test "table marks a part of a year with a star" with scenarios {
   with_tool(
     () => expect_output(
       "table log.csv --as-of 2022-06-30 --measure reserve",
@@ -58,7 +58,7 @@ test "table reads standard input and writes CSV" with scenarios {
   })
 }
 
-test "CSV has no star for a part of a year, so it comes with a warning" with scenarios {
+test "a CSV table has no star for a part of a year, so it comes with a warning" with scenarios {
   with_tool(() => {
     expect run_command("table log.csv --csv --as-of 2022-01-10") == CommandResult {
       stdout: "Year,12,24\n2021,19450.25,19450.25\n",
@@ -136,7 +136,7 @@ test "show finds an accident by any of its numbers" with scenarios {
   with_tool(() => expect_output("show log.csv a-107", expected))
 }
 
-test "reopenings gives each a verdict" with scenarios {
+test "reopenings lists each reopening with its verdict" with scenarios {
   expected = """
     Reopened    Claim  Coverage   Year  Verdict
     2022-02-07  A-100  collision  2021  clerical: recovery only
@@ -192,7 +192,7 @@ test "report names the claims behind each large movement" with scenarios {
   with_tool(() => expect_output("report log.csv", expected))
 }
 
-test "the claims that aren't named are added up" with scenarios {
+test "report adds up the claims that a movement doesn't name" with scenarios {
   ending = """
     A-100+A-107    0.00   3,100.00     0.00  -3,100.00
     1 other      420.00       0.00     0.00     420.00
@@ -271,7 +271,7 @@ test "a reversal takes back one booking of a payment or a recovery" with scenari
   })
 }
 
-test "it takes back only its own number's, unless that number never booked it" with scenarios {
+test "a reversal spares other numbers' bookings, unless its own never booked one" with scenarios {
   rows: List<Str> = [
     "2021-03-01,A,collision,open,,,2021-03-01",
     "2021-03-02,B,collision,open,,,,A",
@@ -339,7 +339,8 @@ test "installments under one reference count once, with a warning for each repea
   })
 }
 
-test "there's none for a first copy, a booking after a void, or a later row" with scenarios {
+test "no repeat is warned of for a first copy, a booking after a void, or a row after --as-of"
+    with scenarios {
   rows: List<Str> = [
     "2021-03-01,A,glass,open,,,2021-03-01",
     "2021-03-02,A,glass,recovery,5,R1",
@@ -603,7 +604,7 @@ test "a report has the figures, counts and events of the picked coverages alone"
   with_tool(() => expect_output("report coverages.csv --coverage injury", expected))
 }
 
-test "so has the list of reopenings" with scenarios {
+test "reopenings lists those of the picked coverages alone" with scenarios {
   expected = """
     Coverages: collision, glass
     Reopened    Claim  Coverage   Year  Verdict
@@ -631,7 +632,7 @@ test "a coverage that matches nothing gives no figures, and show takes none" wit
   })
 }
 
-test "the other coverages still give links, dates, warnings and problems" with scenarios {
+test "coverages that aren't picked still give links, dates, warnings and problems" with scenarios {
   log = log_text([
     "2021-01-05,A,glass,open,,,2020-12-31,B",
     "2021-01-06,B,injury,open",
@@ -675,7 +676,7 @@ test "project prints the factors and the projection" with scenarios {
   with_tool(() => expect_output("project coverages.csv", expected))
 }
 
-test "its CSV has the projection alone" with scenarios {
+test "project --csv prints the projection without the factors" with scenarios {
   expected = """
     Year,Age,Net paid,Reserve,Cost,Factor,Ultimate,IBNR
     2021,36,4400.00,0.00,4400.00,1.0500,4620.00,220.00
@@ -691,7 +692,7 @@ test "its CSV has the projection alone" with scenarios {
   )
 }
 
-test "a part of a year is compared with the same part of the others" with scenarios {
+test "project compares a part of a year with the same part of the other years" with scenarios {
   log = log_text([
     "2022-02-28,A,collision,open,,,2022-02-28",
     "2022-02-28,A,collision,estimate,1000.00",
@@ -903,7 +904,8 @@ test "a capped report has the totals and the movements of the capped figures" wi
   expect_output_for(catastrophe, "report log.csv --cap 50000", expected)
 }
 
-test "a capped projection has their factors, and names its cap after its coverages" with scenarios {
+test "a capped projection has the capped figures' factors, and names its cap after its coverages"
+    with scenarios {
   expected = """
     Coverages: injury
     Cap per accident: 50,000.00
@@ -930,7 +932,7 @@ test "linked claims have one cap, and can fall back under it" with scenarios {
   expect_output_for(large_recovery, "table log.csv {options} --csv", "Year,12,24,36\n2021,{cells}")
 }
 
-test "an ultimate isn't capped again" with scenarios {
+test "an ultimate that's projected from capped figures isn't capped again" with scenarios {
   expected = """
     Year,Age,Net paid,Reserve,Cost,Factor,Ultimate,IBNR
     2021,18,50000.00,0.00,50000.00,1.1000,55000.00,5000.00

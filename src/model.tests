@@ -243,7 +243,7 @@ test "every cell of a long log matches the model" {
   }
 }
 
-test "so does one payment that's copied, reversed and booked again, between estimates" {
+test "a payment that's copied, reversed and booked again between estimates matches the model" {
   for seed in 0..1000 { expect_cells(generated.one_payment_draft(seed), as_of: 7) }
 }
 
@@ -320,7 +320,7 @@ test "each cell is the sum of that cell over the coverages, picked one at a time
   }
 }
 
-fn model_warnings(cases: [Case]) -> List<Text> {
+fn repeat_warnings(cases: [Case]) -> List<Text> {
   var warnings = List<Text>()
   for state in cases.flat_map(case => case.covers.flat_map(states => states)) {
     step = state.step
@@ -340,7 +340,7 @@ test "each row that repeats its number's own booking gets a warning, and no othe
       (history, as_of) = (draft.history(), 7 - seed % 5)
       warnings = book_for(history, as_of).warnings.map(warning => warning.message)
       expect warnings.filter(message => message.contains("booked")).sorted()
-        == model_warnings(cases_of(history, as_of))
+        == repeat_warnings(cases_of(history, as_of))
     }
   }
 }
@@ -419,7 +419,7 @@ test "rows in any order never cause a panic" (draft: Draft, are_opened: Bool) {
 
 const example: [u8] = embed "../examples/log.csv"
 
-test "nor does a damaged log" (position: u16, new_byte: u8?) {
+test "a damaged log never causes a panic" (position: u16, new_byte: u8?) {
   var bytes = copy example
   at = Int(position) % bytes.size
   if new_byte is some(byte) { bytes[at] = byte } else { bytes.truncate(at) }

@@ -14,7 +14,7 @@ test "a new payment or a new reserve is renewed work" {
   expect verdicts(steps) == [:renewed_work]
 }
 
-test "a recovery alone is not" {
+test "a recovery alone isn't renewed work" {
   steps = each(
     "A reopen; A recovery 50 R1; A close",
     "A reopen; A estimate 0; A recovery 50 R1",
@@ -25,7 +25,7 @@ test "a recovery alone is not" {
   expect verdicts(steps) == [:recovery_only]
 }
 
-test "nor is a recovery with a reserve of any size, once its number has closed" {
+test "a recovery with a reserve of any size isn't renewed work, once its number has closed" {
   amount = each(1, 40000)
   steps = each(
     "A reopen, A estimate {amount}, A recovery 50 R1; A close",
@@ -35,13 +35,13 @@ test "nor is a recovery with a reserve of any size, once its number has closed" 
   expect verdicts(steps) == [:recovery_only]
 }
 
-test "nor is a reissued check, or nothing at all" {
+test "reissuing a check, or doing nothing at all, isn't renewed work" {
   steps =
     each("A reopen; A payment -80 P1; A payment 80 P2; A close", "A reopen; A close", "A reopen")
   expect verdicts(steps) == [:no_work]
 }
 
-test "nor is a duplicate that turns up late" {
+test "a duplicate that turns up late isn't renewed work" {
   expect verdicts("B open; B estimate 90; B payment 80 P1; B close") == [:duplicate]
 }
 
@@ -54,7 +54,7 @@ test "a duplicate doesn't turn a reopening for a recovery into renewed work" {
   expect verdicts(steps) == [:recovery_only]
 }
 
-test "nor does it hide a real reopening" {
+test "a duplicate doesn't hide a real reopening" {
   expect verdicts("B open; A reopen; A estimate 40000; B close") == [:renewed_work]
 }
 
@@ -68,7 +68,7 @@ test "money counts for nothing if it's in the period only because of other dupli
   expect verdicts("B open, C open; B close; B payment 5 P2") == [:duplicate]
 }
 
-test "it counts if its own number or an original holds the period open, or undoes its closing" {
+test "money counts if its own number or an original holds the period open, or undoes its closing" {
   steps = each(
     "A reopen; B open, C open; A close; B payment 5 P2",
     "A reopen; B open, C reopen; A close; A payment 5 P2",

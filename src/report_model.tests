@@ -319,21 +319,21 @@ test "periods, reopenings and the report match the model" (draft: Draft, wanted:
   expect_output(draft, wanted)
 }
 
-test "so do those of a long log" {
+test "a long log's periods, reopenings and report match the model" {
   for seed in 0..400 {
     wanted = Wanted { as_of: 7 - seed % 5, is_share: seed % 4 < 2, top: seed % 3 }
     expect_output(generated.long_draft(seed), wanted)
   }
 }
 
-test "and so do they under a cap" {
+test "a long log's periods, reopenings and report match the model under a cap" {
   for seed in 0..400 {
     wanted = Wanted { as_of: 7 - seed % 5, is_share: seed % 4 < 2, top: seed % 3 }
     expect_output(generated.long_draft(seed), wanted, model.caps[seed % model.caps.size])
   }
 }
 
-test "and those of linked claims that keep reopening both coverages" {
+test "linked claims that keep reopening both coverages match the model" {
   for seed in 0..600 {
     expect_output(generated.reopening_draft(seed), Wanted {
       as_of: 7 - seed % 3,
