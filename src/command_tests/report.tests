@@ -1,0 +1,54 @@
+// The `report` command.
+import server/scenarios { run_command }
+import ./tool { expect_output, with_tool }
+
+test "report names the claims behind each large movement" with scenarios {
+  expected = """
+    Cost by accident year and age in months, as of 2023-12-31
+    Year         12          24          36
+    2021  19,450.25   16,770.25   56,770.25
+    2022  25,230.50   24,730.50
+    2023   6,500.00
+
+    Where each year stands
+    Year        Paid  Recovered    Reserve       Cost
+    2021   28,870.25   3,100.00  31,000.00  56,770.25
+    2022   24,730.50       0.00       0.00  24,730.50
+    2023    2,000.00       0.00   4,500.00   6,500.00
+    Total  55,600.75   3,100.00  35,500.00  88,000.75
+
+    Counts
+    Year  Accidents  Claim numbers  Open coverages  Real reopenings  Clerical  Duplicate rows
+    2021          3              4               1                1         1               1
+    2022          1              1               0                0         1               0
+    2023          1              1               1                0         0               0
+
+    Movements of 10% or more
+
+    2021, age 12 to 24: cost went from 19,450.25 to 16,770.25
+    Claim          Paid  Recovered  Reserve       Cost
+    A-100+A-107    0.00   3,100.00     0.00  -3,100.00
+    A-160        420.00       0.00     0.00     420.00  glass reported, glass closed
+    Change       420.00   3,100.00     0.00  -2,680.00
+
+    2021, age 24 to 36: cost went from 16,770.25 to 56,770.25
+    Claim       Paid  Recovered    Reserve       Cost
+    A-131   9,000.00       0.00  31,000.00  40,000.00  injury reopened
+    Change  9,000.00       0.00  31,000.00  40,000.00
+    """
+  with_tool(() => expect_output("report log.csv", expected))
+}
+
+test "report adds up the claims that a movement doesn't name" with scenarios {
+  ending = """
+    A-100+A-107    0.00   3,100.00     0.00  -3,100.00
+    1 other      420.00       0.00     0.00     420.00
+    Change       420.00   3,100.00     0.00  -2,680.00
+    """
+  with_tool(() => {
+    expect run_command("report log.csv --top 1 --large 2000 --as-of 2022-06-30").stdout
+      .ends_with("{ending}\n")
+    expect run_command("report log.csv --large 300%").stdout
+      .ends_with("\nNo movements of 300% or more.\n")
+  })
+}
