@@ -2,7 +2,7 @@
 import unicode
 import server/scenarios { CommandResult, run_command, write_file }
 import ./helpers { header, log_text }
-import ./command_tests/tool { csv_of, example, with_tool }
+import ./command_tests/tool { csv_of, example, expect_output, with_tool }
 
 test "a log may be empty" with scenarios {
   with_tool(() => {
@@ -129,5 +129,29 @@ test "no year in the log or the options gives a table of more than 150 ages" (
   with_tool(() => {
     (heading, _) = run_command("table - --csv{option}", input: log).stdout.cut('\n')
     expect heading.count(",") <= 150
+  })
+}
+
+test "a log may have its columns in any order, a quoted note and a stray CR" with scenarios {
+  log = "Claim,note,date,type,coverage,reference,amount,linked_claim,accident_date\r\n"
+    + "A,\"called, said \"\"soon\"\"\",2023-03-02,open,glass,,,,2023-03-01\r\n"
+    + "A,,2023-04-01,payment,glass,CHK-1,900,,\r\n"
+    + "B,,2023-12-31,payment,Glass,chk-1\r,900,a,\r\n"
+  with_tool(() => {
+    write_file("log.csv", log)
+    expect_output("table log.csv --measure paid --csv", "Year,12\n2023,900.00")
+  })
+}
+
+test "a filler in the column of links gives no figures" with scenarios {
+  rows: List<Str> = [
+    "2021-03-02,A,glass,open,,,2021-03-01,N/A",
+    "2021-04-02,B,glass,open,,,2021-04-01,N/A",
+  ]
+  with_tool(() => {
+    expect run_command("table -", input: log_text(rows)) == CommandResult {
+      exit_code: 1,
+      stderr: "claims: line 2: several claims link to N/A, which isn't in the log\n",
+    }
   })
 }

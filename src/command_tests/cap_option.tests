@@ -187,3 +187,19 @@ test "show and reopenings take no cap" with scenarios {
     expect ran.exit_code == 2 and ran.stdout == "" and ran.stderr.contains("--cap")
   })
 }
+
+test "a closed coverage's share of the cap falls when another pays, and not before" with scenarios {
+  rows: List<Str> = [
+    "2021-03-02,A,collision,open,,,2021-03-01",
+    "2021-04-01,A,collision,payment,30000,P1",
+    "2021-04-02,A,collision,close",
+    "2022-03-01,B,injury,open,,,,A",
+    "2022-03-01,B,injury,estimate,90000",
+    "2023-12-31,B,injury,payment,90000,P2",
+  ]
+  expected = """
+    Year,12,24,36
+    2021,30000.00,30000.00,12500.00
+    """
+  expect_output_for(rows, "table log.csv --cap 50000 --coverage collision --csv", expected)
+}

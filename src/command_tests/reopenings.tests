@@ -1,7 +1,7 @@
 // The `reopenings` command.
 import server/scenarios { CommandResult, run_command }
 import /src/helpers { log_text }
-import ./tool { expect_output, with_tool }
+import ./tool { expect_output, expect_output_for, with_tool }
 
 test "reopenings lists each reopening with its verdict" with scenarios {
   expected = """
@@ -125,4 +125,40 @@ test "a duplicate that only opens and closes turns no verdict" with scenarios {
     expect run_command("show - A", input: late_payment).stdout
       .contains("2023-07-31  2023-08-10  75.00     500.00  clerical: recovery only")
   })
+}
+
+test "one accident's reopenings can have every verdict" with scenarios {
+  rows: List<Str> = [
+    "2021-03-02,A,collision,open,,,2021-03-01",
+    "2021-03-02,A,injury,open",
+    "2021-03-02,A,glass,open",
+    "2021-06-01,A,collision,close",
+    "2021-06-01,A,injury,close",
+    "2021-06-01,A,glass,close",
+    "2022-01-31,B,injury,open,,,,A",
+    "2022-01-31,B,glass,open",
+    "2022-02-01,A,collision,reopen",
+    "2022-02-01,A,injury,reopen",
+    "2022-02-01,A,glass,reopen",
+    "2022-02-01,A,collision,estimate,1",
+    "2022-02-01,A,injury,estimate,1",
+    "2022-02-01,A,collision,recovery,500,R1",
+    "2022-02-02,A,collision,close",
+    "2022-02-02,A,injury,close",
+    "2022-02-02,A,glass,close",
+    "2022-02-03,B,injury,close",
+    "2022-02-03,B,glass,close",
+    "2023-03-01,A,collision,reopen",
+    "2023-03-02,A,collision,close",
+    "2023-03-02,A,collision,reopen",
+  ]
+  expected = """
+    Reopened    Claim  Coverage   Year  Verdict
+    2022-01-31  B      glass      2021  clerical: duplicate claim number
+    2022-01-31  B      injury     2021  real: renewed work
+    2022-02-01  A      collision  2021  clerical: recovery only
+    2023-03-01  A      collision  2021  clerical: no new payment or reserve
+    2023-03-02  A      collision  2021  clerical: closing undone the same day
+    """
+  expect_output_for(rows, "reopenings log.csv", expected)
 }

@@ -1,6 +1,6 @@
 // The `report` command.
 import server/scenarios { run_command }
-import ./tool { expect_output, with_tool }
+import ./tool { expect_output, expect_output_for, with_tool }
 
 test "report names the claims behind each large movement" with scenarios {
   expected = """
@@ -51,4 +51,43 @@ test "report adds up the claims that a movement doesn't name" with scenarios {
     expect run_command("report log.csv --large 300%").stdout
       .ends_with("\nNo movements of 300% or more.\n")
   })
+}
+
+test "report names a large rise and a large fall, whatever --top is" with scenarios {
+  rows: List<Str> = [
+    "2021-03-02,A,glass,open,,,2021-03-01",
+    "2021-03-02,A,glass,estimate,100",
+    "2021-03-02,B,glass,open,,,2021-03-01",
+    "2021-03-02,B,glass,estimate,300",
+    "2021-03-02,C,glass,open,,,2021-03-01",
+    "2021-03-02,D,glass,open,,,2021-03-01",
+    "2022-02-01,A,glass,estimate,500",
+    "2022-02-01,B,glass,close",
+    "2022-02-01,C,glass,payment,20,P1",
+    "2022-12-31,D,glass,recovery,5,R1",
+  ]
+  expected = """
+    Cost by accident year and age in months, as of 2022-12-31
+    Year      12       24
+    2021  400.00   515.00
+
+    Where each year stands
+    Year    Paid  Recovered  Reserve    Cost
+    2021   20.00       5.00   500.00  515.00
+    Total  20.00       5.00   500.00  515.00
+
+    Counts
+    Year  Accidents  Claim numbers  Open coverages  Real reopenings  Clerical  Duplicate rows
+    2021          4              4               3                0         0               0
+
+    Movements of 300.00 or more
+
+    2021, age 12 to 24: cost went from 400.00 to 515.00
+    Claim      Paid  Recovered  Reserve     Cost
+    A          0.00       0.00   400.00   400.00
+    B          0.00       0.00  -300.00  -300.00  glass closed
+    2 others  20.00       5.00     0.00    15.00
+    Change    20.00       5.00   100.00   115.00
+    """
+  expect_output_for(rows, "report log.csv --large 300 --top 1", expected)
 }

@@ -60,3 +60,23 @@ test "every table says when it's valued early, and only then" with scenarios {
     expect (ran.stdout + ran.stderr).contains("at {date}, before") == (date != "2022-12-31")
   })
 }
+
+test "without --as-of, table ends on the log's last date" with scenarios {
+  rows: List<Str> = [
+    "2021-03-02,A,glass,open,,,2021-03-01",
+    "2021-03-02,A,glass,estimate,500",
+    "2022-03-01,A,glass,payment,650,P1",
+    "2022-06-30,C,injury,open,,,2022-06-01",
+    "2022-06-30,C,injury,estimate,900",
+  ]
+  expected = """
+    Cost by accident year and age in months, as of 2022-06-30
+    Year      12       24
+    2021  500.00   650.00*
+    2022  900.00*
+    * Valued at 2022-06-30, before the year reached this age.
+    """
+  with_tool(() => {
+    expect run_command("table -", input: log_text(rows)) == CommandResult { stdout: "{expected}\n" }
+  })
+}
