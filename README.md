@@ -149,9 +149,21 @@ NOTES.md has the finer rules.
 ## Limits
 The log can't settle these, so each is up to whoever prepares it or reads the figures.
 
+### Exporting the log
+- **A stray late row, or an `--as-of` after the log ends, can lower IBNR,** since the empty years
+  pass for years without growth. Give the log's true end as `--as-of`.
+- **A negative recovery raises the cost.** Write recoveries as positive amounts.
+- **Claim numbers or references that a spreadsheet has rounded can merge,** as when two are both
+  written `2.02301E+11`. Export them as text.
+- **Bare quotes in an ignored column can swallow rows,** since all that's between two ditto marks is
+  read as one cell. Drop that column.
+
+### Payments
 - **Installments need references of their own.** Equal payments under one reference, such as `EFT`,
   count once, with a warning only if one claim number booked them both. Number them, as `EFT-1` and
   `EFT-2`.
+- **A reversal under a reference of its own is a refund.** So one that's meant to remove a copy
+  cancels the payment itself. Give it its payment's reference.
 - **A row that an export repeats needs its reversal repeated too,** or the payment still counts.
   Repeat the reversal, or delete the repeated row, whose line is in the warning.
 - **A check that's voided and reissued counts twice while another number has a copy of it,** even a
@@ -159,6 +171,11 @@ The log can't settle these, so each is up to whoever prepares it or reads the fi
   date, a number has reversed all its own bookings of a payment above zero that still counts, and
   has another of that amount booked on that coverage. Reverse the copy too, which also ends the
   warning.
+
+### Reserves
+- **Moving a claim between numbers can lose its reserve.** A duplicate's token estimate replaces the
+  real one, a payment that it copies afterwards comes off its estimate, and closing the only number
+  with an estimate leaves no reserve. Estimate last under the surviving number.
 - **A duplicate's estimate is reserved in full** until it copies the other number's payments or
   closes. Until then, money that was paid before the estimate may be in the cost twice. Book those
   payments under the duplicate too, with the same references, or close it.
@@ -167,8 +184,12 @@ The log can't settle these, so each is up to whoever prepares it or reads the fi
 - **A void can lift a reserve above its estimate,** since the check may be reissued. A payment of
   900, an estimate of 50 and a void leave 950. If it won't be reissued, estimate again after the
   void.
+
+### Reopenings
 - **Reissuing a check that was voided while the coverage was closed counts as renewed work.** Book
   the void after the `reopen` row, or book the new check without reopening.
+- **A refund offsets a reopening's payments, and can make it clerical.** Book an old bill's refund
+  after the closing.
 - **A reopening that recovers money and closes without paying is clerical,** however much that
   number reserved. `show` lists its estimates. If the work was real, book the recovery after the
   closing, where it still counts. That goes for all the coverages that it reopened that day.
@@ -176,6 +197,8 @@ The log can't settle these, so each is up to whoever prepares it or reads the fi
   began.** Say that duplicate B opens injury. A then reopens collision and injury with token
   estimates, recovers on collision, and closes both unpaid. Injury's reopening counts as real. Leave
   off the token estimate.
+
+### A shared cap
 - **A closed coverage's share of a `--cap` can shrink,** since the coverages have to add up. Under a
   cap of 50,000, a collision that paid 40,000 falls to 20,000 when the accident's injury pays
   60,000. That lowers collision's factors. Project the coverages together, or without the cap, to

@@ -1,15 +1,70 @@
 // Each of README.md's limits, and then what it says to do about it.
+import server/scenarios { run_command }
 import ./book
 import ./claim_view
-import ./helpers { book_of, day, log_of, periods_in, replay, verdicts }
+import ./command_tests/tool { coverages, csv_of, with_tool }
+import ./helpers { book_of, day, header, log_of, log_text, periods_in, replay, verdicts }
 import ./money { Money }
 import ./selection
 
 fn cost(steps: Str) -> Money { replay(steps).balance.cost() }
 
+test "a stray late row or a late --as-of lowers IBNR, unless the log's true end is given"
+    with scenarios {
+  stray = "{coverages}2026-12-31,F,collision,open,,,2023-06-01,\n"
+  (log, option, ibnr) = each(
+    (coverages, "", "3457.14"),
+    (coverages, "--as-of 2024-12-31", "200.00"),
+    (stray[..], "", "0.00"),
+    (stray[..], "--as-of 2023-12-31", "3457.14"),
+  )
+  with_tool(() => {
+    expect run_command("project - --csv {option}", input: log).stdout.ends_with(",{ibnr}\n")
+  })
+}
+
+test "a negative recovery raises the cost" {
+  expect cost("A open; A payment 90 P1; A recovery -30 R1") == 120
+  expect cost("A open; A payment 90 P1; A recovery 30 R1") == 60
+}
+
+test "claim numbers that a spreadsheet has rounded merge" with scenarios {
+  (one, other, cell) =
+    each(("2.02301E+11", "2.02301E+11", "30.00"), ("202301000001", "202301000002", "110.00"))
+  with_tool(() => {
+    ran = csv_of("cost", [
+      "2023-03-02,{one},glass,open,,,2023-03-01",
+      "2023-03-02,{one},glass,estimate,80",
+      "2023-03-02,{other},glass,open,,,2023-03-01",
+      "2023-03-02,{other},glass,estimate,30",
+    ])
+    expect ran.stdout == "Year,12\n2023,{cell}\n"
+  })
+}
+
+test "references that a spreadsheet has rounded merge" {
+  expect cost("A open; A payment 5 2.02301E+11; A payment 5 2.02301E+11") == 5
+  expect cost("A open; A payment 5 202301000001; A payment 5 202301000002") == 10
+}
+
+test "bare quotes in an ignored column swallow a row, until the column is dropped" with scenarios {
+  rows: List<Str> = ["2023-03-02,A,glass,open,,,2023-03-01,", "2023-03-02,A,glass,payment,9,P1,,"]
+  with_dittos = "{header},note\n" + rows.map(row => "{row},\"\n").join("")
+  with_tool(() => {
+    expect run_command("table - --csv", input: with_dittos).stdout == "Year,12\n2023,0.00\n"
+    expect run_command("table - --csv", input: log_text(rows)).stdout == "Year,12\n2023,9.00\n"
+  })
+}
+
 test "installments need references of their own" {
   expect cost("A open; A payment 5 EFT; A payment 5 EFT") == 5
   expect cost("A open; A payment 5 EFT-1; A payment 5 EFT-2") == 10
+}
+
+test "a reversal under a reference of its own is a refund" {
+  steps = "A open, B open; A payment 9 P1, B payment 9 P1"
+  expect cost("{steps}; B payment -9 REV-1") == 0
+  expect cost("{steps}; B payment -9 P1") == 9
 }
 
 test "a repeated row needs its reversal repeated" {
@@ -22,6 +77,17 @@ test "a reissued check counts twice until its copy is reversed too" {
   steps = "A open, B open; A payment 9 P1, B payment 9 P1; B close; A payment -9 P1, A payment 9 P9"
   expect cost(steps) == 18
   expect cost("{steps}; B payment -9 P1") == 9
+}
+
+test "moving a claim between numbers loses its reserve, unless the survivor estimates last" {
+  steps = "A open; A estimate 120; A payment 70 P1; B open"
+  (move, survivor, reserve) = each<(Str, Str, Money)>(
+    ("B estimate 1", "A", 1),
+    ("B estimate 50; B payment 70 P1; A close", "B", 0),
+    ("A close", "B", 0),
+  )
+  expect cost("{steps}; {move}") == 70 + reserve
+  expect cost("{steps}; {move}; {survivor} estimate 50") == 120
 }
 
 test "a duplicate's estimate is reserved in full until it copies the payments or closes" {
@@ -50,6 +116,11 @@ test "reissuing a check that was voided while the coverage was closed is renewed
   expect verdicts("A payment -80 P1; A reopen; A payment 80 P2") == [:renewed_work]
   expect verdicts("A reopen; A payment -80 P1; A payment 80 P2") == [:no_work]
   expect verdicts("A payment -80 P1; A payment 80 P2") == []
+}
+
+test "a refund makes a reopening that paid less clerical, unless it's booked after the closing" {
+  expect verdicts("A reopen; A payment 5 P2; A payment -8 RF-1; A close") == [:no_work]
+  expect verdicts("A reopen; A payment 5 P2; A close, A payment -8 RF-1") == [:renewed_work]
 }
 
 test "a recovery makes an unpaid reopening clerical, unless it's booked after the closing" {

@@ -4,7 +4,7 @@ import /src/helpers { log_text }
 import /src/main as program
 
 pub const example: Str = embed "../../examples/log.csv"
-const coverages: Str = embed "../../examples/coverages.csv"
+pub const coverages: Str = embed "../../examples/coverages.csv"
 
 // The machine has the logs in examples/.
 pub fn with_tool(scene: fn()) {
