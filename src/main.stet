@@ -7,7 +7,7 @@ import ./book { Book }
 import ./capping { Cap }
 import ./claim_view
 import ./development { Basis, Step, YearCount }
-import ./log_file
+import ./log_file { LogFile }
 import ./money
 import ./movements { Threshold }
 import ./projection { Tail, TooLarge }
@@ -86,35 +86,36 @@ type UnknownClaim { number: Text, as_of: Date }
 fn run(options: Options) -> Text {
   match options.command {
     :report(log, wanted) => {
-      (rebuilt, heading) = load(log, options.as_of, wanted.coverage, wanted.cap)
-      heading + report_view.report(rebuilt, wanted.large, wanted.top)
+      (rebuilt, picked) = picked_book(log, options.as_of, wanted.coverage, wanted.cap)
+      heading(picked, wanted.cap) + report_view.report(rebuilt, wanted.large, wanted.top)
     }
     :table(log, wanted) => {
-      (rebuilt, heading) = load(log, options.as_of, wanted.coverage, wanted.cap)
+      (rebuilt, picked) = picked_book(log, options.as_of, wanted.coverage, wanted.cap)
       if wanted.csv {
         warn_of_part_year(rebuilt.as_of)
         triangle_view.as_csv(rebuilt, wanted.measure)
       } else {
-        heading + triangle_view.as_text(rebuilt, wanted.measure)
+        heading(picked, wanted.cap) + triangle_view.as_text(rebuilt, wanted.measure)
       }
     }
     :project(log, wanted) => {
-      (rebuilt, heading) = load(log, options.as_of, wanted.coverage, wanted.cap)
+      (rebuilt, picked) = picked_book(log, options.as_of, wanted.coverage, wanted.cap)
       steps = development.steps(rebuilt, wanted.basis, wanted.average)
       warn_of_missing_factors(steps)
       lines = projection.project(rebuilt, wanted.basis, steps, wanted.tail)
       if wanted.csv {
         projection_view.as_csv(lines)
       } else {
-        heading + projection_view.as_text(rebuilt, wanted.basis, steps, wanted.tail, lines)
+        heading(picked, wanted.cap)
+          + projection_view.as_text(rebuilt, wanted.basis, steps, wanted.tail, lines)
       }
     }
     :reopenings(log, wanted) => {
-      (rebuilt, heading) = load(log, options.as_of, wanted.coverage, cap: none)
-      heading + claim_view.reopenings(rebuilt)
+      (rebuilt, picked) = picked_book(log, options.as_of, wanted.coverage)
+      heading(picked) + claim_view.reopenings(rebuilt)
     }
     :show(log, number) => {
-      (rebuilt, _) = load(log, options.as_of, patterns: [], cap: none)
+      rebuilt = whole_book(read_log(log), options.as_of)
       accident = rebuilt.find(log_file.identifier(number))
         else fail UnknownClaim { number, as_of: rebuilt.as_of }
       claim_view.history(accident)
@@ -122,34 +123,53 @@ fn run(options: Options) -> Text {
   }
 }
 
-// Returns the book of the picked coverages, and a heading that names them and any cap. With no
-// patterns, it has every coverage, and names none.
-fn load(file: cli.FileOrDash, as_of: Date?, patterns: [Text], cap: Cap?) -> (Book, Text) {
+fn read_log(file: cli.FileOrDash) -> LogFile {
+  text = io.reader_or_stdin(file.path()).read_all().into_text() else fail NotText {}
+  log_file.parse(text)
+}
+
+// Rebuilds every coverage, and prints the log's warnings.
+fn whole_book(log: LogFile, as_of: Date?, cap: Cap? = none) -> Book {
+  claim if succeeds { result.is_in_order() }
+
+  rebuilt = book.rebuild(log, as_of else last_date(log), cap)
+  for warning in by_line(rebuilt.warnings) { warn(describe(warning)) }
+  rebuilt
+}
+
+// Returns the book of the coverages that the patterns pick, and their names. With no patterns, it
+// has every coverage, and names none.
+fn picked_book(
+  file: cli.FileOrDash,
+  as_of: Date?,
+  patterns: [Text],
+  cap: Cap? = none,
+) -> (Book, Set<Text>) {
   claim if succeeds { result.0.is_in_order() }
 
-  text = io.reader_or_stdin(file.path()).read_all().into_text() else fail NotText {}
-  log = log_file.parse(text)
-  var rebuilt = book.rebuild(log, as_of else last_date(log), cap)
-  print_remarks("warning: ", rebuilt.warnings)
+  log = read_log(file)
+  var rebuilt = whole_book(log, as_of, cap)
+  if patterns.is_empty() { return (rebuilt, Set()) }
+  picked = selection.pick(log, patterns)
+  selection.narrow(edit rebuilt, picked)
+  (rebuilt, picked)
+}
 
-  var heading = ""
-  if not patterns.is_empty() {
-    picked = selection.pick(log, patterns)
-    selection.narrow(edit rebuilt, picked)
-    heading.add("Coverages: {printf.replace_control_chars(picked.keys().sorted().join(", "))}\n")
+fn heading(picked: Set<Text>, cap: Cap? = none) -> Text {
+  var text = ""
+  if not picked.is_empty() {
+    text.add("Coverages: {printf.replace_control_chars(picked.keys().sorted().join(", "))}\n")
   }
 
-  if cap is some(amount) { heading.add("Cap per accident: {money.format(amount)}\n") }
-  (rebuilt, heading)
+  if cap is some(amount) { text.add("Cap per accident: {money.format(amount)}\n") }
+  text
 }
 
 // One mistyped or placeholder year, such as 9999, mustn't stretch the table by thousands of ages.
-fn last_date(log: log_file.LogFile) -> Date {
+fn last_date(log: LogFile) -> Date {
   today = time.date(Clock.now() + 14h)  // in the time zone that's furthest ahead
   if log.transactions.first_where(row => row.stamp.date > today) is some(row) {
-    print_remarks("warning: ", [
-      row.remark("rows dated in the future, such as this one, are left out"),
-    ])
+    warn(describe(row.remark("rows dated in the future, such as this one, are left out")))
   }
 
   log.transactions.map(row => row.stamp.date).filter(date => date <= today).max() else today
@@ -158,24 +178,21 @@ fn last_date(log: log_file.LogFile) -> Date {
 // A star would spoil CSV's numbers.
 fn warn_of_part_year(as_of: Date) {
   if triangle.is_year_end(as_of) { return }
-  io.print_error(
-    "claims: warning: each row's last cell is valued at {as_of}, before the year reached that age"
-  )
+  warn("each row's last cell is valued at {as_of}, before the year reached that age")
 }
 
 fn warn_of_missing_factors(steps: [Step]) {
   for step in steps {
-    if step.total.factor() is none {
-      io.print_error("claims: warning: no factor for {step.name()}, so 1 is used")
-    }
+    if step.total.factor() is none { warn("no factor for {step.name()}, so 1 is used") }
   }
 }
 
-fn print_remarks(prefix: Str, remarks: [Remark]) {
-  for remark in remarks.sorted_by(each => each.line) {
-    message = printf.replace_control_chars(remark.message)
-    io.print_error("claims: {prefix}line {remark.line}: {message}")
-  }
+fn warn(message: Str) { io.print_error("claims: warning: {message}") }
+
+fn by_line(remarks: [Remark]) -> List<Remark> { remarks.sorted_by(remark => remark.line) }
+
+fn describe(remark: Remark) -> Text {
+  "line {remark.line}: {printf.replace_control_chars(remark.message)}"
 }
 
 fn main() -> u8 {
@@ -183,7 +200,7 @@ fn main() -> u8 {
   output = run(options) catch failure {
     return match failure {
       BadLog(bad) => {
-        print_remarks("", bad.problems)
+        for problem in by_line(bad.problems) { io.print_error("claims: {describe(problem)}") }
         1
       }
       NotText(_) => io.report(1, "claims: the log isn't UTF-8 text")
