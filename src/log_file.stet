@@ -3,6 +3,7 @@ import csv
 import time { Date }
 import unicode
 import ./money { Money }
+import ./padding { trim }
 import ./transactions {
   AccidentDate, Action, BadLog, Direction, Link, Remark, Stamp, Transaction, Transfer,
 }
@@ -29,11 +30,13 @@ type Row { line: Int, header: [Text], cells: [Text] }
 
 // Fails with every bad row, so that they can all be mended at once.
 pub fn parse(text: Str) -> LogFile {
+  if padding.blank_lone_crs(text) is some(blanked) { read_rows(blanked) } else { read_rows(text) }
+}
+
+fn read_rows(text: Str) -> LogFile {
   var log = LogFile {}, problems = List<Remark>()
-  blanked = blank_lone_crs(text)
-  strict: Str = if blanked is some(mended) { mended } else { text }
   {
-    var rows = csv.reader(strict, ','), turnover: Money = 0
+    var rows = csv.reader(text, ','), turnover: Money = 0
     header = read_header(edit rows)
     while rows.next() {
       row = Row { line: rows.line, header, cells: rows.row }
@@ -169,29 +172,3 @@ pub fn identifier(typed: Str) -> Text { unicode.upper(unicode.name_key(trim(type
 
 // The one spelling of a coverage, in the log or in an option.
 pub fn coverage_name(typed: Str) -> Text { unicode.name_key(trim(typed)) }
-
-fn trim(cell: Str) -> Str { unicode.trim_where(cell, is_unseen) }
-
-// Pasted text often brings a no-break or zero-width space with it, and a fixed-width field NULs.
-fn is_unseen(c: Char) -> Bool {
-  Int(c) is 0..=0x1f | 0x7f..=0x9f or c.is_space() or unicode.is_default_ignorable(c)
-}
-
-// CSV refuses a lone CR outside quotes, so this turns those around a cell into spaces. It returns
-// none if there's no lone CR, or if they may be what ends the rows.
-fn blank_lone_crs(text: Str) -> Text? {
-  if not text.has('\r') or text.count("\r") == text.count("\r\n") { return none }
-  var parts = text.trim_end().split('"').map(part => Text(part)), has_rows = false
-  for at in 0..parts.size by 2 {
-    part = parts[at].replace("\r\n", "\n")
-    if part.has('\n') { has_rows = true }
-    parts[at] =
-      part.split('\n').map(line => line.split(',').map(blank_outer_crs).join(",")).join("\n")
-  }
-
-  if has_rows { parts.join("\"") } else { none }
-}
-
-fn blank_outer_crs(cell: Str) -> Text {
-  if trim(cell).has('\r') { cell } else { cell.replace("\r", " ") }
-}
