@@ -118,16 +118,7 @@ pub fn mark(rows: [Transaction], edit warnings: List<Remark>) -> List<Entry> {
     }
   }
 
-  // Unless a row reverses it, it counts for exactly its amount.
-  claim if succeeds {
-    every row in rows {
-      if row.action is :transfer(transfer) and not is_reversed(rows, transfer) {
-        cents_counted(result, id_of(transfer)) == transfer.amount.units
-      }
-    }
-  }
-
-  // Reversed or not, it counts for exactly its amount while it stands, and otherwise for nothing.
+  // It counts for exactly its amount while it stands, and otherwise for nothing.
   claim if succeeds {
     every id: TransferId {
       cents_counted(result, id) == net_transfers.cents_due(rows, id)
@@ -161,10 +152,6 @@ pub fn mark(rows: [Transaction], edit warnings: List<Remark>) -> List<Entry> {
 
     invariant every earlier in rows[..at] {
       if earlier.action is :transfer(transfer) { is_booked(bookings, transfer) }
-    }
-
-    invariant every transfer: Transfer {
-      if not is_reversed(rows, transfer) { is_intact(bookings, transfer) }
     }
 
     invariant every id: TransferId { agrees(bookings, rows[..at], id) }
@@ -365,12 +352,4 @@ spec fn cents_counted(entries: [Entry], id: TransferId) -> Int {
       0
     }
   )
-}
-
-spec fn is_reversed(rows: [Transaction], transfer: Transfer) -> Bool {
-  any row in rows {
-    row.action is :transfer(other)
-      and id_of(other) == id_of(transfer)
-      and other.amount != transfer.amount
-  }
 }

@@ -14,14 +14,6 @@ spec fn is_booked(bookings: Map<TransferId, Booking>, transfer: Transfer) -> Boo
     and booking.amount.units.abs() == transfer.amount.units.abs()
 }
 
-spec fn is_intact(bookings: Map<TransferId, Booking>, transfer: Transfer) -> Bool {
-  if bookings.get(id_of(transfer)) is some(booking) {
-    booking.stands() and booking.amount == transfer.amount
-  } else {
-    true
-  }
-}
-
 spec fn agrees(bookings: Map<TransferId, Booking>, rows: [Transaction], id: TransferId) -> Bool {
   if bookings.get(id) is some(booking) {
     net_transfers.first_amount(rows, id) == some(booking.amount) and every number: ClaimNumber {
