@@ -91,7 +91,7 @@ pub spec fn Entry.tells_copies(self, rows: [Transaction]) -> Bool {
 }
 
 // What's known of one transfer.
-type Booking {
+type TransferHistory {
   first_line: Int,
   surplus: Int = 0,   // its positive rows, less its negative ones
   counted_at: Stamp,  // the latest row that counted
@@ -140,72 +140,72 @@ pub fn mark(rows: [Transaction], edit warnings: List<Remark>) -> List<Entry> {
     every at, entry in result { entry.tells_copies(rows[..at + 1]) }
   }
 
-  var bookings = Map<TransferId, Booking>(), entries = List<Entry>()
+  var histories = Map<TransferId, TransferHistory>(), entries = List<Entry>()
   for at, row in rows {
     invariant entries.map(entry => entry.row) == rows[..at]
-    invariant every id: TransferId { cents_counted(entries, id) == cents_standing(bookings, id) }
+    invariant every id: TransferId { cents_counted(entries, id) == cents_standing(histories, id) }
     invariant every end in 0..at + 1 {
       every id: TransferId {
-        is_all_or_nothing(cents_counted(entries[..end], id), bookings, id)
+        is_all_or_nothing(cents_counted(entries[..end], id), histories, id)
       }
     }
 
     invariant every earlier in rows[..at] {
-      if earlier.action is :transfer(transfer) { is_booked(bookings, transfer) }
+      if earlier.action is :transfer(transfer) { is_booked(histories, transfer) }
     }
 
-    invariant every id: TransferId { agrees(bookings, rows[..at], id) }
-    invariant every id: TransferId { knows_surplus(bookings, rows[..at], id) }
+    invariant every id: TransferId { agrees(histories, rows[..at], id) }
+    invariant every id: TransferId { knows_surplus(histories, rows[..at], id) }
 
     invariant every id: TransferId {
-      cents_standing(bookings, id) == net_transfers.cents_due(rows[..at], id)
+      cents_standing(histories, id) == net_transfers.cents_due(rows[..at], id)
     }
 
     invariant every i, entry in entries { moves_what_is_due(entry, rows[..i + 1]) }
 
-    invariant every id: TransferId { knows_copies(bookings, rows[..at], id) }
+    invariant every id: TransferId { knows_copies(histories, rows[..at], id) }
     invariant every i, entry in entries { entry.tells_copies(rows[..i + 1]) }
 
     standing: Standing = if row.action is :transfer(transfer) {
-      book(edit bookings, row, transfer)
+      add_row(edit histories, row, transfer)
     } else {
       :counted
     }
 
-    prove every id: TransferId { agrees(bookings, rows[..at + 1], id) }
+    prove every id: TransferId { agrees(histories, rows[..at + 1], id) }
     prove every id: TransferId {
-      cents_standing(bookings, id) == net_transfers.cents_due(rows[..at + 1], id)
+      cents_standing(histories, id) == net_transfers.cents_due(rows[..at + 1], id)
     }
 
-    prove every id: TransferId { knows_copies(bookings, rows[..at + 1], id) }
+    prove every id: TransferId { knows_copies(histories, rows[..at + 1], id) }
     prove (Entry { row, standing }).tells_copies(rows[..at + 1])
     prove moves_what_is_due(Entry { row, standing }, rows[..at + 1])
     entries.push(Entry { row, standing })
   }
 
   warnings.append(entries.filter_map(entry => entry.warning()))
-  warnings.append(reissue_warnings(bookings))
+  warnings.append(reissue_warnings(histories))
   proof adds_up_at_every_date(entries, rows)
   entries
 }
 
 // A reversal that leaves a payment standing may have removed a copy, or voided a check that was
 // then reissued. The log can't tell which, so the figures stay, and the user is told.
-fn reissue_warnings(bookings: Map<TransferId, Booking>) -> List<Remark> {
-  if bookings.all((_, booking) => booking.taken_back.is_empty()) { return [] }
+fn reissue_warnings(histories: Map<TransferId, TransferHistory>) -> List<Remark> {
+  if histories.all((_, history) => history.taken_back.is_empty()) { return [] }
 
   var held = Set<(ClaimNumber, Text, Money)>(), warnings = List<Remark>()
-  for (direction, _), booking in bookings {
+  for (direction, _), history in histories {
     if direction is :recovery { continue }
-    for number, holding in booking.holdings {
-      if holding is :held(_) { held.add((number, booking.coverage, booking.amount)) }
+    for number, holding in history.holdings {
+      if holding is :held(_) { held.add((number, history.coverage, history.amount)) }
     }
   }
 
-  for (direction, reference), booking in bookings {
-    if direction is :recovery or booking.amount <= 0 or not booking.stands() { continue }
-    for number, stamp in booking.taken_back {
-      if not held.has((number, booking.coverage, booking.amount)) { continue }
+  for (direction, reference), history in histories {
+    if direction is :recovery or history.amount <= 0 or not history.stands() { continue }
+    for number, stamp in history.taken_back {
+      if not held.has((number, history.coverage, history.amount)) { continue }
       message = "{number} reversed payment {reference} and may have reissued it, "
         + "but another number's copy still counts"
       warnings.push(Remark { line: stamp.line, message })
@@ -215,33 +215,37 @@ fn reissue_warnings(bookings: Map<TransferId, Booking>) -> List<Remark> {
   warnings
 }
 
-fn book(edit bookings: Map<TransferId, Booking>, row: Transaction, transfer: Transfer) -> Standing {
-  edit booking = bookings.get_or_insert(id_of(transfer), Booking {
+fn add_row(
+  edit histories: Map<TransferId, TransferHistory>,
+  row: Transaction,
+  transfer: Transfer,
+) -> Standing {
+  edit history = histories.get_or_insert(id_of(transfer), TransferHistory {
     first_line: row.stamp.line,
     counted_at: row.stamp,
     coverage: row.coverage,
     amount: transfer.amount,
   })
 
-  is_reversal = transfer.amount != booking.amount
-  if row.coverage != booking.coverage or (is_reversal and transfer.amount != -booking.amount) {
+  is_reversal = transfer.amount != history.amount
+  if row.coverage != history.coverage or (is_reversal and transfer.amount != -history.amount) {
     fail row.remark(
-      "{transfer.direction.name} {transfer.reference} has another amount or coverage on line {booking.counted_at.line}"
+      "{transfer.direction.name} {transfer.reference} has another amount or coverage on line {history.counted_at.line}"
     )
   }
 
   // This could be a refund that's reversed too often, or a booking whose reversal was listed first.
-  booking.surplus += transfer.amount.units.sign()
-  if booking.amount < 0 and booking.surplus > 0 {
+  history.surplus += transfer.amount.units.sign()
+  if history.amount < 0 and history.surplus > 0 {
     fail row.remark(
-      "{transfer.direction.name} {transfer.reference} is reversed on line {booking.first_line} before it's booked"
+      "{transfer.direction.name} {transfer.reference} is reversed on line {history.first_line} before it's booked"
     )
   }
 
-  booking.record(row.number, row.stamp, is_reversal)
+  history.record(row.number, row.stamp, is_reversal)
 }
 
-fn Booking.record(edit self, number: Str, stamp: Stamp, is_reversal: Bool) -> Standing {
+fn TransferHistory.record(edit self, number: Str, stamp: Stamp, is_reversal: Bool) -> Standing {
   claim @amount == old @amount and @surplus == old @surplus
   claim @stands() or @holdings.is_empty()
   claim if (old self).stands() or (old @holdings).is_empty() {
@@ -315,15 +319,15 @@ fn Booking.record(edit self, number: Str, stamp: Stamp, is_reversal: Bool) -> St
   :voids(original, copies.entry_list())
 }
 
-fn Booking.was_booked_by(self, number: Str) -> Bool {
+fn TransferHistory.was_booked_by(self, number: Str) -> Bool {
   @holdings.has(number) or @former_holders.has(number)
 }
 
-fn Booking.bookings_left(self, number: Str) -> Int {
+fn TransferHistory.bookings_left(self, number: Str) -> Int {
   if @holdings.get(number) is some(:held(times)) { times } else { 0 }
 }
 
-fn Booking.stands(self) -> Bool { @holdings.any((_, holding) => holding is :held(_)) }
+fn TransferHistory.stands(self) -> Bool { @holdings.any((_, holding) => holding is :held(_)) }
 
 fn id_of(transfer: Transfer) -> TransferId { (transfer.direction, transfer.reference) }
 

@@ -1,24 +1,32 @@
 // The invariants of `mark`, and the lemmas that lead from them to its claims.
 part of duplicates
 
-spec fn cents_standing(bookings: Map<TransferId, Booking>, id: TransferId) -> Int {
-  if bookings.get(id) is some(booking) and booking.stands() { booking.amount.units } else { 0 }
+spec fn cents_standing(histories: Map<TransferId, TransferHistory>, id: TransferId) -> Int {
+  if histories.get(id) is some(history) and history.stands() { history.amount.units } else { 0 }
 }
 
-spec fn is_all_or_nothing(cents: Int, bookings: Map<TransferId, Booking>, id: TransferId) -> Bool {
-  cents == 0 or (bookings.get(id) is some(booking) and cents == booking.amount.units)
+spec fn is_all_or_nothing(
+  cents: Int,
+  histories: Map<TransferId, TransferHistory>,
+  id: TransferId,
+) -> Bool {
+  cents == 0 or (histories.get(id) is some(history) and cents == history.amount.units)
 }
 
-spec fn is_booked(bookings: Map<TransferId, Booking>, transfer: Transfer) -> Bool {
-  bookings.get(id_of(transfer)) is some(booking)
-    and booking.amount.units.abs() == transfer.amount.units.abs()
+spec fn is_booked(histories: Map<TransferId, TransferHistory>, transfer: Transfer) -> Bool {
+  histories.get(id_of(transfer)) is some(history)
+    and history.amount.units.abs() == transfer.amount.units.abs()
 }
 
-spec fn agrees(bookings: Map<TransferId, Booking>, rows: [Transaction], id: TransferId) -> Bool {
-  if bookings.get(id) is some(booking) {
-    net_transfers.first_amount(rows, id) == some(booking.amount) and every number: ClaimNumber {
-      booking.was_booked_by(number) == net_transfers.has_booked(rows, id, number)
-        and booking.bookings_left(number) == net_transfers.bookings_left(rows, id, number)
+spec fn agrees(
+  histories: Map<TransferId, TransferHistory>,
+  rows: [Transaction],
+  id: TransferId,
+) -> Bool {
+  if histories.get(id) is some(history) {
+    net_transfers.first_amount(rows, id) == some(history.amount) and every number: ClaimNumber {
+      history.was_booked_by(number) == net_transfers.has_booked(rows, id, number)
+        and history.bookings_left(number) == net_transfers.bookings_left(rows, id, number)
     }
   } else {
     net_transfers.first_amount(rows, id) is none and every number: ClaimNumber {
@@ -28,30 +36,30 @@ spec fn agrees(bookings: Map<TransferId, Booking>, rows: [Transaction], id: Tran
 }
 
 spec fn knows_surplus(
-  bookings: Map<TransferId, Booking>,
+  histories: Map<TransferId, TransferHistory>,
   rows: [Transaction],
   id: TransferId,
 ) -> Bool {
   surplus = net_transfers.surplus(rows, id)
-  booking = bookings.get(id) else return surplus == 0
-  booking.surplus == surplus and (booking.amount > 0 or surplus <= 0)
+  history = histories.get(id) else return surplus == 0
+  history.surplus == surplus and (history.amount > 0 or surplus <= 0)
 }
 
-spec fn Booking.missing_since(self, number: Str) -> Stamp? {
+spec fn TransferHistory.missing_since(self, number: Str) -> Stamp? {
   if @stands() { lacked_since(@holdings.get(number), @counted_at) } else { none }
 }
 
 spec fn knows_copies(
-  bookings: Map<TransferId, Booking>,
+  histories: Map<TransferId, TransferHistory>,
   rows: [Transaction],
   id: TransferId,
 ) -> Bool {
-  booking = bookings.get(id) else return true
+  history = histories.get(id) else return true
   net_transfers.standing_since(rows, id)
-      == (if booking.stands() { some(booking.counted_at) } else { none })
-    and (booking.stands() or booking.holdings.is_empty())
+      == (if history.stands() { some(history.counted_at) } else { none })
+    and (history.stands() or history.holdings.is_empty())
     and every number: ClaimNumber {
-      booking.missing_since(number) == net_transfers.missing_since(rows, id, number)
+      history.missing_since(number) == net_transfers.missing_since(rows, id, number)
     }
 }
 
