@@ -9,8 +9,12 @@ import ./money { Money }
 import ./net_transfers { TransferId }
 import ./transactions { ClaimNumber, Direction, Remark, Stamp, Transaction, Transfer }
 
-// What has become of one claim number's bookings of a transfer that stands.
-pub type Holding = held(times: Times) | reversed(Stamp)
+// What has become of one claim number's bookings of a transfer.
+pub type Holding =
+  | held(times: Times)
+  | reversed(Stamp)  // this row of its own took back the last one
+  | voided           // another number voided them outright
+
 pub type Times = Int where it >= 1
 
 // `original` is the booking that made the transfer stand.
@@ -36,7 +40,7 @@ pub fn Standing.missing_since(self, number: Str, booker: Str) -> Stamp? {
 
 fn lacked_since(holding: Holding?, original: Stamp) -> Stamp? {
   match holding {
-    none => original
+    none | some(:voided) => original
     some(:reversed(stamp)) => stamp
     some(:held(_)) => none
   }
@@ -97,10 +101,14 @@ type TransferHistory {
   counted_at: Stamp,  // the latest row that counted
   coverage: Text,
   amount: Money,
-  holdings: Map<ClaimNumber, Holding> = Map(),  // for each number that has booked it since a void
-  former_holders: Set<ClaimNumber> = Set(),     // those that booked it before one
-  taken_back: Map<ClaimNumber, Stamp> = Map(),  // where a number reversed its own last booking
+  // Each number that has booked it is in one of these. A void moves them all to the second, so that
+  // the next void needn't visit them again.
+  holdings: Map<ClaimNumber, Holding> = Map(),
+  past_holdings: Map<ClaimNumber, Holding> = Map(),
 }
+  claim every number, _ in @holdings { not @past_holdings.has(number) }
+  // Unless it stands, every holding is past.
+  claim @holdings.is_empty() or any _, holding in @holdings { holding is :held(_) }
 
 // Takes one accident's rows, oldest first. Fails if a reference is used for different things, or is
 // reversed before it's booked.
@@ -192,7 +200,7 @@ pub fn mark(rows: [Transaction], edit warnings: List<Remark>) -> List<Entry> {
 // A reversal that leaves a payment standing may have removed a copy, or voided a check that was
 // then reissued. The log can't tell which, so the figures stay, and the user is told.
 fn reissue_warnings(histories: Map<TransferId, TransferHistory>) -> List<Remark> {
-  if histories.all((_, history) => history.taken_back.is_empty()) { return [] }
+  if histories.all((_, history) => history.own_reversals().is_empty()) { return [] }
 
   var held = Set<(ClaimNumber, Text, Money)>(), warnings = List<Remark>()
   for (direction, _), history in histories {
@@ -204,7 +212,7 @@ fn reissue_warnings(histories: Map<TransferId, TransferHistory>) -> List<Remark>
 
   for (direction, reference), history in histories {
     if direction is :recovery or history.amount <= 0 or not history.stands() { continue }
-    for number, stamp in history.taken_back {
+    for (number, stamp) in history.own_reversals() {
       if not held.has((number, history.coverage, history.amount)) { continue }
       message = "{number} reversed payment {reference} and may have reissued it, "
         + "but another number's copy still counts"
@@ -213,6 +221,20 @@ fn reissue_warnings(histories: Map<TransferId, TransferHistory>) -> List<Remark>
   }
 
   warnings
+}
+
+// Each number that has reversed all its own bookings, with the row that took back the last.
+fn TransferHistory.own_reversals(self) -> List<(Str, Stamp)> {
+  var found = List<(Str, Stamp)>()
+  for number, holding in @holdings {
+    if holding is :reversed(stamp) { found.push((number, stamp)) }
+  }
+
+  for number, holding in @past_holdings {
+    if holding is :reversed(stamp) { found.push((number, stamp)) }
+  }
+
+  found
 }
 
 fn add_row(
@@ -247,16 +269,13 @@ fn add_row(
 
 fn TransferHistory.record(edit self, number: Str, stamp: Stamp, is_reversal: Bool) -> Standing {
   claim @amount == old @amount and @surplus == old @surplus
-  claim @stands() or @holdings.is_empty()
-  claim if (old self).stands() or (old @holdings).is_empty() {
-    every other: ClaimNumber {
-      @missing_since(other)
-        == if @stands() and @bookings_left(other) == 0 {
-          some((old self).missing_since(other) else stamp)
-        } else {
-          none
-        }
-    }
+  claim every other: ClaimNumber {
+    @missing_since(other)
+      == if @stands() and @bookings_left(other) == 0 {
+        some((old self).missing_since(other) else stamp)
+      } else {
+        none
+      }
   }
 
   claim every other: ClaimNumber {
@@ -284,43 +303,54 @@ fn TransferHistory.record(edit self, number: Str, stamp: Stamp, is_reversal: Boo
   claim result.counts() == (@stands() != (old self).stands())
   claim if is_reversal { (old self).stands() or not @stands() } else { @stands() }
 
-  (stood, original) = (@stands(), @counted_at)
-  (holding, left) = (@holdings.get(number), @bookings_left(number))
-  if not is_reversal {
-    @holdings[number] = :held(left + 1)
-    _ = @taken_back.swap_remove(number)
-    if not stood {
-      @counted_at = stamp
-      return :counted
-    }
-
-    since = lacked_since(holding, original) else return :repeat
-    return :copy_of(original, since)
-  }
-
-  if left > 1 {
-    @holdings[number] = :held(left - 1)
-    return :redundant
-  }
-
-  if left == 1 { @taken_back[number] = stamp }
+  if not is_reversal { return @book(number, stamp) }
 
   // A number that never booked the transfer has no copy to take back, so it voids them all.
-  if @was_booked_by(number)
-      and @holdings.any((other, each) => other != number and each is :held(_)) {
-    if left == 1 { @holdings[number] = :reversed(stamp) }
-    return :redundant
+  if @was_booked_by(number) { @take_back(number, stamp) } else { @void(number, stamp) }
+}
+
+fn TransferHistory.book(edit self, number: Str, stamp: Stamp) -> Standing {
+  (stood, lacked) = (@stands(), lacked_since(@holdings.get(number), @counted_at))
+  @holdings[number] = :held(@bookings_left(number) + 1)
+  _ = @past_holdings.swap_remove(number)
+  if not stood {
+    @counted_at = stamp
+    return :counted
   }
 
+  if lacked is some(since) { :copy_of(@counted_at, since) } else { :repeat }
+}
+
+// Takes back one of the number's own bookings, if it has any left.
+fn TransferHistory.take_back(edit self, number: Str, stamp: Stamp) -> Standing {
+  left = @bookings_left(number)
+  if left == 0 { return :redundant }
+  if left == 1 and not @holdings.any((other, each) => other != number and each is :held(_)) {
+    return @void(number, stamp)
+  }
+
+  @holdings[number] = if left == 1 { :reversed(stamp) } else { :held(left - 1) }
+  :redundant
+}
+
+// Takes back every booking that's left.
+fn TransferHistory.void(edit self, voider: Str, stamp: Stamp) -> Standing {
+  if not @stands() { return :redundant }
   copies = replace(edit @holdings, Map())
-  @former_holders.extend(copies.keys())
-  if not stood { return :redundant }
-  @counted_at = stamp
+  for number, holding in copies {
+    @past_holdings[number] = match holding {
+      :held(_) if number == voider => :reversed(stamp)
+      :held(_) => :voided
+      :reversed(_) | :voided => holding
+    }
+  }
+
+  original = replace(edit @counted_at, stamp)
   :voids(original, copies.entry_list())
 }
 
 fn TransferHistory.was_booked_by(self, number: Str) -> Bool {
-  @holdings.has(number) or @former_holders.has(number)
+  @holdings.has(number) or @past_holdings.has(number)
 }
 
 fn TransferHistory.bookings_left(self, number: Str) -> Int {
