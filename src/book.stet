@@ -186,12 +186,12 @@ pub fn Accident.name(self) -> Text { @numbers.join("+") }
 pub fn Accident.balance_at(self, date: Date) -> Balance {
   claim result.cents() == @counted_at(date)
   claim if @cap is none {
-    result.cents() == @own_at(date) and result.cents().cost() == @cents_of_cost_at(date)
+    result.cents() == @own_at(date) and result.cents().cost() == @own_cost_at(date)
   }
 
   // Its cost counts as the smaller of its own cost and the cap, at every date, to the cent.
   claim if @cap is some(cap) and @sharers is none {
-    result.cents().cost() == min(@cents_of_cost_at(date), cap.units)
+    result.cents().cost() == min(@own_cost_at(date), cap.units)
       and capping.is_capped(result.cents(), @own_at(date), cap)
   }
 
@@ -227,18 +227,10 @@ fn balances_at(coverages: [Coverage], date: Date) -> List<Balance> {
 
 pub fn AccidentYear.balance_at(self, date: Date) -> Balance {
   // At every date, cost is payments minus recoveries plus remaining reserves, to the cent.
-  claim result.cost().units == @cents_of_cost_at(date)
+  claim result.cost().units == @counted_cost_at(date)
   claim @stands_at(date, result)
 
   money.total(@accidents.map(accident => accident.balance_at(date)))
-}
-
-pub spec fn Accident.cents_of_cost_at(self, date: Date) -> Int {
-  @coverages.sum(each => each.cents_of_cost_at(date))
-}
-
-pub spec fn AccidentYear.cents_of_cost_at(self, date: Date) -> Int {
-  @accidents.sum(accident => accident.counted_at(date).cost())
 }
 
 pub spec fn Accident.cents_moved_by(self, date: Date, direction: Direction) -> Int {
@@ -334,6 +326,11 @@ pub spec fn Accident.own_at(self, date: Date) -> Cents {
   }
 }
 
+pub spec fn Accident.own_cost_at(self, date: Date) -> Int {
+  @coverages.sum(each => each.cents_of_cost_at(date))
+}
+
+// Its figures after any cap.
 pub spec fn Accident.counted_at(self, date: Date) -> Cents {
   opaque
 
@@ -347,6 +344,10 @@ pub spec fn share_of(names: [Text], sharers: [Coverage], cap: Cap, date: Date) -
   shares = capping.cent_shares(sharers.map(each => each.cents_at(date)), cap)
   money.total_cents(range_list(0, sharers.size)
     .map(at => if names.has(sharers[at].name) { shares[at] } else { Cents {} }))
+}
+
+pub spec fn AccidentYear.counted_cost_at(self, date: Date) -> Int {
+  @accidents.sum(accident => accident.counted_at(date).cost())
 }
 
 pub spec fn AccidentYear.stands_at(self, date: Date, balance: Balance) -> Bool {

@@ -112,16 +112,16 @@ pub fn find_large(
 
 fn contributions(year: AccidentYear, start: Date, end: Date) -> List<Contribution> {
   // The accidents' changes add up to the year's.
-  claim result.sum(part => cents_of_cost(part.change))
-    == year.cents_of_cost_at(end) - year.cents_of_cost_at(start)
+  claim result.sum(part => part.change.cents().cost())
+    == year.counted_cost_at(end) - year.counted_cost_at(start)
 
   claim are_changes_of(result, year, start, end)
   claim is_largest_first(result)
-    and every part in result { part.size.units == cents_of_cost(part.change).abs() }
+    and every part in result { part.size.units == part.change.cents().cost().abs() }
 
   var parts = List<Contribution>()
   for at, accident in year.accidents {
-    invariant every part in parts { part.size.units == cents_of_cost(part.change).abs() }
+    invariant every part in parts { part.size.units == part.change.cents().cost().abs() }
 
     change = accident.balance_at(end).minus(accident.balance_at(start))
     if change != (Balance {}) {
@@ -131,10 +131,6 @@ fn contributions(year: AccidentYear, start: Date, end: Date) -> List<Contributio
 
   parts.sort_by_int(part => -part.size.units)
   parts
-}
-
-spec fn cents_of_cost(balance: Balance) -> Int {
-  balance.paid.units - balance.recovered.units + balance.reserve.units
 }
 
 // Each part is its own accident's change, and together they make the year's, in every column.
@@ -173,7 +169,7 @@ spec fn Movement.is_explained(self, year: AccidentYear) -> Bool {
     and parts.sum(part => part.change.paid.units) == to.paid.units - from.paid.units
     and parts.sum(part => part.change.recovered.units) == to.recovered.units - from.recovered.units
     and parts.sum(part => part.change.reserve.units) == to.reserve.units - from.reserve.units
-    and parts.sum(part => cents_of_cost(part.change)) == cents_of_cost(to) - cents_of_cost(from)
+    and parts.sum(part => part.change.cents().cost()) == to.cents().cost() - from.cents().cost()
 }
 
 spec fn Movement.is_between_ages(self, year: AccidentYear, as_of: Date) -> Bool {
@@ -184,15 +180,15 @@ spec fn Movement.is_between_ages(self, year: AccidentYear, as_of: Date) -> Bool 
 // No claim that's large by itself is hidden among the others, and nor is one of the `top` largest.
 spec fn Movement.names_large_claims(self, threshold: Threshold, top: Int) -> Bool {
   is_largest_first(@named + @others) and every part in @others {
-    not threshold.is_large(cents_of_cost(part.change), cents_of_cost(@before.balance))
-      and (@named.size >= top or cents_of_cost(part.change) == 0)
+    not threshold.is_large(part.change.cents().cost(), @before.balance.cents().cost())
+      and (@named.size >= top or part.change.cents().cost() == 0)
   }
 }
 
 spec fn is_largest_first(parts: [Contribution]) -> Bool {
   every later in 0..parts.size {
     every at in 0..later {
-      cents_of_cost(parts[at].change).abs() >= cents_of_cost(parts[later].change).abs()
+      parts[at].change.cents().cost().abs() >= parts[later].change.cents().cost().abs()
     }
   }
 }
@@ -211,8 +207,8 @@ spec fn is_large_movement(
   after: Cell,
   threshold: Threshold,
 ) -> Bool {
-  base = cents_of_cost(before.balance)
-  threshold.is_large(cents_of_cost(after.balance) - base, base) or any accident in year.accidents {
+  base = before.balance.cents().cost()
+  threshold.is_large(after.balance.cents().cost() - base, base) or any accident in year.accidents {
     threshold.is_large(cents_of_change(accident, before.date, after.date), base)
   }
 }

@@ -71,8 +71,7 @@ pub spec fn Cell.is_at(self, at: Int, year: AccidentYear, as_of: Date) -> Bool {
       @date.month == 12 and @date.day == 31
     })
     and year.stands_at(@date, @balance)
-    and @balance.paid.units - @balance.recovered.units + @balance.reserve.units
-      == year.cents_of_cost_at(@date)
+    and @balance.cents().cost() == year.counted_cost_at(@date)
 }
 
 spec fn Cell.has_net_transfers(self, year: AccidentYear) -> Bool {

@@ -3,9 +3,9 @@ part of movements
 
 proof fn large_come_first(parts: [Contribution], threshold: Threshold, base: Int) {
   require is_largest_first(parts),
-    every part in parts { part.size.units == cents_of_cost(part.change).abs() }
+    every part in parts { part.size.units == part.change.cents().cost().abs() }
   claim every at, part in parts {
-    threshold.is_large(cents_of_cost(part.change), base)
+    threshold.is_large(part.change.cents().cost(), base)
       == (at < parts.count(each => threshold.is_large(each.size.units, base)))
   }
 
@@ -21,7 +21,7 @@ proof fn large_part_is_large_accident(
   base: Int,
 ) {
   require are_changes_of(parts, year, start, end),
-    every part in parts { part.size.units == cents_of_cost(part.change).abs() }
+    every part in parts { part.size.units == part.change.cents().cost().abs() }
   claim (parts.count(part => threshold.is_large(part.size.units, base)) > 0)
     == any accident in year.accidents {
       threshold.is_large(cents_of_change(accident, start, end), base)
