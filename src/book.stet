@@ -25,10 +25,15 @@ pub data Accident {
   date: Date,
   coverages: List<Coverage>,
   shared_recoveries: SharedRecoveries,
-  cap: Cap?,
-  sharers: List<Coverage>? = none,        // all that share its cap, if only some were picked
+  cap: AppliedCap,
   history: ProofOnly<List<Transaction>>,  // its rows in the log, even those after the as-of date
 }
+
+// How a cap applies to the coverages that an accident has in the book.
+pub type AppliedCap =
+  | uncapped
+  | whole(Cap)                          // they're all of its coverages
+  | shared(Cap, among: List<Coverage>)  // they were picked from these, which each take a share
 
 // Transactions after `as_of` are left out. Later links still hold, since a payment that's known to
 // be a duplicate was one all along.
@@ -114,7 +119,7 @@ fn rebuild_accident(
     date: linked.accident_date,
     shared_recoveries: SharedRecoveries.of(coverages),
     coverages,
-    cap,
+    cap: if cap is some(amount) { :whole(amount) } else { :uncapped },
     history: proof_only(linked.transactions),
   }
 }
@@ -185,19 +190,23 @@ pub fn Accident.name(self) -> Text { @numbers.join("+") }
 // What counts of the accident at the end of a day. Every cell, movement and factor comes from this.
 pub fn Accident.balance_at(self, date: Date) -> Balance {
   claim result.cents() == @counted_at(date)
-  claim if @cap is none {
+  claim if @cap is :uncapped {
     result.cents() == @own_at(date) and result.cents().cost() == @own_cost_at(date)
   }
 
   // Its cost counts as the smaller of its own cost and the cap, at every date, to the cent.
-  claim if @cap is some(cap) and @sharers is none {
+  claim if @cap is :whole(cap) {
     result.cents().cost() == min(@own_cost_at(date), cap.units)
       and capping.is_capped(result.cents(), @own_at(date), cap)
   }
 
-  cap = @cap else return money.total(balances_at(@coverages, date))
-  sharers = @sharers else return capping.capped(money.total(balances_at(@coverages, date)), cap)
-  picked_share(@coverages.map(each => each.name), sharers, cap, date)
+  match @cap {
+    :uncapped => money.total(balances_at(@coverages, date))
+    // The cap is on the accident's total, so there's no need to share it out.
+    :whole(cap) => capping.capped(money.total(balances_at(@coverages, date)), cap)
+    // Capping the picked coverages by themselves would give tables that don't add up to the whole.
+    :shared(cap, sharers) => picked_share(@coverages.map(each => each.name), sharers, cap, date)
+  }
 }
 
 fn picked_share(names: [Text], sharers: [Coverage], cap: Cap, date: Date) -> Balance {
@@ -315,7 +324,13 @@ pub spec fn Accident.cents_reserved_at(self, date: Date) -> Int {
   @coverages.sum(each => each.cents_reserved_at(date))
 }
 
-pub spec fn Accident.is_whole_under(self, cap: Cap?) -> Bool { @cap == cap and @sharers is none }
+pub spec fn Accident.is_whole_under(self, cap: Cap?) -> Bool {
+  match @cap {
+    :uncapped => cap is none
+    :whole(amount) => cap == some(amount)
+    :shared(_, _) => false
+  }
+}
 
 // Its figures before any cap.
 pub spec fn Accident.own_at(self, date: Date) -> Cents {
@@ -334,9 +349,11 @@ pub spec fn Accident.own_cost_at(self, date: Date) -> Int {
 pub spec fn Accident.counted_at(self, date: Date) -> Cents {
   opaque
 
-  cap = @cap else return @own_at(date)
-  sharers = @sharers else return capping.capped_cents(@own_at(date), cap)
-  share_of(@coverages.map(each => each.name), sharers, cap, date)
+  match @cap {
+    :uncapped => @own_at(date)
+    :whole(cap) => capping.capped_cents(@own_at(date), cap)
+    :shared(cap, sharers) => share_of(@coverages.map(each => each.name), sharers, cap, date)
+  }
 }
 
 // What the named coverages have between them, of an accident's capped figures.

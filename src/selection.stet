@@ -68,10 +68,9 @@ fn narrow_accident(edit accident: Accident, picked: Set<Text>) {
   )
 
   // A coverage that's left out still takes its share of the cap.
-  if accident.cap is not none
-      and accident.sharers is none
+  if accident.cap is :whole(cap)
       and 0 < accident.coverages.count(each => picked.has(each.name)) < accident.coverages.size {
-    accident.sharers = accident.coverages
+    accident.cap = :shared(cap, accident.coverages)
   }
 
   accident.coverages.retain(each => picked.has(each.name))
@@ -90,10 +89,8 @@ spec fn parts_of(accidents: [Accident], names: [Text]) -> [Accident] {
 
 spec fn with_only(accident: Accident, names: [Text]) -> Accident {
   coverages = accident.coverages.filter(each => names.has(each.name))
-  if accident.cap is not none
-      and accident.sharers is none
-      and 0 < coverages.size < accident.coverages.size {
-    Accident { ..accident, coverages, sharers: accident.coverages }
+  if accident.cap is :whole(cap) and 0 < coverages.size < accident.coverages.size {
+    Accident { ..accident, coverages, cap: :shared(cap, accident.coverages) }
   } else {
     Accident { ..accident, coverages }
   }
@@ -138,5 +135,5 @@ spec fn lists_each_once(names: [Text], accidents: [Accident]) -> Bool {
 
 // None of them already shares its cap with a coverage that was left out.
 spec fn have_whole_caps(accidents: [Accident]) -> Bool {
-  every accident in accidents { accident.cap is none or accident.sharers is none }
+  every accident in accidents { accident.cap is not :shared(_, _) }
 }

@@ -29,7 +29,9 @@ pub fn Measure.amount(self, balance: Balance) -> Money {
 pub fn row(year: AccidentYear, as_of: Date) -> List<Cell> {
   claim result.size == max(as_of.year + 1 - year.year, 0)
   claim every at, cell in result { cell.is_at(at, year, as_of) }
-  claim if year.accidents.all(each => each.cap is none and each.counts_each_transfer_once(as_of)) {
+  claim if year.accidents.all(
+    each => each.cap is :uncapped and each.counts_each_transfer_once(as_of)
+  ) {
     every cell in result { cell.has_net_transfers(year) }
   } by {
     prove every cell in result { cell.has_net_transfers(year) } by {

@@ -69,7 +69,7 @@ spec fn amounts_of(accident: Accident, figure: Figure, date: Date) -> [Int] {
   claim result.size == accident.coverages.size
 
   own = accident.coverages.map(each => each.cents_at(date))
-  if accident.cap is some(cap) {
+  if accident.cap is :whole(cap) {
     capping.cent_shares(own, cap).map(cents => figure.of(cents))
   } else {
     own.map(cents => figure.of(cents))
@@ -84,10 +84,10 @@ spec fn named_sum(coverages: [Coverage], amounts: [Int], names: [Text], end: Int
 }
 
 proof fn whole_has_every_amount(accident: Accident, figure: Figure, date: Date) {
-  require accident.cap is none or accident.sharers is none
+  require accident.cap is not :shared(_, _)
   claim figure.of(accident.counted_at(date)) == amounts_of(accident, figure, date).sum()
 
-  if accident.cap is some(cap) {
+  if accident.cap is :whole(cap) {
     own = accident.coverages.map(each => each.cents_at(date))
     own_is_total(accident, date)
     capping.shares_are_fair(own, cap)
@@ -96,7 +96,7 @@ proof fn whole_has_every_amount(accident: Accident, figure: Figure, date: Date) 
 }
 
 proof fn picked_have_their_amounts(accident: Accident, names: [Text], figure: Figure, date: Date) {
-  require accident.cap is none or accident.sharers is none
+  require accident.cap is not :shared(_, _)
   claim figure.of(with_only(accident, names).counted_at(date)) == named_sum(
     accident.coverages,
     amounts_of(accident, figure, date),
@@ -106,7 +106,7 @@ proof fn picked_have_their_amounts(accident: Accident, names: [Text], figure: Fi
 
   (narrowed, size) = (with_only(accident, names), accident.coverages.size)
   amounts = amounts_of(accident, figure, date)
-  if accident.cap is none {
+  if accident.cap is :uncapped {
     own_sum(accident.coverages, names, figure, date, size)
     prove figure.of(narrowed.own_at(date))
       == narrowed.coverages.sum(each => figure.of(each.cents_at(date)))
@@ -124,7 +124,7 @@ proof fn picked_have_their_amounts(accident: Accident, names: [Text], figure: Fi
           narrowed.coverages.map(other => other.name).has(each.name) == names.has(each.name)
         }
 
-        if accident.cap is some(cap) {
+        if accident.cap is :whole(cap) {
           shares = capping.cent_shares(accident.coverages.map(each => each.cents_at(date)), cap)
           kept = range_list(0, size)
             .map(
@@ -154,7 +154,7 @@ proof fn figure_is_kept(accident: Accident, cap: Cap, names: [Text], figure: Fig
   own = accident.coverages.map(each => each.cents_at(date))
   own_is_total(accident, date)
   capping.shares_are_fair(own, cap)
-  uncapped = Accident { ..accident, cap: none }
+  uncapped = Accident { ..accident, cap: :uncapped }
 
   picked_have_their_amounts(accident, names, figure, date)
   picked_have_their_amounts(uncapped, names, figure, date)
