@@ -21,7 +21,7 @@ data HolderDay { duplicate: ClaimNumber?, date: Date }
 pub fn gather(postings: [Posting], duplicates: [ClaimNumber]) -> Evidence {
   claim result.is_of(postings, duplicates, postings.size)
 
-  counted = which_count(postings, duplicates)
+  counted = flag_counted_rows(postings, duplicates)
   var found = Evidence {}
   for at, posting in postings {
     invariant found.is_of(postings, duplicates, at)
@@ -38,35 +38,38 @@ pub fn gather(postings: [Posting], duplicates: [ClaimNumber]) -> Evidence {
   found
 }
 
-fn which_count(postings: [Posting], duplicates: [ClaimNumber]) -> List<Bool> {
+// Says for each row whether it counts toward the verdict. It does if it would still be in the
+// period had the other duplicates never opened the coverage, so that they can't turn a verdict.
+fn flag_counted_rows(postings: [Posting], duplicates: [ClaimNumber]) -> List<Bool> {
   claim result.size == postings.size
   claim every at, each in result { each == counts(postings, duplicates, at) }
 
-  known = Set.of(duplicates)
-  if known.is_empty() { return List.filled(postings.size, true) }
-  last_opening = last_openings(postings, known)
-  finds_open = which_find_open(postings, known, proof_only(duplicates))
+  duplicate_set = Set.of(duplicates)
+  if duplicate_set.is_empty() { return List.filled(postings.size, true) }
+  last_opening = last_openings(postings, duplicate_set)
+  is_held_open = flag_rows_held_open(postings, duplicate_set, proof_only(duplicates))
   var counted = List<Bool>(), was_open = Set<HolderDay>()
   for at, posting in postings {
     invariant counted.size == at
     invariant every i, each in counted { each == counts(postings, duplicates, i) }
     invariant every day: HolderDay {
-      was_open.has(day)
-        == any i in 0..at { finds_open[i] and holder_day(postings[i], known) == day }
+      was_open.has(day) == any i in 0..at {
+        is_held_open[i] and holder_day(postings[i], duplicate_set) == day
+      }
     }
 
     (own, originals) =
-      (holder_day(posting, known), HolderDay { duplicate: none, date: posting.date() })
+      (holder_day(posting, duplicate_set), HolderDay { duplicate: none, date: posting.date() })
     is_in_undone_closing = (was_open.has(own) or was_open.has(originals))
       and ((last_opening.get(own) is some(last) and last > at)
         or (last_opening.get(originals) is some(last) and last > at))
     prove is_in_undone_closing == is_between_openings(postings, duplicates, at)
     counted.push(
-      known.all(number => number == posting.entry.row.number)
-        or finds_open[at]
+      duplicate_set.all(number => number == posting.entry.row.number)
+        or is_held_open[at]
         or is_in_undone_closing
     )
-    if finds_open[at] { was_open.add(own) }
+    if is_held_open[at] { was_open.add(own) }
   }
 
   counted
@@ -77,6 +80,7 @@ fn holder_day(posting: Posting, duplicates: Set<ClaimNumber>) -> HolderDay {
   HolderDay { duplicate: if duplicates.has(number) { number } else { none }, date: posting.date() }
 }
 
+// A row after a closing stays in the period if an opening later that day undoes the closing.
 fn last_openings(postings: [Posting], duplicates: Set<ClaimNumber>) -> Map<HolderDay, Size> {
   claim every day, at in result {
     at < postings.size and is_opening(postings[at]) and holder_day(postings[at], duplicates) == day
@@ -96,12 +100,14 @@ fn last_openings(postings: [Posting], duplicates: Set<ClaimNumber>) -> Map<Holde
   found
 }
 
-fn which_find_open(
+// Says for each row whether its own number or an original has the coverage open when it's booked.
+// The code looks the duplicates up in a set, and only the claims need them as a list.
+fn flag_rows_held_open(
   postings: [Posting],
-  known: Set<ClaimNumber>,
+  duplicate_set: Set<ClaimNumber>,
   duplicates: ProofOnly<List<ClaimNumber>>,
 ) -> List<Bool> {
-  proved require every number: ClaimNumber { known.has(number) == duplicates.has(number) }
+  proved require every number: ClaimNumber { duplicate_set.has(number) == duplicates.has(number) }
   claim result.size == postings.size
   claim every at, each in result { each == is_open_for(postings, duplicates, at) }
 
@@ -111,14 +117,14 @@ fn which_find_open(
     invariant every i, each in found { each == is_open_for(postings, duplicates, i) }
     invariant every number: ClaimNumber {
       open.has(number) == has_open(postings, at, number)
-        and open_originals.has(number) == (open.has(number) and not known.has(number))
+        and open_originals.has(number) == (open.has(number) and not duplicate_set.has(number))
     }
 
     row = posting.entry.row
     found.push(open.has(row.number) or not open_originals.is_empty())
     if row.action is :open | :reopen {
       open.add(row.number)
-      if not known.has(row.number) { open_originals.add(row.number) }
+      if not duplicate_set.has(row.number) { open_originals.add(row.number) }
     } else if row.action is :close {
       _ = open.swap_remove(row.number)
       _ = open_originals.swap_remove(row.number)

@@ -66,20 +66,22 @@ pub fn find(ledger: [Posting], shared: SharedRecoveries) -> List<Period> {
   // reserved, even if the recovery is on another coverage that it reopened that day.
   claim every period in result {
     if period.recovers_alone_and_closes(ledger, shared) { period.cause != :renewed_work }
+  } by {
+    // No other number is a duplicate there, so every row counts.
+    prove if period.recovers_alone_and_closes(ledger, shared) {
+      duplicates_in(ledger, period.start, period.end).all(number => number == period.number)
+    }
   }
 
   // A reopening that paid out new money is never dismissed as clerical.
   claim every period in result {
     if period.pays_while_open(ledger) { period.cause is :first_report | :renewed_work }
+  } by {
+    prove period.describes(ledger, shared)
   }
 
   arrivals = arrivals_in(ledger)
-  found = spans(ledger).map(span => period_of(ledger, span, arrivals, shared))
-  prove every period in found { period.is_fair(ledger, shared) } by {
-    verdict_is_fair(period, ledger, shared)
-  }
-
-  found
+  spans(ledger).map(span => period_of(ledger, span, arrivals, shared))
 }
 
 // Where each claim number first opens the coverage.

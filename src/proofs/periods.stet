@@ -1,4 +1,4 @@
-// The invariant of `spans`, what `arrivals_in` returns, and what follows from a verdict.
+// The invariant of `spans`, and what `arrivals_in` returns.
 part of periods
 
 // These are the spans of the first `done` postings.
@@ -32,23 +32,6 @@ spec fn are_arrivals_of(arrivals: Map<ClaimNumber, Size>, ledger: [Posting]) -> 
         and not has_opened(ledger, at, number)
     } else {
       not has_opened(ledger, ledger.size, number)
-    }
-  }
-}
-
-spec fn Period.is_fair(self, ledger: [Posting], shared: SharedRecoveries) -> Bool {
-  (if @recovers_alone_and_closes(ledger, shared) { @cause != :renewed_work })
-    and if @pays_while_open(ledger) { @cause is :first_report | :renewed_work }
-}
-
-proof fn verdict_is_fair(period: Period, ledger: [Posting], shared: SharedRecoveries) {
-  require period.describes(ledger, shared)
-  claim period.is_fair(ledger, shared)
-
-  if period.recovers_alone_and_closes(ledger, shared) {
-    // No other number is a duplicate here, so every row counts.
-    prove every number in duplicates_in(ledger, period.start, period.end) {
-      number == ledger[period.end - 1].entry.row.number
     }
   }
 }
