@@ -20,14 +20,15 @@ pub data Book {
 
 pub data AccidentYear { year: Int, accidents: List<Accident> }
 
-pub data Accident {
-  numbers: List<ClaimNumber>,
-  date: Date,
-  coverages: List<Coverage>,
-  shared_recoveries: SharedRecoveries,
-  cap: AppliedCap,
-  history: ProofOnly<List<Transaction>>,  // its rows in the log, even those after the as-of date
+pub type Accident {
+  pub readonly numbers: List<ClaimNumber>,
+  pub readonly date: Date,
+  pub readonly coverages: List<Coverage>,
+  pub readonly shared_recoveries: SharedRecoveries,
+  pub readonly cap: AppliedCap,
+  pub readonly history: ProofOnly<List<Transaction>>,  // its rows, even those after the as-of date
 }
+  claim every each in @coverages { @shared_recoveries.can_judge(each.ledger) }
 
 // How a cap applies to the coverages that an accident has in the book.
 pub type AppliedCap =
@@ -187,6 +188,19 @@ pub fn Book.find(self, number: Str) -> read Accident? {
 // Such as "A-1+A-7", for an accident with two claim numbers.
 pub fn Accident.name(self) -> Text { @numbers.join("+") }
 
+pub fn Accident.narrow(edit self, picked: Set<Text>) {
+  claim identical(self, with_only(old self, picked.keys()))
+
+  proof filter_same(@coverages, each => picked.has(each.name), each => picked.keys().has(each.name))
+
+  // A coverage that's left out still takes its share of the cap.
+  if @cap is :whole(cap) and 0 < @coverages.count(each => picked.has(each.name)) < @coverages.size {
+    @cap = :shared(cap, @coverages)
+  }
+
+  @coverages.retain(each => picked.has(each.name))
+}
+
 // What counts of the accident at the end of a day. Every cell, movement and factor comes from this.
 pub fn Accident.balance_at(self, date: Date) -> Balance {
   claim result.cents() == @counted_at(date)
@@ -329,6 +343,15 @@ pub spec fn Accident.is_whole_under(self, cap: Cap?) -> Bool {
     :uncapped => cap is none
     :whole(amount) => cap == some(amount)
     :shared(_, _) => false
+  }
+}
+
+pub spec fn with_only(accident: Accident, names: [Text]) -> Accident {
+  coverages = accident.coverages.filter(each => names.has(each.name))
+  if accident.cap is :whole(cap) and 0 < coverages.size < accident.coverages.size {
+    Accident { ..accident, coverages, cap: :shared(cap, accident.coverages) }
+  } else {
+    Accident { ..accident, coverages }
   }
 }
 

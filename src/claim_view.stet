@@ -5,7 +5,7 @@ import ./coverage { Coverage }
 import ./duplicates { Standing }
 import ./layout
 import ./money
-import ./periods
+import ./periods { Period }
 import ./transactions { Action }
 
 pub fn history(accident: Accident) -> Text {
@@ -13,15 +13,16 @@ pub fn history(accident: Accident) -> Text {
   for each in accident.coverages {
     status = if each.is_open() { "open" } else { "closed" }
     text.add("\nCoverage {printf.replace_control_chars(each.name)}, {status}\n")
-    text.add("{period_table(accident, each)}\n{ledger_table(each)}")
+    found = periods.find(each.ledger, accident.shared_recoveries)
+    text.add("{period_table(found)}\n{ledger_table(each)}")
   }
 
   text
 }
 
-fn period_table(accident: Accident, covered: Coverage) -> Text {
+fn period_table(found: [Period]) -> Text {
   var rows: List<List<Text>> = [["Opened", "Closed", "Paid", "Recovered", "Why"]]
-  for period in periods.find(covered.ledger, accident.shared_recoveries) {
+  for period in found {
     var why = "{period.cause.label}"
     for undone in period.undone_closings { why.add("; closing undone on {undone.date}") }
     closed = period.closed.map(date => "{date}") else "-"

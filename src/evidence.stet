@@ -8,11 +8,14 @@ import ./money { Money }
 import ./reserves
 import ./transactions { ClaimNumber }
 
-pub data Evidence {
-  paid: Money = 0,
-  recoverers: Set<ClaimNumber> = Set(),  // those with a recovery row, even a copy or a reversal
-  has_recovered: Bool = false,           // whether one of those rows changed the figures
-}
+pub data Evidence { paid: Money = 0, recoveries: Recoveries = Set() }
+
+// All that a verdict needs to know of some recovery rows.
+pub type Recoveries = Set<RecoveryFact>
+
+pub type RecoveryFact =
+  | row_by(ClaimNumber)  // that number has one, even if it's a copy or a reversal
+  | has_recovered        // one of them changed the figures
 
 // One day of a duplicate, or with none, of all the originals together.
 data HolderDay { duplicate: ClaimNumber?, date: Date }
@@ -29,9 +32,9 @@ pub fn gather(postings: [Posting], duplicates: [ClaimNumber]) -> Evidence {
     if not counted[at] { continue }
     row = posting.entry.row
     found.paid += posting.entry.amount_counted(:payment)
-    if posting.change.recovered != 0 { found.has_recovered = true }
+    if posting.change.recovered != 0 { found.recoveries.add(:has_recovered) }
     if row.action is :transfer(transfer) and transfer.direction is :recovery {
-      found.recoverers.add(row.number)
+      found.recoveries.add(:row_by(row.number))
     }
   }
 
@@ -181,11 +184,9 @@ spec fn is_opening(posting: Posting) -> Bool { posting.entry.row.action is :open
 
 // It comes from the rows that count, among the first `end`.
 pub spec fn Evidence.is_of(self, postings: [Posting], duplicates: [ClaimNumber], end: Int) -> Bool {
-  @paid.units == cents_paid(postings, duplicates, end)
-    and @has_recovered == recovers(postings, duplicates, end)
-    and every number: ClaimNumber {
-      @recoverers.has(number) == books_recovery(postings, duplicates, end, number)
-    }
+  @paid.units == cents_paid(postings, duplicates, end) and every fact: RecoveryFact {
+    @recoveries.has(fact) == shows(postings, duplicates, end, fact)
+  }
 }
 
 pub spec fn cents_paid(postings: [Posting], duplicates: [ClaimNumber], end: Int) -> Int {
@@ -202,23 +203,20 @@ pub spec fn cents_paid(postings: [Posting], duplicates: [ClaimNumber], end: Int)
     + if counts(postings, duplicates, end - 1) { posting.entry.cents_moved(:payment) } else { 0 }
 }
 
-pub spec fn recovers(postings: [Posting], duplicates: [ClaimNumber], end: Int) -> Bool {
-  any at, posting in postings {
-    at < end and counts(postings, duplicates, at) and posting.change.recovered != 0
-  }
-}
-
-pub spec fn books_recovery(
+// One of the first `end` rows counts, and makes the fact true.
+pub spec fn shows(
   postings: [Posting],
   duplicates: [ClaimNumber],
   end: Int,
-  number: ClaimNumber,
+  fact: RecoveryFact,
 ) -> Bool {
   any at, posting in postings {
-    at < end
-      and counts(postings, duplicates, at)
-      and posting.entry.row.number == number
-      and posting.entry.row.action is :transfer(transfer)
-      and transfer.direction is :recovery
+    row = posting.entry.row
+    at < end and counts(postings, duplicates, at) and match fact {
+      :row_by(number) => row.number == number
+        and row.action is :transfer(transfer)
+        and transfer.direction is :recovery
+      :has_recovered => posting.change.recovered != 0
+    }
   }
 }

@@ -3,7 +3,7 @@ part shared_recoveries, proofs/periods
 
 import time { Date }
 import ./coverage { Coverage, Posting }
-import ./evidence { Evidence }
+import ./evidence { Evidence, Recoveries, RecoveryFact }
 import ./money { Money }
 import ./reserves
 import ./transactions { ClaimNumber }
@@ -39,6 +39,8 @@ pub data Reopening { date: Date, number: ClaimNumber, cause: Cause }
 type Span { start: Size, end: Size, undone_closings: List<UndoneClosing> = [] }
 
 pub fn find(ledger: [Posting], shared: SharedRecoveries) -> List<Period> {
+  proved require shared.can_judge(ledger)
+
   // The periods are in order, and have every row that leaves the coverage open.
   claim every at, period in result {
     is_period(ledger, period.start, period.end) and (at == 0 or result[at - 1].end <= period.start)
@@ -67,10 +69,7 @@ pub fn find(ledger: [Posting], shared: SharedRecoveries) -> List<Period> {
   claim every period in result {
     if period.recovers_alone_and_closes(ledger, shared) { period.cause != :renewed_work }
   } by {
-    // No other number is a duplicate there, so every row counts.
-    prove if period.recovers_alone_and_closes(ledger, shared) {
-      duplicates_in(ledger, period.start, period.end).all(number => number == period.number)
-    }
+    own_recovery_counts(period, ledger, shared)
   }
 
   // A reopening that paid out new money is never dismissed as clerical.
@@ -105,6 +104,7 @@ fn period_of(
 ) -> Period {
   proved require are_arrivals_of(arrivals, ledger)
   proved require span.start < span.end <= ledger.size
+  proved require shared.by_occasion.is_empty() or shared.has_those_of(ledger, span)
   claim result.start == span.start and result.end == span.end and result.describes(ledger, shared)
 
   postings = ledger[span.start..span.end]
@@ -129,6 +129,8 @@ fn period_of(
 }
 
 pub fn reopenings(ledger: [Posting], shared: SharedRecoveries) -> List<Reopening> {
+  proved require shared.can_judge(ledger)
+
   // Each later period is listed once with its verdict, and an undone closing is never real.
   claim if find(ledger, shared) returns all {
     every cause: Cause {
@@ -196,22 +198,27 @@ fn judge_reopening(
   shared: SharedRecoveries,
 ) -> Cause {
   proved require are_arrivals_of(arrivals, ledger)
-  proved require span.start < span.end <= ledger.size
+  proved require 0 < span.start < span.end <= ledger.size
+  proved require shared.by_occasion.is_empty() or shared.has_those_of(ledger, span)
   claim is_verdict(result, ledger, span.start, span.end, shared)
 
   postings = ledger[span.start..span.end]
-  numbers = Set.of(postings.map(posting => posting.entry.row.number))
-  (own, occasion) = (span.evidence(ledger, arrivals), occasion_of(postings[0]))
+  numbers = Set.of(postings.map(posting => posting.entry.row.number[..]))
+  own = span.evidence(ledger, arrivals)
+  recoveries = shared.by_occasion.get(occasion_of(postings[0])) else own.recoveries
+  prove every fact: RecoveryFact {
+    recoveries.has(fact) == shows_or_shares(ledger, span.start, span.end, shared, fact)
+  }
+
   cause_of(
     has_paid: own.paid > 0,
     has_reserved: numbers.any(
       number => not span.has_duplicate(number, ledger, arrivals)
         and has_reserved(postings, number)
-        and not ((own.recoverers.has(number) or shared.recoverers.has((occasion, number)))
-          and has_closed(postings, number))
+        and not (recoveries.has(:row_by(number)) and has_closed(postings, number))
     ),
     is_new_number: span.has_duplicate(postings[0].entry.row.number, ledger, arrivals),
-    has_recovery: own.has_recovered or shared.recovered.has(occasion),
+    has_recovered: recoveries.has(:has_recovered),
   )
 }
 
@@ -267,7 +274,7 @@ table cause_of(
   has_paid: Bool,
   has_reserved: Bool,
   is_new_number: Bool,
-  has_recovery: Bool,
+  has_recovered: Bool,
 ) -> Cause {
   true | _    | _    | _    => :renewed_work
   _    | true | _    | _    => :renewed_work
@@ -291,11 +298,13 @@ spec fn Period.recovers_alone_and_closes(
   ledger: [Posting],
   shared: SharedRecoveries,
 ) -> Bool {
+  opaque
+
   if not (@start < @end <= ledger.size) { return false }
   (last, postings) = (ledger[@end - 1].entry.row, ledger[@start..@end])
   last.action is :close
     and (every posting in postings { posting.entry.row.number == last.number })
-    and (shared.recoverers.has((Occasion { number: @number, date: @opened }, @number))
+    and (shared.has(Occasion { number: @number, date: @opened }, :row_by(@number))
       or any posting in postings {
         posting.entry.row.action is :transfer(transfer) and transfer.direction is :recovery
       })
@@ -357,6 +366,27 @@ spec fn duplicates_in(ledger: [Posting], start: Int, end: Int) -> [ClaimNumber] 
     .filter(number => is_duplicate_from(ledger, start, number))
 }
 
+spec fn period_shows(ledger: [Posting], start: Int, end: Int, fact: RecoveryFact) -> Bool {
+  require 0 <= start <= end <= ledger.size
+
+  evidence.shows(ledger[start..end], duplicates_in(ledger, start, end), end - start, fact)
+}
+
+spec fn shows_or_shares(
+  ledger: [Posting],
+  start: Int,
+  end: Int,
+  shared: SharedRecoveries,
+  fact: RecoveryFact,
+) -> Bool {
+  opaque
+
+  require 0 <= start < end <= ledger.size
+
+  occasion = Occasion { number: ledger[start].entry.row.number, date: ledger[start].date() }
+  period_shows(ledger, start, end, fact) or shared.has(occasion, fact)
+}
+
 spec fn has_opened(ledger: [Posting], end: Int, number: ClaimNumber) -> Bool {
   any at, posting in ledger { at < end and reserves.opens(posting.entry, number) }
 }
@@ -413,25 +443,22 @@ spec fn is_verdict(
 ) -> Bool {
   if not (0 <= start < end <= ledger.size) { return false }
   (postings, duplicates) = (ledger[start..end], duplicates_in(ledger, start, end))
-  occasion = Occasion { number: ledger[start].entry.row.number, date: ledger[start].date() }
   pays_more = evidence.cents_paid(postings, duplicates, postings.size) > 0
   is_real = pays_more or any number: ClaimNumber {
     sets_reserve(postings, number)
       and not is_brief(postings, number)
-      and not ((evidence.books_recovery(postings, duplicates, postings.size, number)
-          or shared.recoverers.has((occasion, number)))
+      and not (shows_or_shares(ledger, start, end, shared, :row_by(number))
         and ends_closed(postings, number))
       and not is_duplicate_from(ledger, start, number)
   }
 
   is_duplicate = is_duplicate_from(ledger, start, ledger[start].entry.row.number)
-  recovers =
-    evidence.recovers(postings, duplicates, postings.size) or shared.recovered.has(occasion)
+  has_recovered = shows_or_shares(ledger, start, end, shared, :has_recovered)
   match cause {
     :renewed_work => is_real
     :duplicate => not is_real and is_duplicate
-    :recovery_only => not is_real and not is_duplicate and recovers
-    :no_work => not is_real and not is_duplicate and not recovers
+    :recovery_only => not is_real and not is_duplicate and has_recovered
+    :no_work => not is_real and not is_duplicate and not has_recovered
     :first_report | :same_day => false
   }
 }

@@ -2,7 +2,7 @@
 part proofs/selection
 
 import time { Date }
-import ./book { Accident, AccidentYear, Book }
+import ./book { Accident, AccidentYear, Book, with_only }
 import ./capping { Cap }
 import ./coverage { Coverage }
 import ./log_file { LogFile }
@@ -50,30 +50,12 @@ pub fn narrow(edit rebuilt: Book, picked: Set<Text>) {
 fn narrow_year(edit year: AccidentYear, picked: Set<Text>) {
   claim identical(year, part_of(old year, picked.keys()))
 
-  for edit accident in year.accidents { narrow_accident(edit accident, picked) }
+  for edit accident in year.accidents { accident.narrow(picked) }
   prove identical(
     year.accidents,
     (old year).accidents.map(accident => with_only(accident, picked.keys())),
   )
   year.accidents.retain(accident => not accident.coverages.is_empty())
-}
-
-fn narrow_accident(edit accident: Accident, picked: Set<Text>) {
-  claim identical(accident, with_only(old accident, picked.keys()))
-
-  proof filter_same(
-    accident.coverages,
-    each => picked.has(each.name),
-    each => picked.keys().has(each.name),
-  )
-
-  // A coverage that's left out still takes its share of the cap.
-  if accident.cap is :whole(cap)
-      and 0 < accident.coverages.count(each => picked.has(each.name)) < accident.coverages.size {
-    accident.cap = :shared(cap, accident.coverages)
-  }
-
-  accident.coverages.retain(each => picked.has(each.name))
 }
 
 // A year with just the named coverages. An accident that has any of them keeps all else.
@@ -85,15 +67,6 @@ spec fn parts_of(accidents: [Accident], names: [Text]) -> [Accident] {
   accidents
     .map(accident => with_only(accident, names))
     .filter(accident => accident.coverages.size > 0)
-}
-
-spec fn with_only(accident: Accident, names: [Text]) -> Accident {
-  coverages = accident.coverages.filter(each => names.has(each.name))
-  if accident.cap is :whole(cap) and 0 < coverages.size < accident.coverages.size {
-    Accident { ..accident, coverages, cap: :shared(cap, accident.coverages) }
-  } else {
-    Accident { ..accident, coverages }
-  }
 }
 
 // Each cell of the table is the sum of that cell over the coverages, picked one at a time.

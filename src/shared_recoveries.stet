@@ -4,15 +4,15 @@ part of periods
 // The number that began a reopened period, and the day.
 data Occasion { number: ClaimNumber, date: Date }
 
-pub type SharedRecoveries {
-  recoverers: Set<(Occasion, ClaimNumber)> = Set(),  // who has a recovery row in those periods
-  recovered: Set<Occasion> = Set(),                  // where such a row changed the figures
-}
+// What the periods of each occasion have between them.
+pub type SharedRecoveries { by_occasion: Map<Occasion, Recoveries> = Map() }
 
 // Takes all of an accident's coverages, so that picking some of them changes no verdict.
 pub fn SharedRecoveries.of(coverages: [Coverage]) -> SharedRecoveries {
   claim result.are_of(coverages)
+  claim every each in coverages { result.can_judge(each.ledger) }
 
+  // A lone coverage has nobody to share with, and finding its periods would slow every command.
   var shared = SharedRecoveries {}
   if coverages.size == 1 { return shared }
   for at, each in coverages {
@@ -26,63 +26,57 @@ pub fn SharedRecoveries.of(coverages: [Coverage]) -> SharedRecoveries {
 }
 
 fn SharedRecoveries.add(edit self, ledger: [Posting]) {
-  claim @has_all_of(ledger)
-  claim every key in (old self).recoverers { @recoverers.has(key) }
-  claim every key in (old self).recovered { @recovered.has(key) }
-  claim every key in @recoverers {
-    (old self).recoverers.has(key) or has_recoverer(ledger, key.0, key.1)
-  }
-
-  claim every key in @recovered { (old self).recovered.has(key) or has_recovered(ledger, key) }
+  claim @has_all_of(ledger) and @grew_from(old self, ledger)
 
   (all, arrivals) = (spans(ledger), arrivals_in(ledger))
   for at, span in all {
     invariant every done in all[..at] { @has_those_of(ledger, done) }
-    invariant every key in (old self).recoverers { @recoverers.has(key) }
-    invariant every key in (old self).recovered { @recovered.has(key) }
-    invariant every key in @recoverers {
-      (old self).recoverers.has(key) or has_recoverer(ledger, key.0, key.1)
-    }
-
-    invariant every key in @recovered {
-      (old self).recovered.has(key) or has_recovered(ledger, key)
-    }
+    invariant @grew_from(old self, ledger)
 
     if span.start == 0 { continue }
-    (found, occasion) = (span.evidence(ledger, arrivals), occasion_of(ledger[span.start]))
+    (own, occasion) = (span.evidence(ledger, arrivals), occasion_of(ledger[span.start]))
     prove is_reopening_on(occasion, ledger, span.start, span.end)
-    prove every number: ClaimNumber {
-      if found.recoverers.has(number) { has_recoverer(ledger, occasion, number) }
+    prove every fact: RecoveryFact {
+      if own.recoveries.has(fact) { reopening_shows(ledger, occasion, fact) }
     }
 
-    @include(occasion, found)
+    @include(occasion, own.recoveries)
     prove @has_those_of(ledger, span)
   }
 }
 
-fn SharedRecoveries.include(edit self, occasion: Occasion, found: Evidence) {
-  claim every key: (Occasion, ClaimNumber) {
-    @recoverers.has(key)
-      == ((old self).recoverers.has(key) or (key.0 == occasion and found.recoverers.has(key.1)))
-  }
-
+fn SharedRecoveries.include(edit self, occasion: Occasion, recoveries: Recoveries) {
   claim every other: Occasion {
-    @recovered.has(other)
-      == ((old self).recovered.has(other) or (other == occasion and found.has_recovered))
+    every fact: RecoveryFact {
+      @has(other, fact)
+        == ((old self).has(other, fact) or (other == occasion and recoveries.has(fact)))
+    }
   }
 
-  @recoverers.extend(found.recoverers.keys().map(number => (occasion, number)))
-  if found.has_recovered { @recovered.add(occasion) }
+  if not recoveries.is_empty() {
+    @by_occasion.get_or_insert(occasion, Set()).add_all(recoveries)
+  }
 }
 
 fn occasion_of(first: Posting) -> Occasion {
   Occasion { number: first.entry.row.number, date: first.date() }
 }
 
+spec fn SharedRecoveries.has(self, occasion: Occasion, fact: RecoveryFact) -> Bool {
+  @by_occasion.get(occasion) is some(recoveries) and recoveries.has(fact)
+}
+
 // They're those of the reopened periods, and no others. A lone coverage has nobody to share with.
 pub spec fn SharedRecoveries.are_of(self, coverages: [Coverage]) -> Bool {
   @are_only_of(coverages)
     and (coverages.size == 1 or every each in coverages { @has_all_of(each.ledger) })
+}
+
+// Shared recoveries take the place of a period's own, so if there are any, they must include those.
+pub spec fn SharedRecoveries.can_judge(self, ledger: List<Posting>) -> Bool {
+  opaque
+
+  @by_occasion.is_empty() or @has_all_of(ledger)
 }
 
 spec fn SharedRecoveries.has_all_of(self, ledger: List<Posting>) -> Bool {
@@ -93,47 +87,42 @@ spec fn SharedRecoveries.has_all_of(self, ledger: List<Posting>) -> Bool {
 
 spec fn SharedRecoveries.has_those_of(self, ledger: [Posting], span: Span) -> Bool {
   if not (0 < span.start < span.end <= ledger.size) { return true }
-  (postings, duplicates) =
-    (ledger[span.start..span.end], duplicates_in(ledger, span.start, span.end))
-  occasion = occasion_of(ledger[span.start])
-  (@recovered.has(occasion) or not evidence.recovers(postings, duplicates, postings.size))
-    and every number: ClaimNumber {
-      if evidence.books_recovery(postings, duplicates, postings.size, number) {
-        @recoverers.has((occasion, number))
-      }
-    }
-}
-
-spec fn SharedRecoveries.are_only_of(self, coverages: [Coverage]) -> Bool {
-  (every key in @recoverers {
-    any each in coverages { has_recoverer(each.ledger, key.0, key.1) }
-  })
-    and every occasion in @recovered {
-      any each in coverages { has_recovered(each.ledger, occasion) }
-    }
-}
-
-spec fn has_recoverer(ledger: [Posting], occasion: Occasion, number: ClaimNumber) -> Bool {
-  opaque
-
-  any start in 0..ledger.size {
-    any end in start..ledger.size + 1 {
-      is_reopening_on(occasion, ledger, start, end)
-        and evidence.books_recovery(
-          ledger[start..end],
-          duplicates_in(ledger, start, end),
-          end - start,
-          number,
-        )
+  every fact: RecoveryFact {
+    if period_shows(ledger, span.start, span.end, fact) {
+      @has(occasion_of(ledger[span.start]), fact)
     }
   }
 }
 
-spec fn has_recovered(ledger: [Posting], occasion: Occasion) -> Bool {
+spec fn SharedRecoveries.are_only_of(self, coverages: [Coverage]) -> Bool {
+  every occasion: Occasion {
+    every fact: RecoveryFact {
+      if @has(occasion, fact) {
+        any each in coverages { reopening_shows(each.ledger, occasion, fact) }
+      }
+    }
+  }
+}
+
+// Nothing was lost, and all that's new is the ledger's.
+spec fn SharedRecoveries.grew_from(self, before: SharedRecoveries, ledger: [Posting]) -> Bool {
+  every occasion: Occasion {
+    every fact: RecoveryFact {
+      if before.has(occasion, fact) {
+        @has(occasion, fact)
+      } else {
+        not @has(occasion, fact) or reopening_shows(ledger, occasion, fact)
+      }
+    }
+  }
+}
+
+spec fn reopening_shows(ledger: [Posting], occasion: Occasion, fact: RecoveryFact) -> Bool {
+  opaque
+
   any start in 0..ledger.size {
     any end in start..ledger.size + 1 {
-      is_reopening_on(occasion, ledger, start, end)
-        and evidence.recovers(ledger[start..end], duplicates_in(ledger, start, end), end - start)
+      is_reopening_on(occasion, ledger, start, end) and period_shows(ledger, start, end, fact)
     }
   }
 }

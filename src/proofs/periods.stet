@@ -1,4 +1,4 @@
-// The invariant of `spans`, and what `arrivals_in` returns.
+// The invariant of `spans`, what `arrivals_in` returns, and the lemma of `find`.
 part of periods
 
 // These are the spans of the first `done` postings.
@@ -32,6 +32,20 @@ spec fn are_arrivals_of(arrivals: Map<ClaimNumber, Size>, ledger: [Posting]) -> 
         and not has_opened(ledger, at, number)
     } else {
       not has_opened(ledger, ledger.size, number)
+    }
+  }
+}
+
+proof fn own_recovery_counts(period: Period, ledger: [Posting], shared: SharedRecoveries) {
+  require period.describes(ledger, shared)
+  claim if period.recovers_alone_and_closes(ledger, shared) {
+    not is_verdict(:renewed_work, ledger, period.start, period.end, shared)
+  }
+
+  if period.recovers_alone_and_closes(ledger, shared) {
+    // No other number is a duplicate here, so every row counts.
+    prove every number in duplicates_in(ledger, period.start, period.end) {
+      number == ledger[period.end - 1].entry.row.number
     }
   }
 }

@@ -154,10 +154,11 @@ proof fn figure_is_kept(accident: Accident, cap: Cap, names: [Text], figure: Fig
   own = accident.coverages.map(each => each.cents_at(date))
   own_is_total(accident, date)
   capping.shares_are_fair(own, cap)
-  uncapped = Accident { ..accident, cap: :uncapped }
 
   picked_have_their_amounts(accident, names, figure, date)
-  picked_have_their_amounts(uncapped, names, figure, date)
+  own_sum(accident.coverages, names, figure, date, accident.coverages.size)
+  prove figure.of(narrowed.own_at(date))
+    == narrowed.coverages.sum(each => figure.of(each.cents_at(date)))
 }
 
 proof fn own_sum(coverages: [Coverage], names: [Text], figure: Figure, date: Date, end: Int) {
