@@ -1,40 +1,146 @@
 # Claims Through the Years
 
-Rebuilds auto claims from a transaction log, shows how each accident year's cost developed as it
-aged, names the claims behind each large movement, and projects each year's ultimate cost.
+This command is for an auto insurer's analysts. It reads a log of claim transactions, and shows how
+the cost of each year's accidents developed as they aged. It names the claims behind each large
+movement, tells real reopenings from clerical ones, and projects each year's final cost.
 
-    stet build                                # writes the program to tmp/main
+It's proved that cost adds up to the cent, and that a payment that's copied between linked claims
+counts once. It's also proved that if one claim alone reopens, records a recovery and closes without
+paying, that isn't counted as renewed work. Reading the log and printing the figures are only
+tested. The last two sections say how far the proofs go, and Limits says where a log can mislead.
+
+## A first report
+The log below is examples/first.csv. It has one accident, which was filed under two claim numbers, A
+and B. Both record the same check. The claim closes in 2021, and is reopened in 2022.
+
+    date,claim,coverage,type,amount,reference,accident_date,linked_claim
+    2021-03-02,A,injury,open,,,2021-03-01,
+    2021-03-02,A,injury,estimate,5000,,,
+    2021-04-15,A,injury,payment,4000,CHK-1,,
+    2021-04-16,B,injury,payment,4000,CHK-1,,A
+    2021-05-20,A,injury,close,,,,
+    2022-02-07,A,injury,reopen,,,,
+    2022-02-07,A,injury,estimate,3000,,,
+    2022-12-31,A,injury,payment,1000,CHK-2,,
+
+From this folder, build the program and run its report:
+
+    stet build
+    tmp/main report examples/first.csv
+
+It prints:
+
+    Cost by accident year and age in months, as of 2022-12-31
+    Year        12         24
+    2021  4,000.00   7,000.00
+
+    Where each year stands
+    Year       Paid  Recovered   Reserve      Cost
+    2021   5,000.00       0.00  2,000.00  7,000.00
+    Total  5,000.00       0.00  2,000.00  7,000.00
+
+    Counts
+    Year  Accidents  Claim numbers  Open coverages  Real reopenings  Clerical  Duplicate rows
+    2021          1              2               1                1         0               1
+
+    Movements of 10% or more
+
+    2021, age 12 to 24: cost went from 4,000.00 to 7,000.00
+    Claim       Paid  Recovered   Reserve      Cost
+    A+B     1,000.00       0.00  2,000.00  3,000.00  injury reopened
+    Change  1,000.00       0.00  2,000.00  3,000.00
+
+The check counts once, so the accident had cost 4,000 by the end of 2021. The reopening added an
+estimate of 3,000, of which 1,000 has been paid and 2,000 is still reserved.
+
+## Terms
+- An **accident** is all the claim numbers that the log links together. Its **accident year** is the
+  year in which it happened. A claim number is often just called a **number**.
+- A **coverage** is one part of an accident's claim, such as collision or injury.
+- A **recovery** is money that the insurer gets back, as from salvage or another insurer. **Net
+  paid** is payments minus recoveries.
+- The **reserve** is the money that's still expected to be paid. **Cost** is net paid plus reserve.
+- A **booking** is a row that records a payment or a recovery under its **reference**, such as a
+  check number. A **copy** is another number's booking of the same reference.
+- A **reversal** is a row with a booking's reference and the opposite amount. It's a **void** if the
+  money then no longer counts. A **refund** is a negative payment with a reference of its own.
+- A **period** is a stretch of time in which a coverage is open. The first is its **first report**,
+  and each later one is a **reopening**. A reopening is **real** if it's renewed work, and otherwise
+  **clerical**.
+- A **duplicate** is an extra claim number for an accident that already has one. When a reopening is
+  judged, a number is a duplicate only in the period where it first opens that coverage, and only if
+  it does so with an `open` row and not a `reopen`.
+- The **as-of date** is the last day whose transactions count. An accident year's **age** is in
+  months from its start, so age 12 is the end of that year.
+- A **movement** is the change in an accident year's cost from one age to the next.
+
+## The log
+The log is a CSV file with these eight columns, in any order. Other columns are ignored. Rows
+needn't be sorted by date, but those of one day happen in the order of their lines.
+
+| Column | Holds |
+|-|-|
+| `date` | when it was booked, as 2021-03-02 |
+| `claim` | the claim number |
+| `coverage` | any name, such as collision. A link needs none |
+| `type` | `open`, `estimate`, `payment`, `recovery`, `close`, `reopen` or `link` |
+| `amount` | for an estimate, a payment or a recovery, as 1250.75, with no exponent |
+| `reference` | for a payment or a recovery: its own id, such as a check number |
+| `accident_date` | on at least one row of each accident: 1950-01-01 or later |
+| `linked_claim` | another number for the same accident, on a link or any other row |
+
+**List a booking before its reversal.** A reference whose first row in an accident is negative is a
+refund. If its positive rows then outnumber its negative ones, under any numbers and up to the as-of
+date, the log is refused. That goes for recoveries as well as payments.
+
+## How claims are rebuilt
+- **Reserves.** An estimate sets what's still to be paid. Payments use it up, and closing releases it.
+- **Linked claims** share their coverages. A coverage is open while any of its claim numbers has it
+  open. Its reserve follows the latest estimate among those numbers that was made above zero, even
+  if payments have used it up. So a zero withdraws only its own number's estimate. If they're all
+  zero, it follows the latest.
+- **Copies.** Within an accident, payments with one reference count once, and so do recoveries.
+  A reversal takes back one of its own claim number's bookings. A payment or a recovery counts while
+  any number has a booking left. A reversal from a number that never booked it voids it outright. A
+  number that books a reference while it still has its own booking gets a warning, since the row may
+  be an installment.
+- **A reopening is real** if it pays out more, after reversals. It's also real if a claim number
+  sets a reserve, unless that number closes on the day that it opened, has a recovery row in the
+  period and has closed again, or has just turned up as a duplicate. Any other is clerical. So is
+  undoing a closing on the same day, which continues the period and restores its reserve.
+- **Coverages that are reopened together share their recovery rows.** When one number begins
+  reopened periods of several on one day, each is judged as if the others' recovery rows were its
+  own too. Nothing else is shared, so one that pays is still real.
+- **A payment or a recovery counts toward no verdict** if it's in a period only because other
+  numbers, which are duplicates in that period, hold it open. It's still in the period's amounts.
+
+NOTES.md has the finer rules.
+
+## The commands
+There are five commands, and `--help` lists each one's options.
+
     tmp/main report examples/log.csv          # the table, totals, counts and large movements
     tmp/main report examples/log.csv --large 2000 --top 1 --as-of 2022-06-30
-    tmp/main table examples/log.csv --measure paid --csv
+    tmp/main table examples/log.csv --measure paid --csv   # just the table, of any one figure
     tmp/main reopenings examples/log.csv      # each reopening, real or clerical
-    tmp/main show examples/log.csv A-107      # one accident's open periods and running balance
-    tmp/main project examples/coverages.csv   # age-to-age factors, and each year's ultimate cost
+    tmp/main show examples/log.csv A-107      # one accident's periods and running balance
+    tmp/main project examples/coverages.csv   # what each year will cost in the end
     tmp/main project examples/coverages.csv --coverage 'injury*' --average 3 --tail 1.05 --csv
     tmp/main project examples/log.csv --cap 20000   # count each accident only up to 20,000
 
-The report includes:
+A movement is large if the year's change, or any one accident's, reaches `--large`. That's an
+amount, or a share of the cost at the age before, and is 10% by default. The report names the
+movement's `--top` largest accidents, and any more that are large by themselves.
 
-    Cost by accident year and age in months, as of 2023-12-31
-    Year         12          24          36
-    2021  19,450.25   16,770.25   56,770.25
-    2022  25,230.50   24,730.50
-    2023   6,500.00
-
-    2021, age 24 to 36: cost went from 16,770.25 to 56,770.25
-    Claim       Paid  Recovered    Reserve       Cost
-    A-131   9,000.00       0.00  31,000.00  40,000.00  injury reopened
-    Change  9,000.00       0.00  31,000.00  40,000.00
-
-Age 12 is the end of the accident year. A movement is large if the year's change, or any one
-accident's, reaches `--large`: an amount, or a share of the cost at the age before (10% by default).
-
-The log may be `-`, for standard input, and `--as-of` may be up to 2099-12-31. The exit code is 1
-for a bad log, an unknown claim or coverage, or a projection that's too large, 2 for a wrong option
-or an unreadable file, and 3 if output was lost.
+The as-of date is the log's last, unless `--as-of` gives another, which may be up to 2099-12-31. The
+log may be `-`, for standard input. The exit code is 1 for a bad log, an unknown claim or coverage,
+or a projection that's too large. It's 2 for a wrong option or an unreadable file, and 3 if output
+was lost.
 
 ## The projection
-`project` prints these two tables, or with `--csv` just the second.
+`project` measures how much the older years grew from each age to the next, as a **factor**. It
+supposes that the younger years will grow as much, which gives each year's **ultimate** cost. For
+examples/coverages.csv it prints these two tables, or with `--csv` just the second.
 
     Development of cost, as of 2023-12-31
     Year   12-24   24-36    Tail
@@ -62,7 +168,7 @@ or an unreadable file, and 3 if output was lost.
 - **The ultimate** is the year's value at the as-of date, times every factor used from its age on,
   times the tail. Factors are exact, though they're printed to four decimals. Each ultimate is
   rounded once, to the cent, with halves going away from zero. A projection is too large if its
-  ultimates, ignoring signs, add up to more than 10^15.
+  rounded ultimates, ignoring signs, add up to more than 10^15.
 - **IBNR** (incurred but not reported) is ultimate minus cost, on either basis, and may be negative.
 
 A year with nothing booked projects to nothing. On the paid basis, so does one with only reserves.
@@ -103,48 +209,6 @@ except CSV, names the cap first, after any picked coverages.
   injury and 40,000 for collision shows as 30,000 and 20,000. While that injury is only reserved,
   they show as 10,000 and 40,000, since what's paid uses the cap first. So a coverage's figures can
   move because another's did, even after it has closed.
-
-## The log
-A CSV file with these eight columns, in any order. Other columns are ignored. Rows needn't be
-sorted by date, but those of one day happen in the order of their lines.
-
-**List a booking before its reversal.** A reference whose first row in an accident is negative is a
-refund. If its positive rows then outnumber its negative ones, under any numbers and up to the as-of
-date, the log is refused. That goes for recoveries as well as payments.
-
-| Column | Holds |
-|-|-|
-| `date` | when it was booked, as 2021-03-02 |
-| `claim` | the claim number |
-| `coverage` | any name, such as collision. A link needs none |
-| `type` | `open`, `estimate`, `payment`, `recovery`, `close`, `reopen` or `link` |
-| `amount` | for an estimate, a payment or a recovery, as 1250.75, with no exponent |
-| `reference` | for a payment or a recovery: its own id, such as a check number |
-| `accident_date` | on at least one row of each accident: 1950-01-01 or later |
-| `linked_claim` | another number for the same accident, on a link or any other row |
-
-## How claims are rebuilt
-- **Reserves.** An estimate sets what's still to be paid. Payments use it up, and closing releases it.
-- **Linked claims** share their coverages. A coverage is open while any of its claim numbers has it
-  open. Its reserve follows the latest estimate among those numbers that was made above zero, even
-  if payments have used it up. So a zero withdraws only its own number's estimate. If they're all
-  zero, it follows the latest.
-- **Duplicates.** Within an accident, payments with one reference count once, and so do recoveries.
-  The same reference with the opposite amount is a reversal, which takes back one of its own claim
-  number's bookings. A payment or a recovery counts while any number has a booking left. A reversal
-  from a number that never booked it voids it outright. A number that books a reference while it
-  still has its own booking gets a warning, since the row may be an installment.
-- **A reopening is real** if it pays out more, after reversals. It's also real if a claim number
-  sets a reserve, unless that number closes on the day that it opened, has a recovery row in the
-  period and has closed again, or has just turned up as a duplicate. Any other is clerical. So is
-  undoing a closing on the same day, which continues the period and restores its reserve.
-- **Coverages that are reopened together share their recovery rows.** When one number begins
-  reopened periods of several on one day, each is judged as if the others' recovery rows were its
-  own too. Nothing else is shared, so one that pays is still real.
-- **A payment or a recovery counts toward no verdict** if it's in a period only because other
-  numbers, which are duplicates in that period, hold it open. It's still in the period's amounts.
-
-NOTES.md has the finer rules.
 
 ## Limits
 The log can't settle these, so each is up to whoever prepares it or reads the figures.
@@ -261,21 +325,24 @@ the figures before they're capped.
   nothing keeps a share under the cap (see Limits).
 
 ## What's only tested
-- Reading the log and the options, choosing the default as-of date, and the warnings.
-- Which names a `--coverage` matches, and that each command passes the right names, factors,
-  shared recoveries and options from one proved part to the next.
-- That the coverages' shares of a cap are in proportion. They're proved to follow the formula in
+These parts have tests, but no proof.
+
+- **Input.** The log and the options are read rightly, a good log is accepted, and a bad one is
+  refused. The default as-of date and the warnings are as described.
+- **Passing things on.** A `--coverage` matches the right names, and each command passes the right
+  names, factors, shared recoveries and options from one proved part to the next.
+- **Shares of a cap** are in proportion. They're proved to follow the formula in
   src/capping.stet.
-- That a good log is accepted, and that a bad one is refused.
-- The remedies under Limits, by an example of each.
-- That linking claims never raises their cost, if they have no refunds or recoveries.
-- That a duplicate that pays nothing new doesn't change whether a reopening is real, if it overlaps
+- **Linking** claims never raises their cost, if they have no refunds or recoveries.
+- **A duplicate that pays nothing new** doesn't change whether a reopening is real, if it overlaps
   just that one. One that's open across two joins them into a period with one verdict, and one that
   begins a period keeps it from sharing another number's recoveries (see Limits).
-- All printing, including the choice of a measure, the report's totals, the counts, the line of
-  "others", the events beside a named claim, and the dates and numbers in the list of reopenings.
-- The list of undone closings, the claim numbers in an accident's name, finding an accident by
-  number, and that a movement names no more claims than it has to.
+- **Printing** is only tested. That includes the choice of a measure, the report's totals, the
+  counts, the line of "others", the events beside a named claim, and the dates and numbers in the
+  list of reopenings.
+- **Lists and names.** Undone closings are listed, an accident's name has its claim numbers and any
+  of them finds it, and a movement names no more claims than it has to.
+- **Each of the Limits** has an example, and so does its remedy.
 
 Examples test these, and so does a log of a million rows. A slow model also works out every cell,
 period, verdict, count and movement of generated logs, which have any links and every kind of row.

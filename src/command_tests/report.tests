@@ -91,3 +91,14 @@ test "report names a large rise and a large fall, whatever --top is" with scenar
     """
   expect_output_for(rows, "report log.csv --large 300 --top 1", expected)
 }
+
+const readme: Str = embed "../../README.md"
+const first_log: Str = embed "../../examples/first.csv"
+
+test "README.md's first report runs as shown" with scenarios {
+  shown = readme.replace("\n    ", "\n")
+  expect shown.contains("\n\n{first_log}\n")
+  with_tool(() => {
+    expect shown.contains("It prints:\n\n{run_command("report -", input: first_log).stdout}\n")
+  })
+}
