@@ -75,8 +75,6 @@ pub fn find(ledger: [Posting], shared: SharedRecoveries) -> List<Period> {
   // A reopening that paid out new money is never dismissed as clerical.
   claim every period in result {
     if period.pays_while_open(ledger) { period.cause is :first_report | :renewed_work }
-  } by {
-    prove period.describes(ledger, shared)
   }
 
   arrivals = arrivals_in(ledger)

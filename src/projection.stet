@@ -43,6 +43,7 @@ pub fn project(rebuilt: Book, basis: Basis, steps: [Step], tail: Tail) -> List<L
 
   var lines = List<Line>(), room = max_ultimates.units
   for at, year in rebuilt.years {
+    // Each year so far has its line.
     invariant lines.size == at and every i, line in lines {
       line.is_of(rebuilt.years[i], rebuilt.as_of)
         and line.is_projected(rebuilt.as_of, basis, steps, tail)
@@ -58,11 +59,8 @@ pub fn project(rebuilt: Book, basis: Basis, steps: [Step], tail: Tail) -> List<L
     balance = year.balance_at(rebuilt.as_of)
     ultimate = to_ultimate.scale(basis.amount(balance).units)
     prove basis.amount(balance).units
-        == year.accidents.sum(accident => basis.cents_at(accident, rebuilt.as_of)) by {
-      cases basis
-    }
+      == year.accidents.sum(accident => basis.cents_at(accident, rebuilt.as_of))
 
-    prove ultimate.value().abs() == size_in_cents(year, rebuilt.as_of, basis, steps, tail)
     cents = ultimate.to_int() else fail TooLarge {}
     if cents > room or cents < -room { fail TooLarge {} }
 

@@ -41,7 +41,6 @@ fn SharedRecoveries.add(edit self, ledger: [Posting]) {
     }
 
     @include(occasion, own.recoveries)
-    prove @has_those_of(ledger, span)
   }
 }
 

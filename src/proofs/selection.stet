@@ -113,13 +113,8 @@ proof fn picked_have_their_amounts(accident: Accident, names: [Text], figure: Fi
   } else {
     if narrowed.coverages.size == size {
       whole_has_every_amount(accident, figure, date)
-      prove range_list(0, size)
-          .map(at => if names.has(accident.coverages[at].name) { amounts[at] } else { 0 })
-        == amounts
     } else {
-      if narrowed.coverages.size == 0 {
-        prove every each in accident.coverages { not names.has(each.name) }
-      } else {
+      if narrowed.coverages.size > 0 {
         prove every each in accident.coverages {
           narrowed.coverages.map(other => other.name).has(each.name) == names.has(each.name)
         }
