@@ -50,8 +50,9 @@ It prints:
     A+B     1,000.00       0.00  2,000.00  3,000.00  injury reopened
     Change  1,000.00       0.00  2,000.00  3,000.00
 
-The check counts once, so the accident had cost 4,000 by the end of 2021. The reopening added an
-estimate of 3,000, of which 1,000 has been paid and 2,000 is still reserved.
+B's row shows under "Duplicate rows", and the check counts once, so the accident had cost 4,000 by
+the end of 2021. The reopening added an estimate of 3,000, of which 1,000 has been paid and 2,000 is
+still reserved.
 
 ## Terms
 - An **accident** is all the claim numbers that the log links together. Its **accident year** is the
@@ -94,7 +95,8 @@ refund. If its positive rows then outnumber its negative ones, under any numbers
 date, the log is refused. That goes for recoveries as well as payments.
 
 ## How claims are rebuilt
-- **Reserves.** An estimate sets what's still to be paid. Payments use it up, and closing releases it.
+- **Reserves.** An estimate sets what's still to be paid. Payments use it up, and closing releases
+  it.
 - **Linked claims** share their coverages. A coverage is open while any of its claim numbers has it
   open. Its reserve follows the latest estimate among those numbers that was made above zero, even
   if payments have used it up. So a zero withdraws only its own number's estimate. If they're all
@@ -132,10 +134,10 @@ A movement is large if the year's change, or any one accident's, reaches `--larg
 amount, or a share of the cost at the age before, and is 10% by default. The report names the
 movement's `--top` largest accidents, and any more that are large by themselves.
 
-The as-of date is the log's last, unless `--as-of` gives another, which may be up to 2099-12-31. The
-log may be `-`, for standard input. The exit code is 1 for a bad log, an unknown claim or coverage,
-or a projection that's too large. It's 2 for a wrong option or an unreadable file, and 3 if output
-was lost.
+The as-of date is the log's last date up to today, unless `--as-of` gives another, which may be up
+to 2099-12-31. The log may be `-`, for standard input. The exit code is 1 for a bad log, an unknown
+claim or coverage, or a projection that's too large. It's 2 for a wrong option or an unreadable
+file, and 3 if output was lost.
 
 ## The projection
 `project` measures how much the older years grew from each age to the next, as a **factor**. It
@@ -190,8 +192,8 @@ accident dates, the verdicts, its warnings and the default as-of date.
 
 ## Capping large accidents
 `table`, `report` and `project` take `--cap AMOUNT`, so that one catastrophe doesn't distort the
-factors. The amount is above zero, and is written as for `--large`, such as `50000` or `5e4`. Output,
-except CSV, names the cap first, after any picked coverages.
+factors. The amount is above zero, and is written as for `--large`, such as `50000` or `5e4`.
+Output, except CSV, names the cap first, after any picked coverages.
 
 **A capped projection leaves out all cost above the cap, which still has to be provided for.**
 
@@ -342,7 +344,7 @@ These parts have tests, but no proof.
   list of reopenings.
 - **Lists and names.** Undone closings are listed, an accident's name has its claim numbers and any
   of them finds it, and a movement names no more claims than it has to.
-- **Each of the Limits** has an example, and so does its remedy.
+- **Each of the Limits** has an example, and so does any remedy for it.
 
 Examples test these, and so does a log of a million rows. A slow model also works out every cell,
 period, verdict, count and movement of generated logs, which have any links and every kind of row.
