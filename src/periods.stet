@@ -203,6 +203,8 @@ fn judge_reopening(
   postings = ledger[span.start..span.end]
   numbers = Set.of(postings.map(posting => posting.entry.row.number[..]))
   own = span.evidence(ledger, arrivals)
+
+  // What an occasion shares includes this period's own. A lone coverage shares nothing.
   recoveries = shared.by_occasion.get(occasion_of(postings[0])) else own.recoveries
   prove every fact: RecoveryFact {
     recoveries.has(fact) == shows_or_shares(ledger, span.start, span.end, shared, fact)
